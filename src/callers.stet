@@ -1,0 +1,15 @@
+// Who may call a route. A caller is known by the name that its token has in the setting TOKENS.
+import error
+import server/http { SignedIn }
+import server/verbs { NoDatabase }
+
+// The person at the laptop, who sets things up and gives approvals.
+pub check Developer { pub caller: SignedIn<Text> }
+
+pub Developer is verbs.Caller<Text> {
+  checks = ["developer"]
+  fn admit(take by: SignedIn<Text>, _given: (), edit _tx: NoDatabase) -> Developer {
+    if by.id != "developer" { fail error.forbidden("This needs the developer's token.") }
+    Developer { caller: by }
+  }
+}

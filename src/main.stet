@@ -1,0 +1,37 @@
+// A local service that lends credentials to terminal sessions. NOTES.md lists its rules.
+import settings
+import system
+import server/auth
+import server/config
+import server/http
+import server/saved_state
+import ./profiles
+import ./state { database }
+
+fn add_routes(edit router: http.Router<Text>) {
+  profiles.add_routes(edit router)
+  router.health("/healthz", () => true)
+}
+
+const host = "127.0.0.1"
+
+fn main() {
+  system.private_file_modes()  // so that this machine's other users can't read what it saves
+  port = settings.port("PORT") else 8080
+  tokens = config.tokens_from_env("TOKENS")
+  http_config = http.Config { max_body: 65_536 }
+
+  // Check the settings first, since opening the data may upgrade it, and that can't be undone.
+  http_config.validate(host)
+  with saved_state.Store = database.open() {
+    http.serve(
+      host,
+      port,
+      http_config,
+      request => auth.by_token(request.bearer(), tokens),
+      http.coded_errors,
+      add_routes,
+      store: database.upkeep(),
+    )
+  }
+}

@@ -1,0 +1,30 @@
+import server/scenarios { anonymous, kill, start }
+import ./scene { client, developer, put_profile, with_server }
+
+with scenarios
+
+test "a profile stays with its client, even after a crash" {
+  with_server(() => {
+    expect put_profile("acme-dev", "acme").text_at("client") == "acme"
+    kill()
+    start([])
+    expect put_profile("acme-dev", "globex").text_at("error") == "other_client"
+    expect put_profile("acme-dev", "acme", production: true).json_at("production") == "true"
+  })
+}
+
+test "a profile needs a plain name, and has to say whether it's for production" {
+  with_server(() => {
+    expect put_profile("a%20b", "acme").status() == 404
+    expect put_profile("acme-dev", "").status() == 400
+    expect developer().put("/profiles/acme-dev", `{"client":"acme"}`).status() == 400
+  })
+}
+
+test "only the developer sets up profiles" {
+  with_server(() => {
+    body = `{"client":"acme","production":false}`
+    expect anonymous().put("/profiles/acme-dev", body).status() == 401
+    expect client(each("helper", "tool")).put("/profiles/acme-dev", body).status() == 403
+  })
+}

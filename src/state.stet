@@ -1,0 +1,35 @@
+// The stored data, and the rules that every change to it has to pass.
+import server/saved_state { Tx }
+import server/store
+
+// The name of a client, a profile or a credential.
+pub type Name = Text where is_name(it), "must be 1 to 100 letters, digits, dashes or underscores"
+
+fn is_name(text: Str) -> Bool {
+  1 <= text.size <= 100
+    and text.bytes.all(byte => byte.is_letter() or byte.is_digit() or byte is '-' | '_')
+}
+
+// One set of a client's credentials, such as those for its staging servers.
+pub data Profile { client: Name, is_production: Bool }
+
+pub type State {
+  pub profiles: store.Table<Text, Profile> = store.Table(),  // by name
+}
+
+pub State is store.Tables
+
+pub const database = saved_state.Database<State>.new()
+
+pub State is saved_state.Stored {
+  fn rules(before: State, after: State, edit tx: Tx) {
+    State { profiles } = after
+
+    same_client = profiles.all_changes(before.profiles, (_, old_profile, new_profile) => {
+      old_profile is none or new_profile is none or old_profile?.client == new_profile?.client
+    })
+
+    kept_same_client = tx.keeps_rule("a profile never moves to another client", same_client)
+    proved require kept_same_client
+  }
+}
