@@ -5,11 +5,13 @@ import server/auth
 import server/config
 import server/http
 import server/saved_state
+import ./folders
 import ./profiles
 import ./state { database }
 
 fn add_routes(edit router: http.Router<Text>) {
   profiles.add_routes(edit router)
+  folders.add_routes(edit router)
   router.health("/healthz", () => true)
 }
 

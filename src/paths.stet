@@ -1,4 +1,5 @@
 // Folder paths, each in one spelling. Nothing here looks at the disk.
+import unicode
 
 // An absolute path with no empty, "." or ".." part. It ends in a slash, so that comparing the
 // starts of two paths compares whole names, and /work/acme-old/ isn't taken for part of
@@ -43,3 +44,6 @@ pub fn outward(folder: Str) -> List<Str> {
 
   paths
 }
+
+// Two paths have the same look if they differ only in case, or in how an accent is encoded.
+pub fn look_of(path: Str) -> Text { unicode.name_key(path) }

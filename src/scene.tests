@@ -20,3 +20,7 @@ pub fn put_profile(name: Str, owner: Str, production: Bool = false) -> Reply {
   body = json.object().put("client", owner).put("production", production).finish()
   developer().put("/profiles/{name}", body)
 }
+
+pub fn add_folder(folder: Str, profile: Str) -> Reply {
+  developer().post("/folders", json.object().put("folder", folder).put("profile", profile).finish())
+}

@@ -1,6 +1,7 @@
 // The stored data, and the rules that every change to it has to pass.
 import server/saved_state { Tx }
 import server/store
+import ./paths
 
 // The name of a client, a profile or a credential.
 pub type Name = Text where is_name(it), "must be 1 to 100 letters, digits, dashes or underscores"
@@ -15,15 +16,32 @@ pub data Profile { client: Name, is_production: Bool }
 
 pub type State {
   pub profiles: store.Table<Text, Profile> = store.Table(),  // by name
+  // The name of each configured folder's profile, by the folder's normal path.
+  pub folders: store.Table<Text, Name, store.InMemory, FolderIndexes> = store.Table(),
 }
 
 pub State is store.Tables
 
 pub const database = saved_state.Database<State>.new()
 
+pub data FolderIndexes { look: store.Index<Text>, profile: store.Index<Text> }
+
+FolderIndexes is store.Indexes<Text, Name> {
+  fn add_keys(edit self, folder: Text, profile: Name) {
+    @look.add(paths.look_of(folder))
+    @profile.add(profile)
+  }
+}
+
+// Returns none unless this very folder is configured.
+pub fn State.client_of(self, folder: Str) -> Name? {
+  profile = try @profiles.get(try @folders.get(folder))
+  profile.client
+}
+
 pub State is saved_state.Stored {
   fn rules(before: State, after: State, edit tx: Tx) {
-    State { profiles } = after
+    State { profiles, folders } = after
 
     same_client = profiles.all_changes(before.profiles, (_, old_profile, new_profile) => {
       old_profile is none or new_profile is none or old_profile?.client == new_profile?.client
@@ -31,5 +49,13 @@ pub State is saved_state.Stored {
 
     kept_same_client = tx.keeps_rule("a profile never moves to another client", same_client)
     proved require kept_same_client
+
+    folder_stays = folders.all_changes(before.folders, (folder, _, new_profile) => {
+      was = before.client_of(folder)
+      new_profile is none or was is none or was == after.client_of(folder)
+    })
+
+    kept_folder_stays = tx.keeps_rule("a folder never moves to another client", folder_stays)
+    proved require kept_folder_stays
   }
 }

@@ -1,0 +1,76 @@
+// The folders that the developer has given a profile, and which of them decides for a path.
+import error
+import json { Json }
+import server/http { Request, Response }
+import server/verbs { Verbs }
+import ./callers { Developer }
+import ./pages { Page, Wanted }
+import ./paths { Folder }
+import ./state { database, Name, State }
+
+// The configured folder that decides for a path.
+pub data Match is Json { folder: Text, profile: Text }
+
+pub type Mismatch = unconfigured | spelled_differently
+
+// Finds the nearest configured folder that's `folder` or has it inside.
+//
+// On some disks /work/Acme and /work/acme are one folder, and on others they're two. So this stops
+// at a folder that's only configured in another case. To go on would risk giving it the credentials
+// of the client whose folder is further out.
+pub fn nearest(state: State, folder: Folder) -> Match {
+  for path in paths.outward(Text(folder)) {
+    if state.folders.get(path) is some(profile) { return Match { folder: path, profile } }
+    if state.folders.count_by(it => it.look, paths.look_of(path)) > 0 {
+      fail Mismatch.spelled_differently
+    }
+  }
+
+  fail Mismatch.unconfigured
+}
+
+// Reads the field "folder" of a request.
+pub fn read_folder(path: Str) -> Folder {
+  error.check_field("folder", paths.normalize(path), "must be an absolute path under 4,096 bytes")
+}
+
+pub fn add_routes(edit router: http.Router<Text>) {
+  router.read("GET /folders", list)
+  router.write("POST /folders", add)
+  router.write("DELETE /folders", remove)
+}
+
+fn list(_: Developer, request: Request, wanted: Wanted) -> Page<Match> {
+  database.read(request, state => {
+    pages.of(state.folders.all()
+      .page(wanted.from, wanted.limit, (folder, profile) => { Match { folder, profile } }))
+  })
+}
+
+data NewFolder is Json { folder: Text, profile: Name }
+
+fn add(developer: Developer, request: Request, new: NewFolder) -> Response {
+  folder = Text(read_folder(new.folder))
+  database.write(request, developer.caller, (state, _) => {
+    profile = state.profiles.get(new.profile)
+      else fail error.new(404, "There's no such profile.", code: "unknown_profile")
+
+    if state.client_of(folder) is some(client) and client != profile.client {
+      fail error.conflict("That folder belongs to another client.", code: "other_client")
+    }
+
+    state.folders.put(folder, new.profile)
+    http.json_of(200, Match { folder, profile: new.profile })
+  })
+}
+
+data Which is http.Query { folder: Text }
+
+fn remove(developer: Developer, request: Request, which: Which) -> Response {
+  folder = Text(read_folder(which.folder))
+  database.write(request, developer.caller, (state, _) => {
+    if not state.folders.has(folder) { fail error.not_found() }
+    state.folders.remove(folder)
+    http.empty(204)
+  })
+}
