@@ -6,6 +6,7 @@ import server/verbs { Verbs }
 import ./callers { Developer }
 import ./pages { Page, Wanted }
 import ./paths { Folder }
+import ./profiles
 import ./state { database, Name, State }
 
 // The configured folder that decides for a path.
@@ -52,9 +53,7 @@ data NewFolder is Json { folder: Text, profile: Name }
 fn add(developer: Developer, request: Request, new: NewFolder) -> Response {
   folder = Text(read_folder(new.folder))
   database.write(request, developer.caller, (state, _) => {
-    profile = state.profiles.get(new.profile)
-      else fail error.new(404, "There's no such profile.", code: "unknown_profile")
-
+    profile = profiles.named(state, new.profile)
     if state.client_of(folder) is some(client) and client != profile.client {
       fail error.conflict("That folder belongs to another client.", code: "other_client")
     }

@@ -5,12 +5,15 @@ import server/auth
 import server/config
 import server/http
 import server/saved_state
+import ./credentials
 import ./folders
 import ./profiles
+import ./secrets
 import ./state { database }
 
 fn add_routes(edit router: http.Router<Text>) {
   profiles.add_routes(edit router)
+  credentials.add_routes(edit router)
   folders.add_routes(edit router)
   router.health("/healthz", () => true)
 }
@@ -21,6 +24,7 @@ fn main() {
   system.private_file_modes()  // so that this machine's other users can't read what it saves
   port = settings.port("PORT") else 8080
   tokens = config.tokens_from_env("TOKENS")
+  secrets.check_key()
   http_config = http.Config { max_body: 65_536 }
 
   // Check the settings first, since opening the data may upgrade it, and that can't be undone.

@@ -4,15 +4,33 @@ import json { Json }
 import server/http { Request, Response }
 import server/verbs { Verbs }
 import ./callers { Developer }
-import ./state { database, Name, Profile }
+import ./pages { Page, Wanted }
+import ./state { database, Name, Profile, State }
 
-pub fn add_routes(edit router: http.Router<Text>) { router.write("PUT /profiles/:name", put) }
+pub fn named(state: State, name: Str) -> Profile {
+  state.profiles.get(name)
+    else fail error.new(404, "There's no such profile.", code: "unknown_profile")
+}
+
+pub fn add_routes(edit router: http.Router<Text>) {
+  router.read("GET /profiles", list)
+  router.write("PUT /profiles/:name", put)
+  router.write("DELETE /profiles/:name", remove)
+}
 
 data NewProfile is Json { client: Name, production: Bool }
 data ProfileView is Json { name: Text, client: Text, production: Bool }
 
 fn view(name: Str, profile: Profile) -> ProfileView {
   ProfileView { name, client: profile.client, production: profile.is_production }
+}
+
+fn list(_: Developer, request: Request, wanted: Wanted) -> Page<ProfileView> {
+  database.read(request, state => {
+    pages.of(
+      state.profiles.all().page(wanted.from, wanted.limit, (name, profile) => view(name, profile))
+    )
+  })
 }
 
 fn put(developer: Developer, request: Request, name: Name, new: NewProfile) -> Response {
@@ -24,5 +42,20 @@ fn put(developer: Developer, request: Request, name: Name, new: NewProfile) -> R
 
     state.profiles.put(name, profile)
     http.json_of(200, view(name, profile))
+  })
+}
+
+fn remove(developer: Developer, request: Request, name: Name) -> Response {
+  database.write(request, developer.caller, (state, _) => {
+    _ = named(state, name)
+
+    // Dropping its folders would quietly hand them to the profile of a folder further out.
+    if state.folders.count_by(it => it.profile, name) > 0 {
+      fail error.conflict("Remove that profile's folders first.", code: "in_use")
+    }
+
+    _ = state.credentials.remove_range(:under(name))
+    state.profiles.remove(name)
+    http.empty(204)
   })
 }

@@ -1,5 +1,5 @@
 import server/scenarios { anonymous, kill, start }
-import ./scene { client, developer, put_profile, with_server }
+import ./scene { add_folder, client, put_credential, developer, put_profile, with_server }
 
 with scenarios
 
@@ -26,5 +26,22 @@ test "only the developer sets up profiles" {
     body = `{"client":"acme","production":false}`
     expect anonymous().put("/profiles/acme-dev", body).status() == 401
     expect client(each("helper", "tool")).put("/profiles/acme-dev", body).status() == 403
+  })
+}
+
+test "a profile is removed after its folders, and its credentials go with it" {
+  with_server(() => {
+    _ = put_profile("dev", "acme")
+    _ = put_credential("dev", "aws", "acme's key")
+    _ = add_folder("/work/acme", "dev")
+    expect developer().delete("/profiles/dev").text_at("error") == "in_use"
+
+    _ = developer().delete("/folders?folder=/work/acme")
+    expect developer().delete("/profiles/dev").status() == 204
+    expect developer().get("/profiles").int_at("items.size") == 0
+
+    _ = put_profile("dev", "globex")
+    expect developer().get("/profiles").text_at("items.0.client") == "globex"
+    expect developer().get("/profiles/dev/credentials").int_at("items.size") == 0
   })
 }

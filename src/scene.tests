@@ -7,7 +7,7 @@ fn token(name: Str) -> Text { "{name}-token-0123456789abcdef" }
 
 pub fn with_server(scene: fn()) {
   tokens = ["developer", "helper", "tool"].map(name => "{name}:{token(name)}").join(",")
-  scenarios.run(main.main, settings: ["TOKENS={tokens}"], scene)
+  scenarios.run(main.main, settings: ["TOKENS={tokens}", "SECRETS_KEY={"k".repeat(32)}"], scene)
 }
 
 pub fn client(name: Str) -> TestClient {
@@ -23,4 +23,9 @@ pub fn put_profile(name: Str, owner: Str, production: Bool = false) -> Reply {
 
 pub fn add_folder(folder: Str, profile: Str) -> Reply {
   developer().post("/folders", json.object().put("folder", folder).put("profile", profile).finish())
+}
+
+pub fn put_credential(profile: Str, name: Str, secret: Str) -> Reply {
+  body = json.object().put("secret", secret).finish()
+  developer().put("/profiles/{profile}/credentials/{name}", body)
 }

@@ -2,6 +2,7 @@
 import server/saved_state { Tx }
 import server/store
 import ./paths
+import ./secrets { Sealed }
 
 // The name of a client, a profile or a credential.
 pub type Name = Text where is_name(it), "must be 1 to 100 letters, digits, dashes or underscores"
@@ -15,7 +16,8 @@ fn is_name(text: Str) -> Bool {
 pub data Profile { client: Name, is_production: Bool }
 
 pub type State {
-  pub profiles: store.Table<Text, Profile> = store.Table(),  // by name
+  pub profiles: store.Table<Text, Profile> = store.Table(),            // by name
+  pub credentials: store.Table<(Text, Text), Sealed> = store.Table(),  // by profile and name
   // The name of each configured folder's profile, by the folder's normal path.
   pub folders: store.Table<Text, Name, store.InMemory, FolderIndexes> = store.Table(),
 }
@@ -41,7 +43,7 @@ pub fn State.client_of(self, folder: Str) -> Name? {
 
 pub State is saved_state.Stored {
   fn rules(before: State, after: State, edit tx: Tx) {
-    State { profiles, folders } = after
+    State { profiles, credentials, folders } = after
 
     same_client = profiles.all_changes(before.profiles, (_, old_profile, new_profile) => {
       old_profile is none or new_profile is none or old_profile?.client == new_profile?.client
@@ -57,5 +59,15 @@ pub State is saved_state.Stored {
 
     kept_folder_stays = tx.keeps_rule("a folder never moves to another client", folder_stays)
     proved require kept_folder_stays
+
+    // What's left of a profile would pass to the next one of that name, which may be another
+    // client's.
+    nothing_left = profiles.all_changes(before.profiles, (name, _, new_profile) => {
+      new_profile is not none
+        or (credentials.count_under(name) == 0 and folders.count_by(it => it.profile, name) == 0)
+    })
+
+    kept_nothing_left = tx.keeps_rule("a removed profile leaves nothing behind", nothing_left)
+    proved require kept_nothing_left
   }
 }

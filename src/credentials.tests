@@ -1,0 +1,40 @@
+import server/scenarios { checkpoint, count_writes_containing }
+import ./scene { developer, put_credential, put_profile, with_server }
+
+with scenarios
+
+test "a profile lists the names of its own credentials" {
+  with_server(() => {
+    for profile in ["acme", "acme-2"] { _ = put_profile(profile, "acme") }
+    expect put_credential("acme", "aws", "one").status() == 204
+    _ = put_credential("acme", "npm", "two")
+    _ = put_credential("acme-2", "ssh", "three")
+    expect developer().get("/profiles/acme/credentials").json_at("items") == `["aws","npm"]`
+
+    expect developer().delete("/profiles/acme/credentials/aws").status() == 204
+    expect developer().delete("/profiles/acme/credentials/ssh").status() == 404
+    expect developer().get("/profiles/acme/credentials").json_at("items") == `["npm"]`
+  })
+}
+
+test "a credential needs a profile, and a secret of 1 to 32,768 bytes" {
+  with_server(() => {
+    expect put_credential("acme", "aws", "one").text_at("error") == "unknown_profile"
+    _ = put_profile("acme", "acme")
+    expect put_credential("acme", "aws", "").status() == 400
+    expect put_credential("acme", "aws", "\u{1}".repeat(32_768)).status() == 204
+    expect put_credential("acme", "aws", "a".repeat(32_769)).status() == 400
+  })
+}
+
+test "a secret is neither logged nor written to disk as it is" {
+  with_server(() => {
+    since = checkpoint()
+    _ = put_credential("acme", "deploy-key", "hunter2-hunter2")
+    _ = put_profile("acme", "acme")
+    _ = put_credential("acme", "deploy-key", "hunter2-hunter2")
+    expect count_writes_containing("deploy-key") > 0
+    expect count_writes_containing("hunter2") == 0
+    expect since.places_reached("hunter2").is_empty()
+  })
+}
