@@ -13,3 +13,14 @@ pub Developer is verbs.Caller<Text> {
     Developer { caller: by }
   }
 }
+
+// The trusted program that reports on processes and the screen.
+pub check Helper { pub caller: SignedIn<Text> }
+
+pub Helper is verbs.Caller<Text> {
+  checks = ["helper"]
+  fn admit(take by: SignedIn<Text>, _given: (), edit _tx: NoDatabase) -> Helper {
+    if by.id != "helper" { fail error.forbidden("This needs the helper's token.") }
+    Helper { caller: by }
+  }
+}

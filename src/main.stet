@@ -8,6 +8,7 @@ import server/saved_state
 import ./credentials
 import ./folders
 import ./profiles
+import ./reports
 import ./secrets
 import ./state { database }
 
@@ -15,6 +16,7 @@ fn add_routes(edit router: http.Router<Text>) {
   profiles.add_routes(edit router)
   credentials.add_routes(edit router)
   folders.add_routes(edit router)
+  reports.add_routes(edit router)
   router.health("/healthz", () => true)
 }
 

@@ -2,6 +2,8 @@
 import json
 import server/scenarios { Reply, TestClient, as_user }
 import ./main
+import ./processes { Event, Exit, Move, ProcessId, Start }
+import ./state { Pid }
 
 fn token(name: Str) -> Text { "{name}-token-0123456789abcdef" }
 
@@ -28,4 +30,18 @@ pub fn add_folder(folder: Str, profile: Str) -> Reply {
 pub fn put_credential(profile: Str, name: Str, secret: Str) -> Reply {
   body = json.object().put("secret", secret).finish()
   developer().put("/profiles/{profile}/credentials/{name}", body)
+}
+
+pub fn id(pid: Pid, started: Int = 1) -> ProcessId { ProcessId { pid, started } }
+
+pub fn starts(process: ProcessId, parent: ProcessId? = none, folder: Str = "/work/acme") -> Event {
+  :start(Start { process, parent, folder, program: "zsh" })
+}
+
+pub fn moves(process: ProcessId, folder: Str) -> Event { :move(Move { process, folder }) }
+pub fn exits(process: ProcessId) -> Event { :exit(Exit { process }) }
+
+pub fn report(events: List<Event>) {
+  body = json.object().put("events", events).finish()
+  expect client("helper").post("/processes/events", body).status() == 204
 }

@@ -1,7 +1,7 @@
 // The stored data, and the rules that every change to it has to pass.
 import server/saved_state { Tx }
 import server/store
-import ./paths
+import ./paths { Folder }
 import ./secrets { Sealed }
 
 // The name of a client, a profile or a credential.
@@ -15,11 +15,26 @@ fn is_name(text: Str) -> Bool {
 // One set of a client's credentials, such as those for its staging servers.
 pub data Profile { client: Name, is_production: Bool }
 
+pub type Pid = Int where 0 <= it <= 4_294_967_295
+
+// The system uses process numbers again, so each start also gets a serial number, which is never
+// used again.
+pub type Serial = Int where it >= 0
+
+// One process, and not whichever has its number.
+pub data Link { pid: Pid, serial: Serial }
+
+// A parent is older than its child, so no process is its own ancestor.
+pub data Process { serial: Serial, started: Int, parent: Link?, folder: Folder?, program: Text }
+  where (parent?.serial else -1) < serial
+
 pub type State {
   pub profiles: store.Table<Text, Profile> = store.Table(),            // by name
   pub credentials: store.Table<(Text, Text), Sealed> = store.Table(),  // by profile and name
   // The name of each configured folder's profile, by the folder's normal path.
   pub folders: store.Table<Text, Name, store.InMemory, FolderIndexes> = store.Table(),
+  pub processes: store.Table<Pid, Process> = store.Table(),
+  pub last_serial: Serial = 0,
 }
 
 pub State is store.Tables
@@ -43,7 +58,7 @@ pub fn State.client_of(self, folder: Str) -> Name? {
 
 pub State is saved_state.Stored {
   fn rules(before: State, after: State, edit tx: Tx) {
-    State { profiles, credentials, folders } = after
+    State { profiles, credentials, folders, processes, last_serial } = after
 
     same_client = profiles.all_changes(before.profiles, (_, old_profile, new_profile) => {
       old_profile is none or new_profile is none or old_profile?.client == new_profile?.client
@@ -69,5 +84,14 @@ pub State is saved_state.Stored {
 
     kept_nothing_left = tx.keeps_rule("a removed profile leaves nothing behind", nothing_left)
     proved require kept_nothing_left
+
+    new_serials = before.last_serial <= last_serial
+      and processes.all_changes(before.processes, (_, old_process, new_process) => {
+        process = new_process else return true
+        old_process?.serial == process.serial or before.last_serial < process.serial <= last_serial
+      })
+
+    kept_new_serials = tx.keeps_rule("a serial number is never used again", new_serials)
+    proved require kept_new_serials
   }
 }

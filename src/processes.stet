@@ -1,0 +1,76 @@
+// The tree of running processes, as the helper has reported it.
+import json { Json }
+import ./paths
+import ./state { Link, Pid, Process, State }
+
+// How a caller names a process. `started` tells it from the others that have had its number. It's
+// only compared, so any unit will do.
+pub data ProcessId is Json { pid: Pid, started: Int }
+
+pub data Start { process: ProcessId, parent: ProcessId?, folder: Text?, program: Text = "" }
+pub data Move { process: ProcessId, folder: Text? }
+pub data Exit { process: ProcessId }
+
+pub type Event = start(Start) | move(Move) | exit(Exit)
+pub Event is Json { tag = :member("type") }
+
+// Returns none if the process was never reported, has exited, or has lost its number to another.
+pub fn find(state: State, id: ProcessId) -> Process? {
+  process = try state.processes.get(id.pid)
+  if process.started == id.started { process } else { none }
+}
+
+pub fn link_to(state: State, id: ProcessId) -> Link? {
+  process = try find(state, id)
+  Link { pid: id.pid, serial: process.serial }
+}
+
+// Returns none if the linked process has gone, even if another has its number now.
+pub fn follow(state: State, link: Link) -> Process? {
+  process = try state.processes.get(link.pid)
+  if process.serial == link.serial { process } else { none }
+}
+
+// Returns a process and then its ancestors, nearest first, up to the first that's gone.
+pub fn lineage(state: State, first: Link) -> List<Link> {
+  var links = List<Link>(), next: Link? = first
+  while next is some(link) and follow(state, link) is some(process) {
+    links.push(link)
+    next = process.parent
+  }
+
+  links
+}
+
+// No event is refused, since that would lose the others that came with it. One about a process that
+// isn't running changes nothing, and a folder that can't be read leaves its process with none.
+pub fn apply(edit state: State, event: Event) {
+  match event {
+    :start(start) => add(edit state, start)
+    :move(move) => if find(state, move.process) is some(process) {
+      state.processes.put(move.process.pid, Process { ..process, folder: folder_of(move.folder) })
+    }
+    :exit(exit) => if find(state, exit.process) is not none { remove(edit state, exit.process.pid) }
+  }
+}
+
+fn folder_of(path: Text?) -> paths.Folder? { paths.normalize(try path) }
+
+// Every start is a new process, even if the exit of the last one with its number was never
+// reported, and even if the two have the same start time.
+fn add(edit state: State, start: Start) {
+  remove(edit state, start.process.pid)
+  parent = if start.parent is some(id) { link_to(state, id) } else { none }
+  state.last_serial += 1
+  state.processes.insert(start.process.pid, Process {
+    serial: state.last_serial,
+    started: start.process.started,
+    parent,
+    folder: folder_of(start.folder),
+    program: start.program,
+  })
+}
+
+fn remove(edit state: State, pid: Pid) { state.processes.remove(pid) }
+
+pub fn forget_all(edit state: State) { state.processes.clear() }

@@ -1,0 +1,61 @@
+// The helper's routes, and the developer's view of what it has reported.
+import json { Json }
+import server/http { Request, Response }
+import server/verbs { Verbs }
+import ./callers { Developer, Helper }
+import ./pages { Page, Wanted }
+import ./processes { Event }
+import ./state { database, Pid, Process, State }
+
+pub fn add_routes(edit router: http.Router<Text>) {
+  router.read("GET /processes", list)
+
+  // `:finish` saves a report even if the helper hangs up without waiting for the reply.
+  router.with(http.Options { max_body: 8 << 20, slow: :finish }, group => {
+    group.write("POST /processes/events", record)
+    group.write("DELETE /processes", reset)
+  })
+}
+
+type Events = List<Event> where it.size <= 1000
+data Report is Json { events: Events }
+
+fn record(helper: Helper, request: Request, sent: Report) -> Response {
+  database.write(request, helper.caller, (state, _) => {
+    for event in sent.events { processes.apply(edit state, event) }
+    http.empty(204)
+  })
+}
+
+// The helper calls this when it starts, and whenever it may have missed an event.
+fn reset(helper: Helper, request: Request) -> Response {
+  database.write(request, helper.caller, (state, _) => {
+    processes.forget_all(edit state)
+    http.empty(204)
+  })
+}
+
+// `parent` is the parent's number, for as long as that process runs.
+data ProcessView { pid: Pid, started: Int, parent: Pid?, folder: Text?, program: Text }
+ProcessView is Json { writes_null = true }
+
+fn view(state: State, pid: Pid, process: Process) -> ProcessView {
+  ProcessView {
+    pid,
+    started: process.started,
+    parent: if process.parent is some(link) and processes.follow(state, link) is not none {
+      link.pid
+    } else {
+      none
+    },
+    folder: process.folder.map(folder => Text(folder)),
+    program: process.program,
+  }
+}
+
+fn list(_: Developer, request: Request, wanted: Wanted) -> Page<ProcessView> {
+  database.read(request, state => {
+    running = state.processes.all()
+    pages.of(running.page(wanted.from, wanted.limit, (pid, process) => view(state, pid, process)))
+  })
+}

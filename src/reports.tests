@@ -1,0 +1,32 @@
+import server/scenarios { kill, start }
+import ./scene { client, developer, exits, id, moves, report, starts, with_server }
+
+with scenarios
+
+test "the developer sees what the helper reported, even after a crash" {
+  with_server(() => {
+    report([starts(id(1)), starts(id(2), id(1)), starts(id(3), id(2))])
+    report([moves(id(2), "/work/acme/../globex"), exits(id(3))])
+    kill()
+    start([])
+    listed = developer().get("/processes")
+    expect listed.int_at("items.size") == 2
+    expect listed.json_at("items.1")
+      == `{"pid":2,"started":1,"parent":1,"folder":"/work/globex/","program":"zsh"}`
+  })
+}
+
+test "a process that moves to an unreadable folder doesn't keep its last one" {
+  with_server(() => {
+    report([starts(id(1)), moves(id(1), "(unreachable)/work/acme")])
+    expect developer().get("/processes").json_at("items.0.folder") == "null"
+  })
+}
+
+test "a reset forgets every process" {
+  with_server(() => {
+    report([starts(id(1)), starts(id(2))])
+    expect client("helper").delete("/processes").status() == 204
+    expect developer().get("/processes").int_at("items.size") == 0
+  })
+}
