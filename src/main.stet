@@ -5,6 +5,7 @@ import server/auth
 import server/config
 import server/http
 import server/saved_state
+import ./approvals
 import ./credentials
 import ./folders
 import ./profiles
@@ -17,6 +18,7 @@ fn add_routes(edit router: http.Router<Text>) {
   credentials.add_routes(edit router)
   folders.add_routes(edit router)
   reports.add_routes(edit router)
+  approvals.add_routes(edit router)
   router.health("/healthz", () => true)
 }
 

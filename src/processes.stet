@@ -1,5 +1,6 @@
 // The tree of running processes, as the helper has reported it.
 import json { Json }
+import ./approvals
 import ./paths
 import ./state { Link, Pid, Process, State }
 
@@ -71,6 +72,12 @@ fn add(edit state: State, start: Start) {
   })
 }
 
-fn remove(edit state: State, pid: Pid) { state.processes.remove(pid) }
+fn remove(edit state: State, pid: Pid) {
+  approvals.end_for_process(edit state, pid)
+  state.processes.remove(pid)
+}
 
-pub fn forget_all(edit state: State) { state.processes.clear() }
+pub fn forget_all(edit state: State) {
+  state.approvals.clear()
+  state.processes.clear()
+}

@@ -3,6 +3,7 @@ import error
 import json { Json }
 import server/http { Request, Response }
 import server/verbs { Verbs }
+import ./approvals
 import ./callers { Developer }
 import ./pages { Page, Wanted }
 import ./state { database, Name, Profile, State }
@@ -36,8 +37,12 @@ fn list(_: Developer, request: Request, wanted: Wanted) -> Page<ProfileView> {
 fn put(developer: Developer, request: Request, name: Name, new: NewProfile) -> Response {
   profile = Profile { client: new.client, is_production: new.production }
   database.write(request, developer.caller, (state, _) => {
-    if state.profiles.get(name) is some(earlier) and earlier.client != profile.client {
-      fail error.conflict("That profile belongs to another client.", code: "other_client")
+    if state.profiles.get(name) is some(earlier) and earlier != profile {
+      if earlier.client != profile.client {
+        fail error.conflict("That profile belongs to another client.", code: "other_client")
+      }
+
+      approvals.end_for_profile(edit state, name)  // They were given on other terms.
     }
 
     state.profiles.put(name, profile)
@@ -54,6 +59,7 @@ fn remove(developer: Developer, request: Request, name: Name) -> Response {
       fail error.conflict("Remove that profile's folders first.", code: "in_use")
     }
 
+    approvals.end_for_profile(edit state, name)
     _ = state.credentials.remove_range(:under(name))
     state.profiles.remove(name)
     http.empty(204)

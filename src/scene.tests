@@ -1,9 +1,10 @@
 // What the scenes share. They run the real server on a simulated network, disk and clock.
 import json
 import server/scenarios { Reply, TestClient, as_user }
+import ./approvals { NewApproval }
 import ./main
 import ./processes { Event, Exit, Move, ProcessId, Start }
-import ./state { Pid }
+import ./state { Name, Pid }
 
 fn token(name: Str) -> Text { "{name}-token-0123456789abcdef" }
 
@@ -44,4 +45,17 @@ pub fn exits(process: ProcessId) -> Event { :exit(Exit { process }) }
 pub fn report(events: List<Event>) {
   body = json.object().put("events", events).finish()
   expect client("helper").post("/processes/events", body).status() == 204
+}
+
+pub fn approve(process: ProcessId, profile: Name, inheritable: Bool = true) -> Reply {
+  new = NewApproval { process, profile, inheritable, reason: "ticket 12" }
+  developer().post("/approvals", json.encode(new))
+}
+
+// Returns each approval that the status shows, as its holder's number and its profile.
+pub fn approved() -> List<Text> {
+  status = developer().get("/status")
+  List.filled_by(Size(status.int_at("approvals.size")), i => {
+    "{status.int_at("approvals.{i}.origin.process.pid")} {status.text_at("approvals.{i}.profile")}"
+  })
 }

@@ -28,6 +28,15 @@ pub data Link { pid: Pid, serial: Serial }
 pub data Process { serial: Serial, started: Int, parent: Link?, folder: Folder?, program: Text }
   where (parent?.serial else -1) < serial
 
+// The developer's leave for one process to borrow one profile's credentials.
+pub data Approval {
+  holder: Serial,
+  is_inheritable: Bool,
+  reason: Text,
+  approved_at: Moment,
+  approved_in: Folder?,
+}
+
 pub type State {
   pub profiles: store.Table<Text, Profile> = store.Table(),            // by name
   pub credentials: store.Table<(Text, Text), Sealed> = store.Table(),  // by profile and name
@@ -35,6 +44,8 @@ pub type State {
   pub folders: store.Table<Text, Name, store.InMemory, FolderIndexes> = store.Table(),
   pub processes: store.Table<Pid, Process> = store.Table(),
   pub last_serial: Serial = 0,
+  // By the holder's process number and the profile's name.
+  pub approvals: store.Table<(Pid, Text), Approval> = store.Table(),
 }
 
 pub State is store.Tables
@@ -58,7 +69,7 @@ pub fn State.client_of(self, folder: Str) -> Name? {
 
 pub State is saved_state.Stored {
   fn rules(before: State, after: State, edit tx: Tx) {
-    State { profiles, credentials, folders, processes, last_serial } = after
+    State { profiles, credentials, folders, processes, last_serial, approvals } = after
 
     same_client = profiles.all_changes(before.profiles, (_, old_profile, new_profile) => {
       old_profile is none or new_profile is none or old_profile?.client == new_profile?.client
@@ -93,5 +104,14 @@ pub State is saved_state.Stored {
 
     kept_new_serials = tx.keeps_rule("a serial number is never used again", new_serials)
     proved require kept_new_serials
+
+    ends_with_process = processes.all_changes(before.processes, (pid, old_process, new_process) => {
+      old_process is none
+        or old_process?.serial == new_process?.serial
+        or approvals.count_under(pid) == 0
+    })
+
+    kept_ends_with_process = tx.keeps_rule("an approval ends with its process", ends_with_process)
+    proved require kept_ends_with_process
   }
 }

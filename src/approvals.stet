@@ -1,0 +1,127 @@
+// Giving approvals, showing them, and ending them. An approval that has ended is removed, so that
+// nothing can bring it back.
+import error
+import json { Json }
+import server/http { Created, Reply, Request, Response }
+import server/verbs { Verbs }
+import ./callers { Developer }
+import ./processes { ProcessId }
+import ./profiles
+import ./state { database, Approval, Name, Pid, State }
+
+// It keeps the status short, and lets one change end them all.
+const max_approvals = 1000
+
+type Reason = Text where it.size <= 1000
+
+pub data NewApproval is Json {
+  process: ProcessId,
+  profile: Name,
+  inheritable: Bool,
+  reason: Reason = "",
+}
+
+// This replaces the approval that the process already has for that profile, if there is one.
+pub fn give(edit state: State, new: NewApproval, now: Moment) -> Approval {
+  _ = profiles.named(state, new.profile)
+  holder = processes.find(state, new.process)
+    else fail error.new(404, "The helper hasn't reported that process.", code: "unknown_process")
+
+  if state.approvals.size() >= max_approvals
+      and not state.approvals.has((new.process.pid, new.profile)) {
+    fail error.conflict("There are too many approvals. Revoke one first.", code: "too_many")
+  }
+
+  approval = Approval {
+    holder: holder.serial,
+    is_inheritable: new.inheritable,
+    reason: new.reason,
+    approved_at: now,
+    approved_in: holder.folder,
+  }
+
+  state.approvals.put((new.process.pid, new.profile), approval)
+  approval
+}
+
+pub fn end_for_process(edit state: State, pid: Pid) {
+  _ = state.approvals.remove_range(:under(pid))
+}
+
+pub fn end_for_profile(edit state: State, profile: Str) {
+  for key in state.approvals.all().keys() {
+    if key.1 == profile { state.approvals.remove(key) }
+  }
+}
+
+pub fn add_routes(edit router: http.Router<Text>) {
+  router.read("GET /status", status)
+  router.write("POST /approvals", add)
+  router.write("DELETE /approvals/:pid/:profile", revoke)
+  router.write("DELETE /approvals", revoke_all)
+}
+
+data Origin { process: ProcessId, program: Text, folder: Text?, at: Moment, reason: Text }
+Origin is Json { writes_null = true }
+
+pub data ApprovalView is Json {
+  profile: Text,
+  client: Text,
+  production: Bool,
+  inheritable: Bool,
+  origin: Origin,
+}
+
+pub fn view(state: State, pid: Pid, name: Str, approval: Approval) -> ApprovalView {
+  profile = state.profiles.get(name) else panic("an approval ends with its profile")
+  holder = state.processes.get(pid) else panic("an approval ends with its process")
+  ApprovalView {
+    profile: name,
+    client: profile.client,
+    production: profile.is_production,
+    inheritable: approval.is_inheritable,
+    origin: Origin {
+      process: ProcessId { pid, started: holder.started },
+      program: holder.program,
+      folder: approval.approved_in.map(folder => Text(folder)),
+      at: approval.approved_at,
+      reason: approval.reason,
+    },
+  }
+}
+
+data Status is Json { approvals: List<ApprovalView> }
+
+fn status(_: Developer, request: Request) -> Status {
+  database.read(request, state => {
+    var approvals = List<ApprovalView>()
+    for row in state.approvals.all() {
+      (pid, profile) = row.key()
+      approvals.push(view(state, pid, profile, row.value()))
+    }
+
+    Status { approvals }
+  })
+}
+
+fn add(developer: Developer, request: Request, new: NewApproval) -> Response {
+  database.write(request, developer.caller, (state, tx) => {
+    approval = give(edit state, new, tx.now)
+    Created(view(state, new.process.pid, new.profile, approval)).respond()
+  })
+}
+
+fn revoke(developer: Developer, request: Request, pid: Pid, profile: Name) -> Response {
+  database.write(request, developer.caller, (state, _) => {
+    if not state.approvals.has((pid, profile)) { fail error.not_found() }
+    state.approvals.remove((pid, profile))
+    http.empty(204)
+  })
+}
+
+fn revoke_all(developer: Developer, request: Request) -> Response {
+  database.write(request, developer.caller, (state, _) => {
+    state.approvals.clear()
+    http.empty(204)
+  })
+}
