@@ -6,3 +6,6 @@ limits src/main.stet
   may read $BACKUP_SENT
   // `including` lets an operator link a subfolder to another disk, which they name in MORE_DATA.
   may edit ($DATA or data) including $MORE_DATA
+  // A secret is decrypted only for a loan.
+  only src/loans may use src/secrets.open
+  only src/secrets may use Keys.get

@@ -24,3 +24,14 @@ pub Helper is verbs.Caller<Text> {
     Helper { caller: by }
   }
 }
+
+// A program that asks for a credential.
+pub check Tool { pub caller: SignedIn<Text> }
+
+pub Tool is verbs.Caller<Text> {
+  checks = ["tool"]
+  fn admit(take by: SignedIn<Text>, _given: (), edit _tx: NoDatabase) -> Tool {
+    if by.id != "tool" { fail error.forbidden("This needs the tools' token.") }
+    Tool { caller: by }
+  }
+}

@@ -8,6 +8,7 @@ import server/saved_state
 import ./approvals
 import ./credentials
 import ./folders
+import ./loans
 import ./profiles
 import ./reports
 import ./secrets
@@ -19,6 +20,7 @@ fn add_routes(edit router: http.Router<Text>) {
   folders.add_routes(edit router)
   reports.add_routes(edit router)
   approvals.add_routes(edit router)
+  loans.add_routes(edit router)
   router.health("/healthz", () => true)
 }
 

@@ -59,3 +59,42 @@ pub fn approved() -> List<Text> {
     "{status.int_at("approvals.{i}.origin.process.pid")} {status.text_at("approvals.{i}.profile")}"
   })
 }
+
+// Two clients, and shell 1 in Acme's folder. Each profile has a credential called "aws".
+pub fn with_clients(scene: fn()) {
+  with_server(() => {
+    for (profile, owner, folder) in [
+      ("acme-dev", "acme", "/work/acme"),
+      ("acme-prod", "acme", "/work/acme/prod"),
+      ("globex-dev", "globex", "/work/globex"),
+    ] {
+      _ = put_profile(profile, owner, production: profile == "acme-prod")
+      _ = add_folder(folder, profile)
+      _ = put_credential(profile, "aws", "{profile} secret")
+    }
+
+    report([starts(id(1))])
+    scene()
+  })
+}
+
+pub fn ask(
+  process: ProcessId,
+  folder: Str,
+  credential: Str = "aws",
+  by: TestClient = client("tool"),
+) -> Reply {
+  body = json.object().put("process", process).put("folder", folder).put("credential", credential)
+  by.post("/loans", body.finish())
+}
+
+// Returns the secret that was lent, or else the error's code.
+pub fn outcome(reply: Reply) -> Text {
+  reply.text_at(if reply.status() == 200 { "secret" } else { "error" })
+}
+
+// Runs a command in shell 1, and returns the outcome of its asking for a credential.
+pub fn run_in(folder: Str, credential: Str = "aws") -> Text {
+  report([starts(id(99), id(1), folder)])
+  outcome(ask(id(99), folder, credential))
+}

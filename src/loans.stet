@@ -1,0 +1,57 @@
+// The tools' route, which is the only one that gives out a secret.
+import json { Json }
+import server/http { Request, Response }
+import server/verbs { Verbs }
+import ./approvals { ApprovalView }
+import ./callers { Tool }
+import ./folders
+import ./lending { Ask, Refusal }
+import ./processes { ProcessId }
+import ./secrets
+import ./state { database, Name }
+
+pub fn add_routes(edit router: http.Router<Text>) { router.write("POST /loans", lend) }
+
+data NewLoan is Json { process: ProcessId, folder: Text, credential: Name }
+data Loan is Json { secret: Text, approval: ApprovalView }
+
+fn lend(_: Tool, request: Request, new: NewLoan) -> Response {
+  ask = Ask {
+    process: new.process,
+    folder: folders.read_folder(new.folder),
+    credential: new.credential,
+  }
+
+  (grant, approval) = database.read(request, state => {
+    grant = lending.decide(state, ask)
+    used = state.approvals.get((grant.holder, grant.profile)) else panic("a grant has an approval")
+    (grant, approvals.view(state, grant.holder, grant.profile, used))
+  }) catch Refusal(refusal) {
+    return refuse(refusal)
+  }
+
+  secret = secrets.open(grant.profile, ask.credential, grant.sealed)
+  http.json_of(200, Loan { secret, approval })
+}
+
+// This is the form of every other error, with the profile added where the folder has one.
+data Refused is Json { error: Text, message: Text, profile: Text? }
+
+fn refuse(refusal: Refusal) -> Response {
+  match refusal {
+    :unknown_process => refused(409, "unknown_process", "The helper hasn't reported that process.")
+    :folder_mismatch =>
+      refused(409, "folder_mismatch", "The helper doesn't see that process there.")
+    :no_profile => refused(404, "no_profile", "No configured folder has that one inside it.")
+    :folder_spelling =>
+      refused(409, "folder_spelling", "That folder is configured in another spelling.")
+    :unknown_credential(profile) =>
+      refused(404, "unknown_credential", "The profile has no such credential.", profile)
+    :approval_needed(profile) =>
+      refused(403, "approval_needed", "Approve the profile for this terminal.", profile)
+  }
+}
+
+fn refused(status: u16, code: Str, message: Str, profile: Text? = none) -> Response {
+  http.json(status, json.encode(Refused { error: code, message, profile }))
+}

@@ -1,0 +1,115 @@
+import server/scenarios { checkpoint, count_writes_containing, kill, start }
+import ./scene {
+  add_folder, approve, ask, client, developer, exits, id, moves, outcome, put_credential, report,
+  run_in, starts, with_clients,
+}
+
+with scenarios
+
+test "a command borrows its folder's credential once its terminal is approved" {
+  with_clients(() => {
+    report([starts(id(2), id(1)), starts(id(3), id(2), "/work/acme/src")])
+    refusal = ask(id(3), "/work/acme/src")
+    expect refusal.status() == 403 and refusal.text_at("error") == "approval_needed"
+    expect refusal.text_at("profile") == "acme-dev"
+
+    _ = approve(id(1), "acme-dev")
+    loan = ask(id(3), "/work/acme/src")
+    expect loan.text_at("secret") == "acme-dev secret"
+    expect loan.int_at("approval.origin.process.pid") == 1
+    expect loan.header("cache-control").contains("no-store")
+  })
+}
+
+test "one client's approval gets nothing in another's folder, however it's written" {
+  with_clients(() => {
+    _ = approve(id(1), "acme-dev")
+    expect run_in("/work/globex") == "approval_needed"
+    expect run_in("/work/acme/../globex") == "approval_needed"
+    expect run_in("/work/acme/prod") == "approval_needed"
+    expect run_in("/work/acme/PROD") == "folder_spelling"
+    expect run_in("/work/acme-old") == "no_profile"
+    expect run_in("/work/globex/..//acme/.") == "acme-dev secret"
+  })
+}
+
+test "a folder inside another client's never falls back on that client's credential" {
+  with_clients(() => {
+    _ = add_folder("/work/acme/vendor", "globex-dev")
+    _ = put_credential("acme-dev", "npm", "acme's npm token")
+    for profile in ["acme-dev", "globex-dev"] { _ = approve(id(1), profile) }
+    expect run_in("/work/acme/vendor") == "globex-dev secret"
+    expect run_in("/work/acme/vendor", "npm") == "unknown_credential"
+  })
+}
+
+test "a tool and the helper have to agree on its folder" {
+  with_clients(() => {
+    for profile in ["acme-dev", "globex-dev"] { _ = approve(id(1), profile) }
+    expect outcome(ask(id(1), "/work/globex")) == "folder_mismatch"
+    report([moves(id(1), "/work/globex")])
+    expect outcome(ask(id(1), "/work/acme")) == "folder_mismatch"
+    expect outcome(ask(id(1), "/work/globex/")) == "globex-dev secret"
+  })
+}
+
+test "an approval that isn't inheritable serves its holder alone, and hides no other" {
+  with_clients(() => {
+    report([starts(id(2), id(1)), starts(id(3), id(2))])
+    _ = approve(id(2), "acme-dev", inheritable: false)
+    expect outcome(ask(id(2), "/work/acme")) == "acme-dev secret"
+    expect outcome(ask(each(id(1), id(3)), "/work/acme")) == "approval_needed"
+    _ = approve(id(1), "acme-dev")
+    expect outcome(ask(id(3), "/work/acme")) == "acme-dev secret"
+  })
+}
+
+test "a reused process number gets nothing, whether or not the helper has noticed" {
+  with_clients(() => {
+    _ = approve(id(1), "acme-dev")
+    reused = id(1, started: 2)
+    expect outcome(ask(reused, "/work/acme")) == "unknown_process"
+
+    if each(true, false) { report([exits(id(1))]) }
+    report([starts(reused), starts(id(2), reused)])
+    for process in [reused, id(2)] {
+      expect outcome(ask(process, "/work/acme")) == "approval_needed"
+    }
+  })
+}
+
+test "an orphan doesn't inherit from a new process that has its parent's number" {
+  with_clients(() => {
+    report([starts(id(2), id(1)), exits(id(1)), starts(id(1))])
+    _ = approve(id(1), "acme-dev")
+    expect outcome(ask(id(2), "/work/acme")) == "approval_needed"
+  })
+}
+
+test "a repeated request is judged afresh, and no secret is kept for it" {
+  with_clients(() => {
+    since = checkpoint()
+    _ = approve(id(1), "acme-dev")
+    tool = client("tool").with_header("idempotency-key", "same")
+    expect outcome(ask(id(1), "/work/acme", by: tool)) == "acme-dev secret"
+    expect not developer().get("/status").contains("acme-dev secret")
+
+    _ = developer().delete("/approvals")
+    expect outcome(ask(id(1), "/work/acme", by: tool)) == "approval_needed"
+    expect count_writes_containing("acme-dev secret") == 0
+    expect since.places_reached("acme-dev secret").is_empty()
+  })
+}
+
+test "an approval outlasts a crash, but a secret doesn't open under another key" {
+  with_clients(() => {
+    _ = approve(id(1), "acme-dev")
+    kill()
+    start([])
+    expect run_in("/work/acme") == "acme-dev secret"
+
+    kill()
+    start(["SECRETS_KEY={"x".repeat(32)}"])
+    expect ask(id(1), "/work/acme").status() == 500
+  })
+}
