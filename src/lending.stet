@@ -13,6 +13,7 @@ pub type Grant { pub readonly profile: Text, pub readonly sealed: Sealed, pub re
 
 // A case that has a value names the folder's profile.
 pub type Refusal =
+  | screen_locked
   | unknown_process
   | folder_mismatch
   | no_profile
@@ -21,6 +22,7 @@ pub type Refusal =
   | approval_needed(Text)
 
 pub fn decide(state: State, ask: Ask) -> Grant {
+  if state.is_locked { fail Refusal.screen_locked }
   process = processes.find(state, ask.process) else fail Refusal.unknown_process
 
   // The helper's reports may lag, so a tool that has just moved mustn't be judged by where it was.

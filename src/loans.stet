@@ -39,6 +39,7 @@ data Refused is Json { error: Text, message: Text, profile: Text? }
 
 fn refuse(refusal: Refusal) -> Response {
   match refusal {
+    :screen_locked => refused(409, "screen_locked", "The screen is locked.")
     :unknown_process => refused(409, "unknown_process", "The helper hasn't reported that process.")
     :folder_mismatch =>
       refused(409, "folder_mismatch", "The helper doesn't see that process there.")

@@ -4,6 +4,7 @@ import system
 import server/auth
 import server/config
 import server/http
+import server/rules
 import server/saved_state
 import ./approvals
 import ./credentials
@@ -11,6 +12,7 @@ import ./folders
 import ./loans
 import ./profiles
 import ./reports
+import ./screen
 import ./secrets
 import ./state { database }
 
@@ -21,6 +23,7 @@ fn add_routes(edit router: http.Router<Text>) {
   reports.add_routes(edit router)
   approvals.add_routes(edit router)
   loans.add_routes(edit router)
+  screen.add_routes(edit router)
   router.health("/healthz", () => true)
 }
 
@@ -36,6 +39,12 @@ fn main() {
   // Check the settings first, since opening the data may upgrade it, and that can't be undone.
   http_config.validate(host)
   with saved_state.Store = database.open() {
+    // The screen may have been locked while nobody could tell us.
+    database.change(rules.no_caller(), (state, tx) => {
+      tx.allow_when_full()
+      approvals.end_production(edit state)
+    })
+
     http.serve(
       host,
       port,

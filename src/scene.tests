@@ -98,3 +98,11 @@ pub fn run_in(folder: Str, credential: Str = "aws") -> Text {
   report([starts(id(99), id(1), folder)])
   outcome(ask(id(99), folder, credential))
 }
+
+pub fn lock_screen() {
+  expect client("helper").post("/screen/lock", "").status() == 204
+}
+
+pub fn unlock_screen() {
+  expect client("helper").post("/screen/unlock", "").status() == 204
+}

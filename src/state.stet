@@ -46,6 +46,7 @@ pub type State {
   pub last_serial: Serial = 0,
   // By the holder's process number and the profile's name.
   pub approvals: store.Table<(Pid, Text), Approval> = store.Table(),
+  pub is_locked: Bool = false,  // the screen
 }
 
 pub State is store.Tables
@@ -69,7 +70,7 @@ pub fn State.client_of(self, folder: Str) -> Name? {
 
 pub State is saved_state.Stored {
   fn rules(before: State, after: State, edit tx: Tx) {
-    State { profiles, credentials, folders, processes, last_serial, approvals } = after
+    State { profiles, credentials, folders, processes, last_serial, approvals, is_locked } = after
 
     same_client = profiles.all_changes(before.profiles, (_, old_profile, new_profile) => {
       old_profile is none or new_profile is none or old_profile?.client == new_profile?.client
@@ -113,5 +114,12 @@ pub State is saved_state.Stored {
 
     kept_ends_with_process = tx.keeps_rule("an approval ends with its process", ends_with_process)
     proved require kept_ends_with_process
+
+    none_while_locked = not is_locked
+      or approvals.all_changes(before.approvals, (_, _, new_approval) => new_approval is none)
+
+    kept_none_while_locked =
+      tx.keeps_rule("no approval is given or renewed while the screen is locked", none_while_locked)
+    proved require kept_none_while_locked
   }
 }
