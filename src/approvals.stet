@@ -27,7 +27,7 @@ pub fn give(edit state: State, new: NewApproval, now: Moment) -> Approval {
     fail error.conflict("The screen is locked.", code: "screen_locked")
   }
 
-  _ = profiles.named(state, new.profile)
+  profile = profiles.named(state, new.profile)
   holder = processes.find(state, new.process)
     else fail error.new(404, "The helper hasn't reported that process.", code: "unknown_process")
 
@@ -42,6 +42,8 @@ pub fn give(edit state: State, new: NewApproval, now: Moment) -> Approval {
     reason: new.reason,
     approved_at: now,
     approved_in: holder.folder,
+    used_at: now,
+    ends_at: now + profile.idle_time,
   }
 
   state.approvals.put((new.process.pid, new.profile), approval)
@@ -81,6 +83,7 @@ pub data ApprovalView is Json {
   inheritable: Bool,
   unlocked: Bool,
   origin: Origin,
+  ends_at: Moment,
 }
 
 pub fn view(state: State, pid: Pid, name: Str, approval: Approval) -> ApprovalView {
@@ -99,17 +102,20 @@ pub fn view(state: State, pid: Pid, name: Str, approval: Approval) -> ApprovalVi
       at: approval.approved_at,
       reason: approval.reason,
     },
+    ends_at: approval.ends_at,
   }
 }
 
 data Status is Json { screen_locked: Bool, approvals: List<ApprovalView> }
 
 fn status(_: Developer, request: Request) -> Status {
+  now = Clock.now()
   database.read(request, state => {
     var approvals = List<ApprovalView>()
     for row in state.approvals.all() {
       (pid, profile) = row.key()
-      approvals.push(view(state, pid, profile, row.value()))
+      approval = row.value()
+      if now < approval.ends_at { approvals.push(view(state, pid, profile, approval)) }
     }
 
     Status { screen_locked: state.is_locked, approvals }

@@ -73,7 +73,7 @@ test "the developer revokes one approval, or all" {
 
 test "at the limit, an approval can be renewed but not added" {
   var state = State {}
-  state.profiles.put("dev", Profile { client: "acme", is_production: false })
+  state.profiles.put("dev", Profile { client: "acme", is_production: false, idle_time: 15m })
   for pid in 0..=1000 {
     processes.apply(edit state, starts(id(pid)))
     new = NewApproval { process: id(pid), profile: "dev", inheritable: true }

@@ -1,5 +1,6 @@
 // Decides whether a process may borrow a credential, and which one it gets.
 import ./folders
+import ./idleness
 import ./paths { Folder }
 import ./processes { ProcessId }
 import ./secrets { Sealed }
@@ -21,7 +22,7 @@ pub type Refusal =
   | unknown_credential(Text)
   | approval_needed(Text)
 
-pub fn decide(state: State, ask: Ask) -> Grant {
+pub fn decide(state: State, ask: Ask, now: Moment) -> Grant {
   if state.is_locked { fail Refusal.screen_locked }
   process = processes.find(state, ask.process) else fail Refusal.unknown_process
 
@@ -39,14 +40,15 @@ pub fn decide(state: State, ask: Ask) -> Grant {
   sealed =
     state.credentials.get((profile, ask.credential)) else fail Refusal.unknown_credential(profile)
   asker = Link { pid: ask.process.pid, serial: process.serial }
-  holder = nearest_holder(state, asker, profile) else fail Refusal.approval_needed(profile)
+  holder = nearest_holder(state, asker, profile, now) else fail Refusal.approval_needed(profile)
   Grant { profile, sealed, holder: holder.pid }
 }
 
 // Returns the asker if it has an approval, or else its nearest ancestor with an inheritable one.
-fn nearest_holder(state: State, asker: Link, profile: Str) -> Link? {
+fn nearest_holder(state: State, asker: Link, profile: Str, now: Moment) -> Link? {
   for link in processes.lineage(state, asker) {
     approval = state.approvals.get((link.pid, profile)) else continue
+    if not idleness.is_in_time(approval, now) { continue }
     if approval.holder == link.serial and (link == asker or approval.is_inheritable) { return link }
   }
 

@@ -9,6 +9,7 @@ import server/saved_state
 import ./approvals
 import ./credentials
 import ./folders
+import ./idleness
 import ./loans
 import ./profiles
 import ./reports
@@ -24,6 +25,7 @@ fn add_routes(edit router: http.Router<Text>) {
   approvals.add_routes(edit router)
   loans.add_routes(edit router)
   screen.add_routes(edit router)
+  idleness.add_job(edit router)
   router.health("/healthz", () => true)
 }
 

@@ -19,11 +19,17 @@ pub fn add_routes(edit router: http.Router<Text>) {
   router.write("DELETE /profiles/:name", remove)
 }
 
-data NewProfile is Json { client: Name, production: Bool }
-data ProfileView is Json { name: Text, client: Text, production: Bool }
+type IdleSeconds = Int where 1 <= it <= 365 * 86_400
+data NewProfile is Json { client: Name, production: Bool, idle_seconds: IdleSeconds = 900 }
+data ProfileView is Json { name: Text, client: Text, production: Bool, idle_seconds: Int }
 
 fn view(name: Str, profile: Profile) -> ProfileView {
-  ProfileView { name, client: profile.client, production: profile.is_production }
+  ProfileView {
+    name,
+    client: profile.client,
+    production: profile.is_production,
+    idle_seconds: profile.idle_time.seconds(),
+  }
 }
 
 fn list(_: Developer, request: Request, wanted: Wanted) -> Page<ProfileView> {
@@ -35,7 +41,12 @@ fn list(_: Developer, request: Request, wanted: Wanted) -> Page<ProfileView> {
 }
 
 fn put(developer: Developer, request: Request, name: Name, new: NewProfile) -> Response {
-  profile = Profile { client: new.client, is_production: new.production }
+  profile = Profile {
+    client: new.client,
+    is_production: new.production,
+    idle_time: Duration.from_seconds(new.idle_seconds),
+  }
+
   database.write(request, developer.caller, (state, _) => {
     if state.profiles.get(name) is some(earlier) and earlier != profile {
       if earlier.client != profile.client {

@@ -3,6 +3,7 @@ import json { Json }
 import server/http { Request, Response }
 import server/verbs { Verbs }
 import ./callers { Developer, Helper }
+import ./idleness
 import ./pages { Page, Wanted }
 import ./processes { Event }
 import ./state { database, Pid, Process, State }
@@ -21,7 +22,9 @@ type Events = List<Event> where it.size <= 1000
 data Report is Json { events: Events }
 
 fn record(helper: Helper, request: Request, sent: Report) -> Response {
-  database.write(request, helper.caller, (state, _) => {
+  database.write(request, helper.caller, (state, tx) => {
+    // Reports are frequent, so this soon sees a clock set back.
+    idleness.end_lapsed(edit state, tx.now)
     for event in sent.events { processes.apply(edit state, event) }
     http.empty(204)
   })

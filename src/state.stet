@@ -13,7 +13,7 @@ fn is_name(text: Str) -> Bool {
 }
 
 // One set of a client's credentials, such as those for its staging servers.
-pub data Profile { client: Name, is_production: Bool }
+pub data Profile { client: Name, is_production: Bool, idle_time: Duration }
 
 pub type Pid = Int where 0 <= it <= 4_294_967_295
 
@@ -35,6 +35,8 @@ pub data Approval {
   reason: Text,
   approved_at: Moment,
   approved_in: Folder?,
+  used_at: Moment,  // when it was given, or last borrowed under
+  ends_at: Moment,
 }
 
 pub type State {
@@ -45,7 +47,8 @@ pub type State {
   pub processes: store.Table<Pid, Process> = store.Table(),
   pub last_serial: Serial = 0,
   // By the holder's process number and the profile's name.
-  pub approvals: store.Table<(Pid, Text), Approval> = store.Table(),
+  pub approvals: store.Table<(Pid, Text), Approval, store.InMemory, ApprovalIndexes> =
+    store.Table(),
   pub is_locked: Bool = false,  // the screen
 }
 
@@ -60,6 +63,12 @@ FolderIndexes is store.Indexes<Text, Name> {
     @look.add(paths.look_of(folder))
     @profile.add(profile)
   }
+}
+
+pub data ApprovalIndexes { ends: store.Due }
+
+ApprovalIndexes is store.Indexes<(Pid, Text), Approval> {
+  fn add_keys(edit self, _key: (Pid, Text), approval: Approval) { @ends.add(approval.ends_at) }
 }
 
 // Returns none unless this very folder is configured.

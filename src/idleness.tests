@@ -1,0 +1,101 @@
+import time
+import server/scenarios { kill, move_clock, start, stored_rows, wait }
+import ./scene {
+  approve, approved, ask, developer, id, lock_screen, outcome, report, run_in, starts,
+  unlock_screen, with_clients,
+}
+
+with scenarios
+
+fn with_approval(play: fn()) {
+  with_clients(() => {
+    _ = approve(id(1), "acme-dev")
+    play()
+  })
+}
+
+// Unlike `run_in`, this sends no report first, which would remove an approval that has lapsed.
+fn borrow() -> Text { outcome(ask(id(1), "/work/acme")) }
+
+test "an approval's last moment is just before its end" {
+  used_at = Moment.epoch()
+  approval = Approval {
+    holder: 1,
+    is_inheritable: true,
+    reason: "",
+    approved_at: used_at,
+    approved_in: none,
+    used_at,
+    ends_at: used_at + 1m,
+  }
+
+  expect [0ms, 59_999ms].all(after => is_in_time(approval, used_at + after))
+  expect [-1ms, 1m].all(after => not is_in_time(approval, used_at + after))
+}
+
+test "each loan puts the end off, and a refusal doesn't" {
+  with_approval(() => {
+    for _ in 0..3 {
+      move_clock(14m)
+      expect borrow() == "acme-dev secret"
+    }
+
+    move_clock(14m)
+    expect run_in("/work/acme", "npm") == "unknown_credential"
+    move_clock(1m)
+    expect approved() == []
+    expect borrow() == "approval_needed"
+  })
+}
+
+test "the status says when an approval ends, by its profile's idle time" {
+  with_clients(() => {
+    body = `{"client":"acme","production":false,"idle_seconds":60}`
+    expect developer().put("/profiles/acme-dev", body).int_at("idle_seconds") == 60
+    given = approve(id(1), "acme-dev")
+    ends_at = developer().get("/status").text_at("approvals.0.ends_at")
+    expect time.parse(ends_at) == time.parse(given.text_at("origin.at")).map(at => at + 1m)
+  })
+}
+
+test "a loan renews only the nearest approval that allows it" {
+  with_approval(() => {
+    report([starts(id(2), id(1))])
+    _ = approve(id(2), "acme-dev")
+    move_clock(10m)
+    expect outcome(ask(id(2), "/work/acme")) == "acme-dev secret"
+    move_clock(10m)
+    expect approved() == ["2 acme-dev"]
+  })
+}
+
+test "idle time goes on while the screen is locked or the service is down" {
+  with_approval(() => {
+    lock_screen()
+    move_clock(10m)
+    kill()
+    move_clock(10m)
+    start([])
+    unlock_screen()
+    expect borrow() == "approval_needed"
+  })
+}
+
+test "setting the clock back doesn't revive an approval" {
+  with_approval(() => {
+    wait(16m)
+    expect stored_rows("approvals").is_empty()
+    move_clock(-10m)
+    expect borrow() == "approval_needed"
+  })
+}
+
+test "setting the clock back doesn't lengthen an approval" {
+  with_approval(() => {
+    move_clock(-1h)
+    expect borrow() == "approval_needed"
+    report([starts(id(2))])
+    move_clock(61m)
+    expect borrow() == "approval_needed"
+  })
+}
