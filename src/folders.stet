@@ -14,12 +14,26 @@ pub data Match is Json { folder: Text, profile: Text }
 
 pub type Mismatch = unconfigured | spelled_differently
 
+// Whether `outer` is configured, has `folder` within it, and no nearer folder does both.
+pub spec fn is_nearest(state: State, folder: Folder, outer: Str) -> Bool {
+  state.folders.row(outer) is not none
+    and paths.is_within(Text(folder), outer)
+    and every other: Text {
+      if state.folders.row(other) is not none and paths.is_within(Text(folder), other) {
+        other.size <= outer.size
+      }
+    }
+}
+
 // Finds the nearest configured folder that's `folder` or has it inside.
 //
 // On some disks /work/Acme and /work/acme are one folder, and on others they're two. So this stops
 // at a folder that's only configured in another case. To go on would risk giving it the credentials
 // of the client whose folder is further out.
 pub fn nearest(state: State, folder: Folder) -> Match {
+  claim if succeeds { is_nearest(state, folder, result.folder) }
+  claim if succeeds { state.folders.row(result.folder) == result.profile }
+
   for path in paths.outward(Text(folder)) {
     if state.folders.get(path) is some(profile) { return Match { folder: path, profile } }
     if state.folders.count_by(it => it.look, paths.look_of(path)) > 0 {

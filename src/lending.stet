@@ -4,13 +4,17 @@ import ./idleness
 import ./paths { Folder }
 import ./processes { ProcessId }
 import ./secrets { Sealed }
-import ./state { Link, Name, Pid, State }
+import ./state { Link, Name, State }
 
 // `folder` is where the tool says that it is.
 pub data Ask { process: ProcessId, folder: Folder, credential: Name }
 
 // Only `decide` makes one. `holder` is the process whose approval allows it.
-pub type Grant { pub readonly profile: Text, pub readonly sealed: Sealed, pub readonly holder: Pid }
+pub type Grant {
+  pub readonly profile: Text,
+  pub readonly sealed: Sealed,
+  pub readonly holder: Link,
+}
 
 // A case that has a value names the folder's profile.
 pub type Refusal =
@@ -22,7 +26,57 @@ pub type Refusal =
   | unknown_credential(Text)
   | approval_needed(Text)
 
+// Whether an approval of `holder`'s lets `asker` borrow from this profile now.
+spec fn allows(state: State, holder: Link, asker: Link, profile: Str, now: Moment) -> Bool {
+  approval = state.approvals.row((holder.pid, profile)) else return false
+  approval.holder == holder.serial
+    and processes.descends(state, asker, holder)
+    and (holder == asker or approval.is_inheritable)
+    and approval.used_at <= now < approval.ends_at
+}
+
 pub fn decide(state: State, ask: Ask, now: Moment) -> Grant {
+  claim if state.is_locked { fails }
+
+  // The secret is the one by that name in the profile of the nearest configured folder.
+  claim if succeeds {
+    state.credentials.row((result.profile, ask.credential)) == result.sealed
+  }
+
+  claim if succeeds {
+    any outer: Text {
+      folders.is_nearest(state, ask.folder, outer) and state.folders.row(outer) == result.profile
+    }
+  }
+
+  // The process is the one that the helper reported, in that folder, and an approval covers it.
+  claim if succeeds {
+    state.processes.row(ask.process.pid) is some(asker)
+      and asker.started == ask.process.started
+      and asker.folder == ask.folder
+      and allows(
+        state,
+        result.holder,
+        Link { pid: ask.process.pid, serial: asker.serial },
+        result.profile,
+        now,
+      )
+  }
+
+  // A client's own folder never gets a secret from another client's profile.
+  claim if succeeds and state.client_of(Text(ask.folder)) is some(client) {
+    state.profiles.row(result.profile)?.client == client
+  }
+
+  // Nothing is lent under an approval that was given to an earlier process with the same number, or
+  // to one that started after the asker.
+  claim if succeeds {
+    state.approvals.row((result.holder.pid, result.profile)) is some(approval)
+      and state.processes.row(result.holder.pid)?.serial == approval.holder
+      and state.processes.row(ask.process.pid) is some(asker)
+      and approval.holder <= asker.serial
+  }
+
   if state.is_locked { fail Refusal.screen_locked }
   process = processes.find(state, ask.process) else fail Refusal.unknown_process
 
@@ -41,11 +95,16 @@ pub fn decide(state: State, ask: Ask, now: Moment) -> Grant {
     state.credentials.get((profile, ask.credential)) else fail Refusal.unknown_credential(profile)
   asker = Link { pid: ask.process.pid, serial: process.serial }
   holder = nearest_holder(state, asker, profile, now) else fail Refusal.approval_needed(profile)
-  Grant { profile, sealed, holder: holder.pid }
+  Grant { profile, sealed, holder }
 }
 
 // Returns the asker if it has an approval, or else its nearest ancestor with an inheritable one.
 fn nearest_holder(state: State, asker: Link, profile: Str, now: Moment) -> Link? {
+  claim if result is some(holder) { allows(state, holder, asker, profile, now) }
+  claim if result is none {
+    every holder: Link { not allows(state, holder, asker, profile, now) }
+  }
+
   for link in processes.lineage(state, asker) {
     approval = state.approvals.get((link.pid, profile)) else continue
     if not idleness.is_in_time(approval, now) { continue }

@@ -26,8 +26,8 @@ fn lend(tool: Tool, new: NewLoan) -> Response {
 
   (grant, approval) = database.change(tool.caller, (state, tx) => {
     grant = lending.decide(state, ask, tx.now)
-    used = idleness.renew(edit state, grant.holder, grant.profile, tx.now)
-    (grant, approvals.view(state, grant.holder, grant.profile, used))
+    used = idleness.renew(edit state, grant.holder.pid, grant.profile, tx.now)
+    (grant, approvals.view(state, grant.holder.pid, grant.profile, used))
   }) catch Refusal(refusal) {
     return refuse(refusal)
   }

@@ -35,10 +35,32 @@ pub fn normalize(path: Str) -> Folder? {
   Folder(normal)  // allow(slow-guard): it checks the result, once for each path that comes in.
 }
 
+// Whether `folder` is `outer`, or is somewhere inside it.
+pub spec fn is_within(folder: Str, outer: Str) -> Bool {
+  outer.ends_with("/") and folder.starts_with(outer)
+}
+
 // Returns the folder's own path, and then that of each folder it's inside, ending with the root.
 pub fn outward(folder: Str) -> List<Str> {
+  claim every path in result { is_within(folder, path) }
+  claim every path: Text {
+    if is_within(folder, path) { result.has(path) }
+  }
+
+  claim every i in 0..result.size, j in 0..i { result[i].size < result[j].size }
+
   var paths = List<Str>()
   for at in reverse 0..folder.size {
+    invariant every path: Text {
+      if is_within(folder, path) and path.size > at { paths.has(path) }
+    }
+
+    prove every path: Text {
+      if is_within(folder, path) and path.size == at + 1 {
+        folder[at] == '/' and path == folder[..at + 1]
+      }
+    }
+
     if folder[at] == '/' { paths.push(folder[..at + 1]) }
   }
 

@@ -32,10 +32,31 @@ pub fn follow(state: State, link: Link) -> Process? {
   if process.serial == link.serial { process } else { none }
 }
 
+// Whether `other` is this process or one of its ancestors, with every process between them, and
+// both ends, still running.
+pub spec fn descends(state: State, link: Link, other: Link) -> Bool {
+  claim if result {
+    state.processes.row(other.pid)?.serial == other.serial and other.serial <= link.serial
+  }
+
+  decreases link.serial
+
+  process = state.processes.row(link.pid) else return false
+  process.serial == link.serial
+    and (link == other or (process.parent is some(parent) and descends(state, parent, other)))
+}
+
 // Returns a process and then its ancestors, nearest first, up to the first that's gone.
 pub fn lineage(state: State, first: Link) -> List<Link> {
+  claim every other: Link { result.has(other) == descends(state, first, other) }
+
   var links = List<Link>(), next: Link? = first
   while next is some(link) and follow(state, link) is some(process) {
+    invariant every other: Link {
+      descends(state, first, other)
+        == (links.has(other) or (next is some(rest) and descends(state, rest, other)))
+    }
+
     links.push(link)
     next = process.parent
   }
