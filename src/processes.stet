@@ -81,6 +81,10 @@ fn folder_of(path: Text?) -> paths.Folder? { paths.normalize(try path) }
 // Every start is a new process, even if the exit of the last one with its number was never
 // reported, and even if the two have the same start time.
 fn add(edit state: State, start: Start) {
+  claim every profile: Text { state.approvals.row((start.process.pid, profile)) is none }
+  claim state.processes.row(start.process.pid) is some(process)
+    and process.serial > (old state).last_serial
+
   remove(edit state, start.process.pid)
   parent = if start.parent is some(id) { link_to(state, id) } else { none }
   state.last_serial += 1

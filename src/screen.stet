@@ -3,11 +3,22 @@ import server/http { Request, Response }
 import server/verbs { Verbs }
 import ./approvals
 import ./callers { Helper }
-import ./state { database, State }
+import ./state { database, Pid, State }
 
 // An unlock ends production approvals too. It shows that there was a lock, whose own report may
 // have been lost.
 pub fn set_locked(edit state: State, is_locked: Bool) {
+  claim state.is_locked == is_locked
+
+  // Production approvals end. The others stay as they were, and none comes back.
+  claim every pid: Pid, profile: Text {
+    if (old state).profiles.row(profile)?.is_production == true {
+      state.approvals.row((pid, profile)) is none
+    } else {
+      state.approvals.row((pid, profile)) == (old state).approvals.row((pid, profile))
+    }
+  }
+
   approvals.end_production(edit state)
   state.is_locked = is_locked
 }

@@ -130,5 +130,19 @@ pub State is saved_state.Stored {
     kept_none_while_locked =
       tx.keeps_rule("no approval is given or renewed while the screen is locked", none_while_locked)
     proved require kept_none_while_locked
+
+    production_ends = before.is_locked == is_locked
+      or approvals.all().keys().all(key => profiles.get(key.1)?.is_production != true)
+
+    kept_production_ends = tx.keeps_rule("no production approval outlasts a lock", production_ends)
+    proved require kept_production_ends
+
+    // So neither an unlock nor a loan can bring back one that has ended.
+    by_developer = tx.user_id == "developer"
+      or approvals.all_changes(before.approvals, (_, old_approval, new_approval) => {
+        old_approval is not none or new_approval is none
+      })
+
+    tx.guard_rule("only the developer gives an approval", by_developer)
   }
 }
