@@ -1,0 +1,103 @@
+#!/usr/bin/env python3
+"""Runs the built program on the largest inputs that it takes, and across a kill."""
+import http.client, json, os, secrets, subprocess, time
+
+port = int(os.environ["PORT"])
+tokens = {name: secrets.token_hex(16) for name in ("developer", "helper", "tool")}
+env = dict(
+    os.environ,
+    TOKENS=",".join(f"{name}:{token}" for name, token in tokens.items()),
+    SECRETS_KEY=secrets.token_hex(32),
+)
+slowest = {}
+
+
+def start():
+    server = subprocess.Popen(
+        [os.environ["PROGRAM"]], env=env, stdout=subprocess.PIPE, stderr=open("log", "a")
+    )
+    assert server.stdout.readline().startswith(b"ready"), open("log").read()
+    return server
+
+
+def call(caller, route, body=None, status=200):
+    method, path = route.split(" ")
+    headers = {"authorization": f"Bearer {tokens[caller]}", "content-type": "application/json"}
+    sent = None if body is None else json.dumps(body, ensure_ascii=False).encode()
+    connection = http.client.HTTPConnection("127.0.0.1", port, timeout=60)
+    began = time.monotonic()
+    connection.request(method, path, sent, headers)
+    reply = connection.getresponse()
+    text = reply.read()
+    connection.close()
+    slowest[route] = max(slowest.get(route, 0), time.monotonic() - began)
+    assert reply.status == status, (route, reply.status, text[:300])
+    return json.loads(text) if text else None
+
+
+def process(pid):
+    return {"pid": pid, "started": pid * 7}
+
+
+def start_chain(pids, folder):
+    events = [
+        {"type": "start", "process": process(pid), "parent": process(pid - 1), "folder": folder}
+        for pid in pids
+    ]
+    call("helper", "POST /processes/events", {"events": events}, 204)
+
+
+def approve(pid, profile, status=201):
+    body = {"process": process(pid), "profile": profile, "inheritable": True, "reason": "r" * 1000}
+    call("developer", "POST /approvals", body, status)
+
+
+def borrow(pid, folder, status=200):
+    body = {"process": process(pid), "folder": folder, "credential": "aws"}
+    return call("tool", "POST /loans", body, status)
+
+
+secret = "\x01" * 32_768  # Each of these bytes takes six in JSON.
+deepest = "/work" + "/É" * 1363  # 4,095 bytes, once it has its last slash
+depth = 100_000
+
+short_key = subprocess.run([os.environ["PROGRAM"]], env=dict(env, SECRETS_KEY="short"), timeout=60)
+assert short_key.returncode == 2
+
+server = start()
+try:
+    for profile in ("dev", "prod"):
+        body = {"client": "acme", "production": profile == "prod"}
+        call("developer", f"PUT /profiles/{profile}", body)
+        call("developer", f"PUT /profiles/{profile}/credentials/aws", {"secret": secret}, 204)
+    call("developer", "POST /folders", {"folder": "/work", "profile": "dev"})
+
+    # One chain of processes, whose last thousand are in the deepest folder.
+    for first in range(1, depth, 1000):
+        start_chain(range(first, first + 1000), deepest if first > depth - 1000 else "/work")
+
+    approve(1, "dev")
+    for pid in range(depth - 998, depth + 1):
+        approve(pid, "prod")
+    approve(2, "prod", 409)
+    assert len(call("developer", "GET /status")["approvals"]) == 1000
+    assert len(call("developer", "GET /processes?limit=1000")["items"]) == 1000
+    assert borrow(depth, deepest)["secret"] == secret
+
+    call("helper", "POST /screen/lock", status=204)
+    server.kill()
+    server.wait()
+    server = start()
+    assert borrow(depth, deepest, 409)["error"] == "screen_locked"
+    call("helper", "POST /screen/unlock", status=204)
+    assert [each["profile"] for each in call("developer", "GET /status")["approvals"]] == ["dev"]
+    assert borrow(depth, deepest)["secret"] == secret
+
+    call("helper", "DELETE /processes", status=204)
+    assert borrow(depth, deepest, 409)["error"] == "unknown_process"
+finally:
+    server.kill()
+    server.wait()
+
+for route, seconds in slowest.items():
+    print(f"{seconds * 1000:6.0f} ms  {route}")
