@@ -31,6 +31,9 @@ fn add_routes(edit router: http.Router<Text>) {
 
 const host = "127.0.0.1"
 
+// A caller may have 100,000 keys at once, which a busy helper would use up in the usual day.
+const store_options = saved_state.Options { idempotency_key_ttl: 10m }
+
 fn main() {
   system.private_file_modes()  // so that this machine's other users can't read what it saves
   port = settings.port("PORT") else 8080
@@ -40,7 +43,7 @@ fn main() {
 
   // Check the settings first, since opening the data may upgrade it, and that can't be undone.
   http_config.validate(host)
-  with saved_state.Store = database.open() {
+  with saved_state.Store = database.open(store_options) {
     // The screen may have been locked while nobody could tell us.
     database.change(rules.no_caller(), (state, tx) => {
       tx.allow_when_full()

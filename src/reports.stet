@@ -30,11 +30,12 @@ fn record(helper: Helper, request: Request, sent: Report) -> Response {
   })
 }
 
-// The helper calls this when it starts, and whenever it may have missed an event.
-fn reset(helper: Helper, request: Request) -> Response {
-  database.write(request, helper.caller, (state, _) => {
+// The helper calls this when it starts, and whenever it may have missed an event. It ignores
+// idempotency keys, which a helper that has just restarted may well be using again.
+fn reset(helper: Helper) {
+  database.change(helper.caller, (state, tx) => {
+    tx.allow_when_full()
     processes.forget_all(edit state)
-    http.empty(204)
   })
 }
 

@@ -23,10 +23,13 @@ test "a process that moves to an unreadable folder doesn't keep its last one" {
   })
 }
 
-test "a reset forgets every process" {
+test "a reset forgets every process, even if it repeats an earlier one's key" {
   with_server(() => {
-    report([starts(id(1)), starts(id(2))])
-    expect client("helper").delete("/processes").status() == 204
-    expect developer().get("/processes").int_at("items.size") == 0
+    for _ in 0..2 {
+      report([starts(id(1)), starts(id(2))])
+      expect client("helper").with_header("idempotency-key", "1").delete("/processes").status()
+        == 204
+      expect developer().get("/processes").int_at("items.size") == 0
+    }
   })
 }
