@@ -15,3 +15,20 @@
 5. Nothing is lent while the screen is locked. Production approvals end at the lock, and don't return on unlock.
 6. An approval that has gone idle is over.
 7. A secret leaves only in a loan. It's never in a list, in the log or readable on disk.
+
+## Other rules that a user would notice
+- Ancestry runs only through running processes. When one exits, those below it stop inheriting from those above it.
+- Every reported start is a new process, even if it repeats a number and a start time.
+- An event about a process that isn't running is ignored. A start whose parent isn't running has no ancestors.
+- A process whose reported folder is missing, relative or too long has no folder, and can borrow nothing.
+- An approval covers all of one profile's credentials, and may be given wherever its holder is. It only works in that profile's folders.
+- Approving the same process and profile again replaces the earlier approval.
+- A loan uses the nearest approval that allows it, and restarts the idle time of that one alone. A refusal restarts nothing.
+- Idle time goes on while the screen is locked, the laptop sleeps or the service is down.
+- If the clock is set back, by over a minute, to before an approval's last use, the approval is refused, and the helper's next report of events ends it.
+- Production approvals also end at an unlock and when the service restarts, since a lock may have been missed. Other approvals outlast a restart.
+- The screen counts as unlocked until the helper first says otherwise.
+- Changing a profile's `production` or `idle_seconds`, or removing it, ends its approvals.
+- A profile can't be removed while a folder uses it. Once a folder is removed, the next one out decides for it.
+- An idempotency key lasts ten minutes. A loan, a lock and a reset ignore it, and run every time.
+- A name is 1 to 100 ASCII letters, digits, dashes or underscores. A secret is 1 to 32,768 bytes of text, a reason up to 1,000, and a normalized path up to 4,096, with its last slash. An idle time is a second to a year. There may be 1,000 approvals at once.

@@ -1,3 +1,87 @@
 # Laptop credential broker
 
-A local HTTP service that lends credentials to terminal sessions, by project folder and process ancestry.
+A local HTTP service that lends credentials to terminal sessions. The nearest configured folder chooses a client's profile, and a tool gets a secret from it only if you've approved that profile for the tool's process or one of its ancestors. Approvals end on idleness, and production ones at screen lock. [NOTES.md](NOTES.md) has the rules and the open questions.
+
+It relies on a trusted helper to report processes and the screen. The helper isn't part of this project.
+
+## Running it
+
+    stet build
+    DEVELOPER=$(openssl rand -hex 16) HELPER=$(openssl rand -hex 16) TOOL=$(openssl rand -hex 16)
+    KEY=$(openssl rand -hex 32)
+    TOKENS="developer:$DEVELOPER,helper:$HELPER,tool:$TOOL" SECRETS_KEY=$KEY tmp/main &
+
+It listens on 127.0.0.1 alone, at `PORT` (8080), and saves its data in the folder `DATA` (data). Keep `SECRETS_KEY`, since the stored secrets can't be read without it. Keep the developer's and the helper's tokens out of your terminals' environment, or any tool there could approve itself.
+
+Once it prints `ready`, this sets up a client, plays the helper by hand, and borrows a credential:
+
+    call() { curl -s -w '\n' -H "authorization: Bearer $1" -X "$2" "127.0.0.1:8080$3" ${4:+--json} ${4:+"$4"}; }
+    call $DEVELOPER PUT /profiles/acme-prod '{"client":"acme","production":true,"idle_seconds":300}'
+    call $DEVELOPER PUT /profiles/acme-prod/credentials/aws '{"secret":"AKIA-EXAMPLE"}'
+    call $DEVELOPER POST /folders '{"folder":"/work/acme","profile":"acme-prod"}'
+
+    call $HELPER POST /processes/events '{"events":[
+      {"type":"start","process":{"pid":40,"started":100},"folder":"/work/acme","program":"zsh"},
+      {"type":"start","process":{"pid":41,"started":105},"parent":{"pid":40,"started":100},"folder":"/work/acme/api"}]}'
+
+    ASK='{"process":{"pid":41,"started":105},"folder":"/work/acme/api","credential":"aws"}'
+    call $TOOL POST /loans "$ASK"    # approval_needed
+    call $DEVELOPER POST /approvals '{"process":{"pid":40,"started":100},"profile":"acme-prod","inheritable":true,"reason":"hotfix"}'
+    call $TOOL POST /loans "$ASK"    # the secret
+    call $DEVELOPER GET /status      # what's unlocked, its origin, and when it ends
+
+    call $HELPER POST /screen/lock
+    call $HELPER POST /screen/unlock
+    call $TOOL POST /loans "$ASK"    # approval_needed again
+
+## Routes
+
+| Caller | Route | Body, or what it does |
+|-|-|-|
+| tool | `POST /loans` | `process`, `folder`, `credential`. Returns `secret` and `approval` |
+| developer | `GET /status` | Whether the screen is locked, and each approval's `unlocked`, `origin` and `ends_at` |
+| | `POST /approvals` | `process`, `profile`, `inheritable`, and optionally `reason` |
+| | `DELETE /approvals/:pid/:profile`, `DELETE /approvals` | Revokes one, or all |
+| | `PUT /profiles/:name` | `client`, `production`, and optionally `idle_seconds` (900) |
+| | `PUT /profiles/:profile/credentials/:name` | `secret` |
+| | `POST /folders` | `folder`, `profile` |
+| | `DELETE /profiles/:name`, `/profiles/:profile/credentials/:name`, `/folders?folder=PATH` | Removes it |
+| | `GET /profiles`, `/profiles/:profile/credentials`, `/folders`, `/processes` | A page of `items`. Pass its `next` as `?from=` for more |
+| helper | `POST /processes/events` | Up to 1,000 `events`, each with a `type` and a `process`: `start` (with `parent`, `folder`, `program`), `move` (with `folder`) or `exit` |
+| | `DELETE /processes` | Forgets every process, and so every approval |
+| | `POST /screen/lock`, `POST /screen/unlock` | Reports that event |
+| anyone | `GET /healthz` | |
+
+A process is its `pid` and its start time, `started`. That's an integer in any unit that the helper and the tools share, such as field 22 of Linux's /proc/PID/stat.
+
+An error has a code in `error`, and a `message`. A loan is refused with the first of these that applies:
+
+| Status | `error` | Meaning |
+|-|-|-|
+| 409 | `screen_locked` | The screen is locked |
+| 409 | `unknown_process`, `folder_mismatch` | The helper hasn't reported that process, or not in that folder. It may be a moment behind, so try again |
+| 404 | `no_profile` | No configured folder has that one inside it |
+| 409 | `folder_spelling` | The nearest folder is only configured in another case, or with its accents encoded differently |
+| 404 | `unknown_credential` | The folder's `profile` has none by that name |
+| 403 | `approval_needed` | Approve that `profile` for the process or an ancestor |
+
+**A helper** sends its reports in order, parents before children, and waits for each reply. It retries with the same `idempotency-key` header, and never uses a key for two reports. When it starts, or may have missed an event, it calls `DELETE /processes` and then reports every running process and the screen.
+
+**Symbolic links aren't followed,** since the service never looks at your folders. Configure, report and ask with real paths, as `pwd -P` prints them.
+
+## What's proved, and what's tested
+
+Proved of the function that decides a loan, for any stored data and any request:
+- It grants nothing while the screen is locked.
+- A secret that it grants is the one by that name in the profile of the nearest configured folder to where the helper saw the process.
+- It grants only under an approval for that profile that hasn't reached its end time, and that's held by the process itself, or is inheritable and held by a running ancestor.
+- It never uses an approval that was given to an earlier process with the same number.
+
+Proved of every change to the stored data, assuming that the store's library works as documented:
+- A process that leaves the stored tree, or is replaced by another with its number, leaves no approvals behind.
+- A change that locks or unlocks the screen leaves no production approval, and no approval is given or renewed while it's locked.
+- A profile or a configured folder doesn't move to another client without first being removed, and a removed profile leaves no credentials or folders behind.
+
+Checked as it runs: each folder path is in normal form, and only the developer's token can create an approval.
+
+Only tested: that normalizing gives the right folder, that the process tree matches the helper's reports, that a loan which should be granted is, that the reply has the secret that was granted, how end times are set, who may call each route, that secrets stay out of lists, the log and the disk, and what survives a crash. One test compares the service with a plain model on generated histories, and test/largest.py runs the built program on a chain of 100,000 processes.
