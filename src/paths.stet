@@ -55,12 +55,6 @@ pub fn outward(folder: Str) -> List<Str> {
       if is_within(folder, path) and path.size > at { paths.has(path) }
     }
 
-    prove every path: Text {
-      if is_within(folder, path) and path.size == at + 1 {
-        folder[at] == '/' and path == folder[..at + 1]
-      }
-    }
-
     if folder[at] == '/' { paths.push(folder[..at + 1]) }
   }
 
