@@ -9,3 +9,5 @@ limits src/main.stet
   // A secret is decrypted only for a loan.
   only src/loans may use src/secrets.open
   only src/secrets may use Keys.get
+  // No change is let off the proofs of the store's rules.
+  nobody may use saved_state.Tx.skip_proof

@@ -55,6 +55,15 @@ pub fn end_for_process(edit state: State, pid: Pid) {
 }
 
 pub fn end_for_profile(edit state: State, profile: Str) {
+  // That profile's approvals end, and the others stay as they were.
+  claim every key: (Pid, Text) {
+    if key.1 == profile {
+      state.approvals.row(key) is none
+    } else {
+      state.approvals.row(key) == (old state).approvals.row(key)
+    }
+  }
+
   for key in state.approvals.all().keys() {
     if key.1 == profile { state.approvals.remove(key) }
   }

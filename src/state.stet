@@ -137,6 +137,16 @@ pub State is saved_state.Stored {
     kept_production_ends = tx.keeps_rule("no production approval outlasts a lock", production_ends)
     proved require kept_production_ends
 
+    // A lock goes by what a profile is now, so a production approval mustn't stay on once its
+    // profile has been made an ordinary one.
+    ends_with_profile = profiles.all_changes(before.profiles, (name, old_profile, _) => {
+      old_profile is none or approvals.all().keys().all(key => key.1 != name)
+    })
+
+    kept_ends_with_profile =
+      tx.keeps_rule("an approval ends when its profile is changed or removed", ends_with_profile)
+    proved require kept_ends_with_profile
+
     // So neither an unlock nor a loan can bring back one that has ended.
     by_developer = tx.user_id == "developer"
       or approvals.all_changes(before.approvals, (_, old_approval, new_approval) => {

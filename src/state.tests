@@ -60,6 +60,25 @@ test "a lock can't be got round" {
   }).contains("while the screen is locked")
 }
 
+test "a production approval can't be kept by changing its profile" {
+  ordinary = Profile { ..production("acme"), is_production: false }
+  expect broken_by(state => state.profiles.put("acme", ordinary)).contains("its profile is changed")
+  expect broken_by(state => {
+    state.profiles.put("acme", ordinary)
+    state.is_locked = true
+  }).contains("its profile is changed")
+
+  expect broken_by(state => {
+    state.folders.clear()
+    state.profiles.remove("acme")
+  }).contains("its profile is changed or removed")
+
+  expect broken_by(state => {
+    state.approvals.clear()
+    state.profiles.put("acme", ordinary)
+  }) == ""
+}
+
 test "only the developer gives an approval" {
   caller = each("helper", "tool", "")
   expect broken_by(state => state.approvals.put((1, "globex"), approval), caller)
