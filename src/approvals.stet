@@ -23,6 +23,25 @@ pub data NewApproval is Json {
 
 // This replaces the approval that the process already has for that profile, if there is one.
 pub fn give(edit state: State, new: NewApproval, now: Moment) -> Approval {
+  // It's only refused at a lock, for a profile or a process that isn't there, or at the limit.
+  claim succeeds
+    == (not (old state).is_locked
+      and (old state).profiles.row(new.profile) is not none
+      and (old state).processes.row(new.process.pid)?.started == new.process.started
+      and ((old state).approvals.size() < 1000
+        or (old state).approvals.row((new.process.pid, new.profile)) is not none))
+
+  // What's stored is what the developer asked for, and no other approval changes.
+  claim if succeeds {
+    state.approvals.row((new.process.pid, new.profile)) == result
+      and result.is_inheritable == new.inheritable
+      and result.reason == new.reason
+      and state.processes.row(new.process.pid) is some(holder)
+      and result.holder == holder.serial
+      and result.approved_in == holder.folder
+      and state.approvals.differs_only_at((old state).approvals, (new.process.pid, new.profile))
+  }
+
   if state.is_locked {
     fail error.conflict("The screen is locked.", code: "screen_locked")
   }
@@ -133,6 +152,7 @@ fn status(_: Developer, request: Request) -> Status {
 
 fn add(developer: Developer, request: Request, new: NewApproval) -> Response {
   database.write(request, developer.caller, (state, tx) => {
+    callers.confirm(tx, "developer")
     approval = give(edit state, new, tx.now)
     Created(view(state, new.process.pid, new.profile, approval)).respond()
   })

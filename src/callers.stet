@@ -1,6 +1,7 @@
 // Who may call a route. A caller is known by the name that its token has in the setting TOKENS.
 import error
 import server/http { SignedIn }
+import server/saved_state { Tx }
 import server/verbs { NoDatabase }
 
 // The person at the laptop, who sets things up and gives approvals.
@@ -34,4 +35,10 @@ pub Tool is verbs.Caller<Text> {
     if by.id != "tool" { fail error.forbidden("This needs the tools' token.") }
     Tool { caller: by }
   }
+}
+
+// The proofs of `State.rules` can't see which caller a route admitted. So a change that only one
+// caller may make begins with this, and they then show that no other change does the same.
+pub fn confirm(tx: Tx, name: Str) {
+  if tx.user_id != name { panic("the route admits no other caller") }
 }

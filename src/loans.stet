@@ -25,6 +25,7 @@ fn lend(tool: Tool, new: NewLoan) -> Response {
   }
 
   (grant, approval) = database.change(tool.caller, (state, tx) => {
+    callers.confirm(tx, "tool")
     grant = lending.decide(state, ask, tx.now)
     used = idleness.renew(edit state, grant.holder.pid, grant.profile, tx.now)
     (grant, approvals.view(state, grant.holder.pid, grant.profile, used))

@@ -147,12 +147,55 @@ pub State is saved_state.Stored {
       tx.keeps_rule("an approval ends when its profile is changed or removed", ends_with_profile)
     proved require kept_ends_with_profile
 
-    // So neither an unlock nor a loan can bring back one that has ended.
-    by_developer = tx.user_id == "developer"
-      or approvals.all_changes(before.approvals, (_, old_approval, new_approval) => {
-        old_approval is not none or new_approval is none
-      })
+    // So neither an unlock nor a loan can bring back one that was removed, or make one inheritable.
+    by_developer = approvals.all_changes(before.approvals, (_, old_approval, new_approval) => {
+      approval = new_approval else return true
+      is_given(approval, tx) or (old_approval is some(was) and has_same_terms(was, approval))
+    })
 
-    tx.guard_rule("only the developer gives an approval", by_developer)
+    kept_by_developer =
+      tx.keeps_rule("only the developer gives an approval or sets its terms", by_developer)
+    proved require kept_by_developer
+
+    // This doesn't call `idleness.is_in_time`, or a mistake there would change the rule too.
+    renewed_in_time = approvals.all_changes(before.approvals, (_, old_approval, new_approval) => {
+      approval = new_approval else return true
+      is_given(approval, tx)
+        or (tx.user_id == "tool"
+          and old_approval is some(was)
+          and was.used_at <= tx.now < was.ends_at)
+    })
+
+    kept_renewed_in_time =
+      tx.keeps_rule("only a tool renews an approval, and only before it ends", renewed_in_time)
+    proved require kept_renewed_in_time
+
+    ends_when_idle = approvals.all_changes(before.approvals, (key, _, new_approval) => {
+      approval = new_approval else return true
+      profile = profiles.get(key.1) else return false
+      approval.used_at == tx.now and approval.ends_at == tx.now + profile.idle_time
+    })
+
+    kept_ends_when_idle =
+      tx.keeps_rule("an approval ends one idle time after its last use", ends_when_idle)
+    proved require kept_ends_when_idle
+
+    holder_runs = approvals.all_changes(before.approvals, (key, _, new_approval) => {
+      approval = new_approval else return true
+      processes.get(key.0)?.serial == approval.holder
+    })
+
+    kept_holder_runs = tx.keeps_rule("an approval is for a running process", holder_runs)
+    proved require kept_holder_runs
   }
+}
+
+// Whether the developer gives this approval in this very change.
+fn is_given(approval: Approval, tx: Tx) -> Bool {
+  tx.user_id == "developer" and approval.approved_at == tx.now
+}
+
+// Whether the two differ only in when they were last used, and when they end.
+fn has_same_terms(was: Approval, approval: Approval) -> Bool {
+  approval == Approval { ..was, used_at: approval.used_at, ends_at: approval.ends_at }
 }

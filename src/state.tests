@@ -5,7 +5,7 @@ const shell = Process { serial: 1, started: 1, parent: none, folder: none, progr
 
 const approval = Approval {
   holder: 1,
-  is_inheritable: true,
+  is_inheritable: false,
   reason: "",
   approved_at: Moment.epoch(),
   approved_in: none,
@@ -16,7 +16,7 @@ const approval = Approval {
 fn production(client: Name) -> Profile { Profile { client, is_production: true, idle_time: 15m } }
 
 // Returns the name of the rule that this caller's change would break, or "" if there's none.
-fn broken_by(change: fn(edit State), caller: Str = "developer") -> Text {
+fn broken_by(change: fn(edit State), caller: Str = "developer", at: Duration = 0s) -> Text {
   var before = State { last_serial: 1 }
   for client in ["acme", "globex"] { before.profiles.put(client, production(client)) }
   before.folders.put("/acme/", "acme")
@@ -24,7 +24,7 @@ fn broken_by(change: fn(edit State), caller: Str = "developer") -> Text {
   before.processes.put(1, shell)
   before.approvals.put((1, "acme"), approval)
 
-  var after = copy before, tx = saved_state.fake_tx(caller, Moment.epoch())
+  var after = copy before, tx = saved_state.fake_tx(caller, Moment.epoch() + at)
   change(edit after)
   saved_state.run_rules(before, after, edit tx)
   if tx.broken_rule is some(broken) { "{broken}" } else { "" }
@@ -83,4 +83,65 @@ test "only the developer gives an approval" {
   caller = each("helper", "tool", "")
   expect broken_by(state => state.approvals.put((1, "globex"), approval), caller)
     .contains("only the developer")
+}
+
+// The approval as a loan at this time would leave it.
+fn renewed(at: Duration) -> Approval {
+  Approval { ..approval, used_at: Moment.epoch() + at, ends_at: Moment.epoch() + at + 15m }
+}
+
+fn broken_by_saving(saved: Approval, caller: Str, at: Duration) -> Text {
+  broken_by(state => state.approvals.put((1, "acme"), saved), caller, at)
+}
+
+test "a renewal changes nothing but the times" {
+  fair = renewed(1m)
+  expect broken_by_saving(fair, "tool", 1m) == ""
+  changed = each(
+    Approval { ..fair, is_inheritable: true },
+    Approval { ..fair, holder: 2 },
+    Approval { ..fair, reason: "another" },
+    Approval { ..fair, approved_at: fair.used_at },
+    Approval { ..fair, approved_in: paths.normalize("/acme") },
+  )
+
+  expect broken_by_saving(changed, each("tool", "helper"), 1m).contains("sets its terms")
+}
+
+test "only a tool renews an approval, and not one that has ended" {
+  expect broken_by_saving(renewed(15m - 1ms), "tool", 15m - 1ms) == ""
+  for caller in ["developer", "helper", ""] {
+    expect broken_by_saving(renewed(1m), caller, 1m).contains("only a tool renews")
+  }
+
+  for at in [15m, -1ms] {
+    expect broken_by_saving(renewed(at), "tool", at).contains("only before it ends")
+  }
+}
+
+test "the developer can approve again after the end" {
+  again = Approval { ..renewed(1h), approved_at: Moment.epoch() + 1h, is_inheritable: true }
+  expect broken_by_saving(again, "developer", 1h) == ""
+}
+
+test "nobody sets an end but by the profile's idle time" {
+  (caller, fair) = each(
+    ("tool", renewed(1m)),
+    ("developer", Approval { ..renewed(1m), approved_at: Moment.epoch() + 1m }),
+  )
+  for wrong in [
+    Approval { ..fair, ends_at: fair.ends_at + 1ms },
+    Approval { ..fair, ends_at: fair.ends_at - 1ms },
+    Approval { ..fair, used_at: fair.used_at + 1h, ends_at: fair.ends_at + 1h },
+  ] {
+    expect broken_by_saving(wrong, caller, 1m).contains("one idle time")
+  }
+
+  expect broken_by(state => state.approvals.put((1, "nobody"), approval)).contains("one idle time")
+}
+
+test "an approval can't wait for a process that's yet to start" {
+  expect broken_by(state => state.approvals.put((2, "acme"), approval)).contains("running process")
+  expect broken_by_saving(Approval { ..approval, holder: 2 }, "developer", 0s)
+    .contains("running process")
 }
