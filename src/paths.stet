@@ -1,4 +1,6 @@
 // Folder paths, each in one spelling. Nothing here looks at the disk.
+part proofs/paths
+
 import unicode
 
 // An absolute path with no empty, "." or ".." part. It ends in a slash, so that comparing the
@@ -16,12 +18,36 @@ fn is_normal(path: Str) -> Bool {
     and not path.contains("/../")
 }
 
+// The names from the root down to where a walk ends, if it takes each of these steps in turn.
+pub spec fn walk(steps: [[u8]]) -> [[u8]] {
+  step = steps.last() else return []
+  names = walk(steps[..steps.size - 1])
+  if step == "" or step == "." { return names }
+  if step == ".." { names[..max(names.size - 1, 0)] } else { names + [step] }
+}
+
+// The folder that a path leads to, as a list of names.
+pub spec fn place_of(path: [u8]) -> [[u8]] { walk(path.parts('/')) }
+
+// The normal path of the folder with these names.
+pub spec fn written(names: [[u8]]) -> [u8] {
+  name = names.last() else return "/"
+  written(names[..names.size - 1]) + name + "/"
+}
+
 // Returns none for a path that's relative, too long, or has a NUL in it.
 pub fn normalize(path: Str) -> Folder? {
+  claim (result is not none)
+    == (path.starts_with("/") and not path.has(0) and written(place_of(path)).size <= 4096)
+  claim if result is some(folder) { Text(folder).bytes == written(place_of(path)) }
+
   if not path.starts_with("/") or path.has(0) { return none }
 
   var names = List<Str>()
+  spec steps = path.bytes.parts('/')
   for name in path.split('/') {
+    invariant names.map(it => it.bytes) == walk(steps[..steps.size - _rest.remaining().size])
+
     match name {
       "" | "." => {}
       ".." => _ = names.pop()  // The root is its own parent.
@@ -30,7 +56,12 @@ pub fn normalize(path: Str) -> Folder? {
   }
 
   var normal = "/"
-  for name in names { normal.add("{name}/") }
+  for at, name in names {
+    invariant normal.bytes == written(place_of(path)[..at])
+
+    normal.add("{name}/")
+  }
+
   if normal.size > max_path_bytes { return none }
   Folder(normal)  // allow(slow-guard): it checks the result, once for each path that comes in.
 }
