@@ -25,6 +25,22 @@ pub spec fn is_nearest(state: State, folder: Folder, outer: Str) -> Bool {
     }
 }
 
+// Whether a folder is configured under this path, or under one that has the same look.
+pub spec fn looks_configured(state: State, path: Str) -> Bool {
+  any configured: Text {
+    state.folders.row(configured) is not none and paths.look_of(configured) == paths.look_of(path)
+  }
+}
+
+// Whether `outer` is the nearest configured folder, and nothing nearer even looks like one.
+pub spec fn decides(state: State, folder: Folder, outer: Str) -> Bool {
+  is_nearest(state, folder, outer) and every path: Text {
+    if paths.is_within(Text(folder), path) and path.size > outer.size {
+      not looks_configured(state, path)
+    }
+  }
+}
+
 // Finds the nearest configured folder that's `folder` or has it inside.
 //
 // On some disks /work/Acme and /work/acme are one folder, and on others they're two. So this stops
@@ -34,14 +50,28 @@ pub fn nearest(state: State, folder: Folder) -> Match {
   claim if succeeds { is_nearest(state, folder, result.folder) }
   claim if succeeds { state.folders.row(result.folder) == result.profile }
 
+  // It never goes on past a folder that's configured in another spelling, and stops at no other.
+  claim if succeeds { decides(state, folder, result.folder) }
+  claim every outer: Text {
+    if decides(state, folder, outer) { succeeds and result.folder == outer }
+  }
+
+  claim (fails Mismatch.unconfigured) == every path: Text {
+    if paths.is_within(Text(folder), path) { not looks_configured(state, path) }
+  }
+
   for path in paths.outward(Text(folder)) {
     if state.folders.get(path) is some(profile) { return Match { folder: path, profile } }
-    if state.folders.count_by(it => it.look, paths.look_of(path)) > 0 {
-      fail Mismatch.spelled_differently
-    }
+    if has_look_of(state, path) { fail Mismatch.spelled_differently }
   }
 
   fail Mismatch.unconfigured
+}
+
+fn has_look_of(state: State, path: Str) -> Bool {
+  claim result == looks_configured(state, path)
+
+  state.folders.count_by(it => it.look, paths.look_of(path)) > 0
 }
 
 // Reads the field "folder" of a request.

@@ -23,6 +23,8 @@ test "the nearest configured folder decides" {
 
 test "a folder that's only configured in another spelling doesn't get the profile further out" {
   expect profile_for(each("/work/ACME/src", "/work/cafe\u{301}")) fails Mismatch.spelled_differently
+  expect profile_for(each("/work/acme/INFRA/prod", "/WORK/acme")) fails Mismatch.spelled_differently
+  expect profile_for("/work/acme/INFRA") == "acme-dev"
   expect profile_for("/work/Twin") == "upper" and profile_for("/work/twin") == "lower"
 }
 

@@ -47,3 +47,23 @@ test "a path names the folder that a walk along it ends in" (moves: Moves) {
 test "normalizing twice changes nothing" (text: Str) {
   if spelled("/{text}") is some(once) { expect spelled(once) == once }
 }
+
+// The claims about other spellings take `look_of` on trust.
+test "paths that a disk may take for one folder have the same look" {
+  (one, other) = each(
+    ("/Work/ACME/", "/work/acme/"),
+    ("/CAFÉ/", "/cafe\u{301}/"),
+    ("/\u{1ead}/", "/a\u{302}\u{323}/"),
+    ("/\u{d55c}/", "/\u{1112}\u{1161}\u{11ab}/"),
+    ("/\u{212a}/", "/k/"),
+    ("/ΟΔΟΣ/", "/οδος/"),
+    ("/οδοσ/", "/οδος/"),
+    ("/STRASSE/", "/straße/"),
+  )
+
+  expect look_of(one) == look_of(other)
+}
+
+test "other paths have other looks" {
+  expect look_of(each("/cafe/", "/café /", "/ café/", "/ca/fé/")) != look_of("/café/")
+}
