@@ -64,9 +64,78 @@ pub fn lineage(state: State, first: Link) -> List<Link> {
   links
 }
 
+// Whether the stored process with this number is this very one.
+spec fn is_running(state: State, id: ProcessId) -> Bool {
+  state.processes.row(id.pid)?.started == id.started
+}
+
+// Whether `folder` is the reported path in normal form, or none if that's missing or unreadable.
+spec fn is_at(folder: paths.Folder?, reported: Text?) -> Bool {
+  if reported is some(path) { folder == paths.normalize(path) } else { folder is none }
+}
+
+// Whether `parent` is the process that a start names, or none if that one wasn't running. A process
+// isn't the child of the one whose number it takes.
+spec fn is_parent(before: State, parent: Link?, start: Start) -> Bool {
+  if start.parent is some(id) and id.pid != start.process.pid and is_running(before, id) {
+    parent is some(link)
+      and link.pid == id.pid
+      and link.serial == before.processes.row(id.pid)?.serial
+  } else {
+    parent is none
+  }
+}
+
+// The process that an event is about.
+spec fn subject(event: Event) -> ProcessId {
+  match event {
+    :start(start) => start.process
+    :move(move) => move.process
+    :exit(exit) => exit.process
+  }
+}
+
 // No event is refused, since that would lose the others that came with it. One about a process that
 // isn't running changes nothing, and a folder that can't be read leaves its process with none.
 pub fn apply(edit state: State, event: Event) {
+  spec pid = subject(event).pid
+  spec was_running = is_running(old state, subject(event))
+
+  // A start is stored as it was reported.
+  claim if event is :start(start) {
+    state.processes.row(pid) is some(process)
+      and process.started == start.process.started
+      and process.program == start.program
+      and is_at(process.folder, start.folder)
+      and is_parent(old state, process.parent, start)
+  }
+
+  // A move changes the folder and nothing else, and an exit removes the process.
+  claim if event is :move(move) and was_running {
+    state.processes.row(pid) is some(process)
+      and is_at(process.folder, move.folder)
+      and (old state).processes.row(pid) is some(was)
+      and process == Process { ..was, folder: process.folder }
+  }
+
+  claim if event is :exit(_) and was_running { state.processes.row(pid) is none }
+
+  // No other process changes, even one that has the same number.
+  claim every other: Pid {
+    if other != pid or not (was_running or event is :start(_)) {
+      state.processes.row(other) == (old state).processes.row(other)
+    }
+  }
+
+  // Approvals end with the process that exits or loses its number, and the others are left alone.
+  claim every key: (Pid, Text) {
+    if key.0 == pid and (event is :start(_) or (event is :exit(_) and was_running)) {
+      state.approvals.row(key) is none
+    } else {
+      state.approvals.row(key) == (old state).approvals.row(key)
+    }
+  }
+
   match event {
     :start(start) => add(edit state, start)
     :move(move) => if find(state, move.process) is some(process) {

@@ -23,6 +23,8 @@ data Report is Json { events: Events }
 
 fn record(helper: Helper, request: Request, sent: Report) -> Response {
   database.write(request, helper.caller, (state, tx) => {
+    callers.confirm(tx, "helper")
+
     // Reports are frequent, so this soon sees a clock set back.
     idleness.end_lapsed(edit state, tx.now)
     for event in sent.events { processes.apply(edit state, event) }
@@ -34,6 +36,7 @@ fn record(helper: Helper, request: Request, sent: Report) -> Response {
 // idempotency keys, which a helper that has just restarted may well be using again.
 fn reset(helper: Helper) {
   database.change(helper.caller, (state, tx) => {
+    callers.confirm(tx, "helper")
     tx.allow_when_full()
     processes.forget_all(edit state)
   })

@@ -33,6 +33,7 @@ pub fn add_routes(edit router: http.Router<Text>) {
 // This isn't a `database.write`, which would skip a lock whose idempotency key had been used.
 fn lock(helper: Helper) {
   database.change(helper.caller, (state, tx) => {
+    callers.confirm(tx, "helper")
     tx.allow_when_full()
     set_locked(edit state, true)
   })
@@ -40,6 +41,7 @@ fn lock(helper: Helper) {
 
 fn unlock(helper: Helper, request: Request) -> Response {
   database.write(request, helper.caller, (state, tx) => {
+    callers.confirm(tx, "helper")
     tx.allow_when_full()
     set_locked(edit state, false)
     http.empty(204)

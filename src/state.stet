@@ -115,6 +115,26 @@ pub State is saved_state.Stored {
     kept_new_serials = tx.keeps_rule("a serial number is never used again", new_serials)
     proved require kept_new_serials
 
+    // Or a process could be put under an approved one that it didn't come from.
+    same_origin = processes.all_changes(before.processes, (_, old_process, new_process) => {
+      process = new_process else return true
+      is_new = process.serial > before.last_serial
+      is_new
+        or (old_process is some(was)
+          and was.parent == process.parent
+          and was.started == process.started)
+    })
+
+    kept_same_origin = tx.keeps_rule("a process keeps its parent and its start time", same_origin)
+    proved require kept_same_origin
+
+    by_helper = tx.user_id == "helper"
+      or (before.is_locked == is_locked
+        and processes.all_changes(before.processes, (_, _, _) => false))
+
+    kept_by_helper = tx.keeps_rule("only the helper reports on processes and the screen", by_helper)
+    proved require kept_by_helper
+
     ends_with_process = processes.all_changes(before.processes, (pid, old_process, new_process) => {
       old_process is none
         or old_process?.serial == new_process?.serial
