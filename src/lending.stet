@@ -35,8 +35,51 @@ spec fn allows(state: State, holder: Link, asker: Link, profile: Str, now: Momen
     and approval.used_at <= now < approval.ends_at
 }
 
+// Whether the helper has reported the process that asks, in the folder that it says it's in.
+spec fn is_seen(state: State, ask: Ask) -> Bool {
+  state.processes.row(ask.process.pid) is some(asker)
+    and asker.started == ask.process.started
+    and asker.folder == ask.folder
+}
+
+// Whether an approval of `holder`'s covers the process that asks.
+spec fn covers(state: State, holder: Link, ask: Ask, profile: Str, now: Moment) -> Bool {
+  process = state.processes.row(ask.process.pid) else return false
+  allows(state, holder, Link { pid: ask.process.pid, serial: process.serial }, profile, now)
+}
+
 pub fn decide(state: State, ask: Ask, now: Moment) -> Grant {
   claim if state.is_locked { fails }
+
+  // A loan that should be granted is. Otherwise the refusal says what's missing.
+  claim every outer: Text {
+    if not state.is_locked
+        and is_seen(state, ask)
+        and folders.decides(state, ask.folder, outer)
+        and state.folders.row(outer) is some(profile) {
+      if state.credentials.row((profile, ask.credential)) is none {
+        fails Refusal.unknown_credential(named) and named == profile
+      } else if any holder: Link { covers(state, holder, ask, profile, now) } {
+        succeeds and result.profile == profile
+      } else {
+        fails Refusal.approval_needed(named) and named == profile
+      }
+    }
+  }
+
+  // Nothing is lent from further out than a folder that's configured in another spelling.
+  claim if succeeds {
+    any outer: Text {
+      folders.decides(state, ask.folder, outer) and state.folders.row(outer) == result.profile
+    }
+  }
+
+  // Of the approvals that cover it, it uses the nearest, whose holder is the youngest.
+  claim if succeeds {
+    every holder: Link {
+      if covers(state, holder, ask, result.profile, now) { holder.serial <= result.holder.serial }
+    }
+  }
 
   // The secret is the one by that name in the profile of the nearest configured folder.
   claim if succeeds {
@@ -101,6 +144,12 @@ pub fn decide(state: State, ask: Ask, now: Moment) -> Grant {
 // Returns the asker if it has an approval, or else its nearest ancestor with an inheritable one.
 fn nearest_holder(state: State, asker: Link, profile: Str, now: Moment) -> Link? {
   claim if result is some(holder) { allows(state, holder, asker, profile, now) }
+  claim if result is some(nearest) {
+    every holder: Link {
+      if allows(state, holder, asker, profile, now) { holder.serial <= nearest.serial }
+    }
+  }
+
   claim if result is none {
     every holder: Link { not allows(state, holder, asker, profile, now) }
   }

@@ -49,6 +49,7 @@ pub spec fn descends(state: State, link: Link, other: Link) -> Bool {
 // Returns a process and then its ancestors, nearest first, up to the first that's gone.
 pub fn lineage(state: State, first: Link) -> List<Link> {
   claim every other: Link { result.has(other) == descends(state, first, other) }
+  claim every i in 0..result.size, j in 0..i { result[i].serial < result[j].serial }
 
   var links = List<Link>(), next: Link? = first
   while next is some(link) and follow(state, link) is some(process) {
