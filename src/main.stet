@@ -17,6 +17,9 @@ import ./screen
 import ./secrets
 import ./state { database }
 
+// Nothing but a loan decrypts a secret.
+claim never uses secrets.open except [loans.lend]
+
 fn add_routes(edit router: http.Router<Text>) {
   profiles.add_routes(edit router)
   credentials.add_routes(edit router)
