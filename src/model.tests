@@ -1,0 +1,434 @@
+// Compares the service with a plain model, on generated histories. The model is written from
+// NOTES.md, and calls none of the service's code. It keeps every process that ever ran, and knows
+// each by its position in that list.
+import json
+import server/scenarios { Reply, kill, move_clock, start }
+import ./processes { Event, ProcessId }
+import ./scene {
+  add_folder, approve, ask, client, developer, exits, id, lock_screen, moves, outcome,
+  put_credential, report, starts, unlock_screen, with_server,
+}
+
+with scenarios
+
+table Place | path: Str {
+  src       | "/work/acme/src"
+  prod      | "/work//acme/prod/"
+  globex    | "/work/acme/../globex"
+  acme      | "/work/./acme"
+  shouted   | "/work/acme/PROD"
+  other     | "/work/acme-old"
+  work      | "/work"
+}
+
+fn Place.outer(self) -> Place? {
+  match self {
+    :src | :prod | :shouted => Place.acme
+    :globex | :acme | :other => Place.work
+    :work => none
+  }
+}
+
+type Which = dev | globex | prod
+type Owner = acme | globex
+type Credential = aws | npm
+
+// A rest takes ten minutes, and an approval goes idle during the last of its `rests`.
+type Rests = Int where 1 <= it <= 3
+data Terms { owner: Owner, is_production: Bool = false, rests: Rests = 2 }
+
+// Two start times are few enough that a number often comes back with the same one, which is the
+// hardest case for telling processes apart.
+type Number = Int where 1 <= it <= 4
+type Started = Int where 1 <= it <= 2
+
+// The latest process to have a number, or one with that number and the other start time.
+type Who = latest(Number) | impostor(Number)
+
+type Report = spawn(Number, Started, Who, Place) | quit(Who) | cd(Who, Place)
+type Reports = List<Report> where it.size <= 3
+
+type Action =
+  | tell(Reports)
+  | reset
+  | allow(Who, Which, Bool)
+  | revoke(Number, Which)
+  | revoke_all
+  | set_profile(Which, Terms)
+  | drop_profile(Which)
+  | set_folder(Place, Which)
+  | drop_folder(Place)
+  | set_secret(Which, Credential)
+  | drop_secret(Which, Credential)
+  | borrow(Who, Place, Credential)
+  | borrow_all
+  | lock
+  | unlock
+  | rest
+  | crash
+
+type Actions = List<Action> where it.size <= 24
+
+data Ran { id: ProcessId, parent: Int?, place: Place, is_running: Bool = true }
+data Allowed { holder: Int, profile: Which, is_inheritable: Bool, rests: Int = 0 }
+
+data Model {
+  profiles: Map<Which, Terms> = Map(),
+  folders: Map<Place, Which> = Map(),
+  secrets: Map<(Which, Credential), Text> = Map(),
+  secrets_set: Int = 0,
+  ran: List<Ran> = [],
+  allowed: List<Allowed> = [],
+  gone_idle: List<Allowed> = [],
+  is_locked: Bool = false,
+}
+
+fn Model.id_of(self, who: Who) -> ProcessId {
+  match who {
+    :latest(pid) => @ran.last_where(ran => ran.id.pid == pid)?.id else id(pid)
+    :impostor(pid) => id(pid, 3 - @id_of(:latest(pid)).started)
+  }
+}
+
+fn Model.running(self, process: ProcessId) -> Int? {
+  @ran.find_where(ran => ran.id == process and ran.is_running)
+}
+
+fn Model.quit(edit self, process: ProcessId) {
+  at = @running(process) else return
+  @ran[at].is_running = false
+  @allowed.retain(allowed => allowed.holder != at)
+}
+
+// Returns the event that tells the service the same.
+fn Model.hear(edit self, told: Report) -> Event {
+  match told {
+    :spawn(pid, started, who, place) => {
+      parent = @id_of(who)
+      @quit(@id_of(:latest(pid)))
+      @ran.push(Ran { id: id(pid, started), parent: @running(parent), place })
+      starts(id(pid, started), parent, place.path)
+    }
+    :quit(who) => {
+      @quit(@id_of(who))
+      exits(@id_of(who))
+    }
+    :cd(who, place) => {
+      if @running(@id_of(who)) is some(at) { @ran[at].place = place }
+      moves(@id_of(who), place.path)
+    }
+  }
+}
+
+fn Model.end_profile(edit self, which: Which) { @allowed.retain(it => it.profile != which) }
+
+fn Model.end_production(edit self) {
+  for which in Which.all {
+    if @profiles.get(which)?.is_production == true { @end_profile(which) }
+  }
+}
+
+// Each of these returns the code of the error that the service should give, or else "".
+
+fn Model.allow(edit self, process: ProcessId, profile: Which, is_inheritable: Bool) -> Text {
+  if @is_locked { return "screen_locked" }
+  if not @profiles.has(profile) { return "unknown_profile" }
+  holder = @running(process) else return "unknown_process"
+  _ = @revoke(holder, profile)
+  @allowed.push(Allowed { holder, profile, is_inheritable })
+  ""
+}
+
+fn Model.revoke(edit self, holder: Int?, profile: Which) -> Text {
+  at = @allowed.find_where(it => it.holder == holder and it.profile == profile)
+    else return "not_found"
+  @allowed.remove(at)
+  ""
+}
+
+fn Model.set_profile(edit self, which: Which, terms: Terms) -> Text {
+  earlier = @profiles.get(which) else terms
+  if earlier.owner != terms.owner { return "other_client" }
+  if earlier != terms { @end_profile(which) }
+  @profiles[which] = terms
+  ""
+}
+
+fn Model.drop_profile(edit self, which: Which) -> Text {
+  if not @profiles.has(which) { return "unknown_profile" }
+  if @folders.values().has(which) { return "in_use" }
+  @end_profile(which)
+  @secrets.retain((key, _) => key.0 != which)
+  _ = @profiles.swap_remove(which)
+  ""
+}
+
+fn Model.set_folder(edit self, place: Place, which: Which) -> Text {
+  terms = @profiles.get(which) else return "unknown_profile"
+  if @profiles[@folders.get(place) else which].owner != terms.owner { return "other_client" }
+  @folders[place] = which
+  ""
+}
+
+// Returns the secret, or else the error's code.
+fn Model.borrow(edit self, process: ProcessId, place: Place, credential: Credential) -> Text {
+  if @is_locked { return "screen_locked" }
+  asker = @running(process) else return "unknown_process"
+  if @ran[asker].place != place { return "folder_mismatch" }
+
+  var nearest = place
+  while not @folders.has(nearest) {
+    if nearest is :prod | :shouted and (@folders.has(:prod) or @folders.has(:shouted)) {
+      return "folder_spelling"
+    }
+
+    nearest = nearest.outer() else return "no_profile"
+  }
+
+  profile = @folders[nearest]
+  secret = @secrets.get((profile, credential)) else return "unknown_credential"
+  var next: Int? = asker
+  while next is some(at) and @ran[at].is_running {
+    for edit allowed in @allowed {
+      if allowed.holder == at
+          and allowed.profile == profile
+          and (at == asker or allowed.is_inheritable) {
+        allowed.rests = 0
+        return secret
+      }
+    }
+
+    next = @ran[at].parent
+  }
+
+  "approval_needed"
+}
+
+fn error_of(reply: Reply) -> Text {
+  if reply.status() < 300 { "" } else { reply.text_at("error") }
+}
+
+fn removal(was_there: Bool) -> Text {
+  if was_there { "" } else { "not_found" }
+}
+
+// Takes the action in both the model and the service, and compares their answers.
+fn Model.take_action(edit self, action: Action) {
+  match action {
+    :tell(reports) => {
+      var events = List<Event>()
+      for told in reports { events.push(@hear(told)) }
+      report(events)
+    }
+    :reset => {
+      expect client("helper").delete("/processes").status() == 204
+      for edit ran in @ran { ran.is_running = false }
+      @allowed.clear()
+    }
+    :allow(who, which, is_inheritable) => {
+      reply = approve(@id_of(who), which.name, is_inheritable)
+      expect error_of(reply) == @allow(@id_of(who), which, is_inheritable)
+    }
+    :revoke(pid, which) => {
+      reply = developer().delete("/approvals/{pid}/{which.name}")
+      holder = @running(@id_of(:latest(pid)))
+      expected = @revoke(holder, which)
+
+      // One that has just gone idle can still be revoked, until the job removes it within 2 s.
+      if expected == "" or not @gone_idle.any(it => it.holder == holder and it.profile == which) {
+        expect error_of(reply) == expected
+      }
+    }
+    :revoke_all => {
+      expect developer().delete("/approvals").status() == 204
+      @allowed.clear()
+    }
+    :set_profile(which, terms) => {
+      body = json.object()
+        .put("client", terms.owner.name)
+        .put("production", terms.is_production)
+        .put("idle_seconds", terms.rests * 600 - 300)
+      reply = developer().put("/profiles/{which.name}", body.finish())
+      expect error_of(reply) == @set_profile(which, terms)
+    }
+    :drop_profile(which) =>
+      expect error_of(developer().delete("/profiles/{which.name}")) == @drop_profile(which)
+    :set_folder(place, which) =>
+      expect error_of(add_folder(place.path, which.name)) == @set_folder(place, which)
+    :drop_folder(place) => {
+      reply = developer().delete("/folders?folder={place.path}")
+      expect error_of(reply) == removal(@folders.swap_remove(place) is not none)
+    }
+    :set_secret(which, credential) => {
+      @secrets_set += 1
+      secret = "secret {@secrets_set}"
+      reply = put_credential(which.name, credential.name, secret)
+      expect error_of(reply) == if @profiles.has(which) { "" } else { "unknown_profile" }
+      if @profiles.has(which) { @secrets[(which, credential)] = secret }
+    }
+    :drop_secret(which, credential) => {
+      reply = developer().delete("/profiles/{which.name}/credentials/{credential.name}")
+      expect error_of(reply) == removal(@secrets.swap_remove((which, credential)) is not none)
+    }
+    :borrow(who, place, credential) => {
+      reply = ask(@id_of(who), place.path, credential.name)
+      expect outcome(reply) == @borrow(@id_of(who), place, credential)
+    }
+    :borrow_all => for pid in 1..=4 {
+      place = @ran.last_where(ran => ran.id.pid == pid)?.place else Place.src
+      for credential in Credential.all { @take_action(:borrow(:latest(pid), place, credential)) }
+    }
+    :lock => {
+      lock_screen()
+      @is_locked = true
+      @end_production()
+    }
+    :unlock => {
+      unlock_screen()
+      @is_locked = false
+      @end_production()
+    }
+    :rest => {
+      move_clock(10m)
+      for edit allowed in @allowed { allowed.rests += 1 }
+      @gone_idle += @allowed.filter(allowed => allowed.rests == @profiles[allowed.profile].rests)
+      @allowed.retain(allowed => allowed.rests < @profiles[allowed.profile].rests)
+    }
+    :crash => {
+      kill()
+      start([])
+      @end_production()
+    }
+  }
+}
+
+// Returns a line for each approval, in the order of its holder's number and its profile.
+fn Model.status(self) -> List<Text> {
+  @allowed
+    .map(allowed => {
+      (holder, terms) = (@ran[allowed.holder].id, @profiles[allowed.profile])
+      "{holder.pid} {allowed.profile.name} {holder.started} {terms.owner.name} "
+        + "{terms.is_production} {allowed.is_inheritable} {not @is_locked}"
+    })
+    .sorted()
+}
+
+fn status_shown() -> List<Text> {
+  status = developer().get("/status")
+  List.filled_by(Size(status.int_at("approvals.size")), i => {
+    [
+      "origin.process.pid", "profile", "origin.process.started", "client", "production",
+      "inheritable", "unlocked",
+    ]
+      .map(field => status.json_at("approvals.{i}.{field}").replace(`"`, ""))
+      .join(" ")
+  })
+}
+
+// Two clients, and a chain of four processes that can each borrow, so that a few actions have much
+// to disturb.
+const opening: List<Action> = [
+  :set_profile(:dev, Terms { owner: :acme }),
+  :set_profile(:prod, Terms { owner: :acme, is_production: true }),
+  :set_profile(:globex, Terms { owner: :globex }),
+  :set_folder(:acme, :dev),
+  :set_folder(:prod, :prod),
+  :set_folder(:globex, :globex),
+  :set_secret(:dev, :aws),
+  :set_secret(:dev, :npm),
+  :set_secret(:prod, :aws),
+  :set_secret(:globex, :aws),
+  :tell([:spawn(1, 1, :latest(1), :src), :spawn(2, 1, :latest(1), :globex)]),
+  :tell([:spawn(3, 2, :latest(2), :prod), :spawn(4, 1, :latest(3), :src)]),
+  :allow(:latest(1), :dev, true),
+  :allow(:latest(1), :prod, true),
+  :allow(:latest(2), :globex, false),
+]
+
+fn compare(actions: List<Action>) {
+  with_server(() => {
+    var model = Model {}
+    for action in opening { model.take_action(action) }
+
+    // A history that ends in a lock would otherwise hide what it had done to the loans.
+    for action in actions + [:borrow_all, :unlock, :borrow_all] {
+      model.take_action(action)
+      expect status_shown() == model.status()
+    }
+  })
+}
+
+test "the service agrees with a plain model" (actions: Actions) {
+  set_time_limit(120s)
+  compare(actions)
+}
+
+// A run generates only so many histories, so each kind of change is also tried by itself.
+test "the service agrees with the model after any one change" {
+  set_time_limit(120s)
+  change: Action = each(
+    :tell([:spawn(1, each(1, 2), :latest(1), :src)]),
+    :tell([:spawn(4, 2, each(Who.latest(3), :impostor(3), :impostor(1), :latest(4)), :src)]),
+    :tell([:quit(each(Who.latest(2), :impostor(2), :impostor(3)))]),
+    :tell([:cd(each(Who.latest(4), :impostor(4), :impostor(3)), :prod)]),
+    :reset,
+    :allow(each(Who.latest(1), :impostor(1), :impostor(3)), :dev, false),
+    :revoke(each(1, 2), :dev),
+    :revoke_all,
+    :set_profile(:dev, Terms { owner: :acme, rests: each(1, 2, 3) }),
+    :set_profile(:dev, Terms { owner: each(Owner.all), is_production: true }),
+    :drop_profile(:dev),
+    :set_folder(each(Place.acme, :src), each(Which.globex, :prod)),
+    :drop_folder(each(Place.acme, :prod)),
+    :set_secret(:dev, :aws),
+    :drop_secret(:dev, :aws),
+    :borrow(each(Who.latest(3), :impostor(3)), :src, :aws),
+    :lock,
+    :crash,
+  )
+
+  compare([change, :borrow_all, :allow(:latest(3), :dev, true), :rest, :rest])
+}
+
+// These take several steps that have to fit together, so generated histories seldom have them.
+
+test "a profile's name passes to another client with nothing of the last one's" {
+  compare([
+    :drop_folder(:prod),
+    :drop_profile(:prod),
+    :set_profile(:prod, Terms { owner: :globex }),
+    :set_folder(:prod, :prod),
+    :borrow_all,
+    :set_secret(:prod, :aws),
+    :borrow_all,
+    :allow(:latest(1), :prod, true),
+  ])
+}
+
+test "a production approval doesn't get through a lock as an ordinary one" {
+  (ordinary, production) = (Terms { owner: :acme }, Terms { owner: :acme, is_production: true })
+  compare([:set_profile(:prod, ordinary), :lock, :unlock, :set_profile(:prod, production)])
+}
+
+test "the same processes, reported again after a reset, start with nothing" {
+  compare([
+    :reset,
+    :tell([:spawn(1, 1, :latest(1), :src), :spawn(4, 1, :latest(1), :src)]),
+    :borrow_all,
+    :allow(:latest(1), :dev, true),
+  ])
+}
+
+test "a folder in another case gets nothing until it's configured, and then its own client's" {
+  compare([
+    :tell([:cd(:latest(2), :shouted), :cd(:latest(4), :shouted)]),
+    :borrow_all,
+    :set_folder(:shouted, :globex),
+    :borrow_all,
+    :drop_folder(:prod),
+  ])
+}
+
+test "an approval that has just gone idle stays gone when it's revoked" {
+  compare([:rest, :rest, :revoke(1, :prod)])
+}
