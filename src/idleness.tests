@@ -1,5 +1,5 @@
 import time
-import server/scenarios { kill, move_clock, start, stored_rows, wait }
+import server/scenarios { kill, move_clock, set_disk_fault, start, stored_rows, wait }
 import ./scene {
   approve, approved, ask, developer, id, lock_screen, outcome, report, run_in, starts,
   unlock_screen, with_clients,
@@ -97,5 +97,22 @@ test "setting the clock back doesn't lengthen an approval" {
     report([starts(id(2))])
     move_clock(61m)
     expect borrow() == "approval_needed"
+  })
+}
+
+// This doesn't leave the job time to remove it.
+test "an approval that a loan has found idle stays over, even if the clock then goes back" {
+  with_approval(() => {
+    move_clock(16m)
+    expect borrow() == "approval_needed"
+    move_clock(-10m)
+    expect borrow() == "approval_needed"
+  })
+}
+
+test "a refusal that ends nothing needs no room on the disk" {
+  with_approval(() => {
+    set_disk_fault(:full, optional: true)
+    expect outcome(ask(id(1), "/work/acme", "npm")) == "unknown_credential"
   })
 }

@@ -83,6 +83,7 @@ try:
     assert len(call("developer", "GET /status")["approvals"]) == 1000
     assert len(call("developer", "GET /processes?limit=1000")["items"]) == 1000
     assert borrow(depth, deepest)["secret"] == secret
+    assert borrow(depth, "/work", 409)["error"] == "folder_mismatch"
 
     call("helper", "POST /screen/lock", status=204)
     server.kill()
