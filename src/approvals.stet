@@ -134,20 +134,22 @@ pub fn view(state: State, pid: Pid, name: Str, approval: Approval) -> ApprovalVi
   }
 }
 
-data Status is Json { screen_locked: Bool, approvals: List<ApprovalView> }
+pub data Status is Json { screen_locked: Bool, approvals: List<ApprovalView> }
 
 fn status(_: Developer, request: Request) -> Status {
   now = Clock.now()
-  database.read(request, state => {
-    var approvals = List<ApprovalView>()
-    for row in state.approvals.all() {
-      (pid, profile) = row.key()
-      approval = row.value()
-      if now < approval.ends_at { approvals.push(view(state, pid, profile, approval)) }
-    }
+  database.read(request, state => status_at(state, now))
+}
 
-    Status { screen_locked: state.is_locked, approvals }
-  })
+pub fn status_at(state: State, now: Moment) -> Status {
+  var approvals = List<ApprovalView>()
+  for row in state.approvals.all() {
+    (pid, profile) = row.key()
+    approval = row.value()
+    if now < approval.ends_at { approvals.push(view(state, pid, profile, approval)) }
+  }
+
+  Status { screen_locked: state.is_locked, approvals }
 }
 
 fn add(developer: Developer, request: Request, new: NewApproval) -> Response {

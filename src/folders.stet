@@ -86,10 +86,12 @@ pub fn add_routes(edit router: http.Router<Text>) {
 }
 
 fn list(_: Developer, request: Request, wanted: Wanted) -> Page<Match> {
-  database.read(request, state => {
-    pages.of(state.folders.all()
-      .page(wanted.from, wanted.limit, (folder, profile) => { Match { folder, profile } }))
-  })
+  database.read(request, state => page(state, wanted))
+}
+
+pub fn page(state: State, wanted: Wanted) -> Page<Match> {
+  pages.of(state.folders.all()
+    .page(wanted.from, wanted.limit, (folder, profile) => { Match { folder, profile } }))
 }
 
 data NewFolder is Json { folder: Text, profile: Name }

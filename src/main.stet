@@ -14,6 +14,7 @@ import ./loans
 import ./profiles
 import ./reports
 import ./screen
+import ./secrecy
 import ./secrets
 import ./state { database }
 

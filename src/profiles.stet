@@ -21,7 +21,7 @@ pub fn add_routes(edit router: http.Router<Text>) {
 
 type IdleSeconds = Int where 1 <= it <= 365 * 86_400
 data NewProfile is Json { client: Name, production: Bool, idle_seconds: IdleSeconds = 900 }
-data ProfileView is Json { name: Text, client: Text, production: Bool, idle_seconds: Int }
+pub data ProfileView is Json { name: Text, client: Text, production: Bool, idle_seconds: Int }
 
 fn view(name: Str, profile: Profile) -> ProfileView {
   ProfileView {
@@ -33,11 +33,13 @@ fn view(name: Str, profile: Profile) -> ProfileView {
 }
 
 fn list(_: Developer, request: Request, wanted: Wanted) -> Page<ProfileView> {
-  database.read(request, state => {
-    pages.of(
-      state.profiles.all().page(wanted.from, wanted.limit, (name, profile) => view(name, profile))
-    )
-  })
+  database.read(request, state => page(state, wanted))
+}
+
+pub fn page(state: State, wanted: Wanted) -> Page<ProfileView> {
+  pages.of(
+    state.profiles.all().page(wanted.from, wanted.limit, (name, profile) => view(name, profile))
+  )
 }
 
 fn put(developer: Developer, request: Request, name: Name, new: NewProfile) -> Response {

@@ -43,7 +43,7 @@ fn reset(helper: Helper) {
 }
 
 // `parent` is the parent's number, for as long as that process runs.
-data ProcessView { pid: Pid, started: Int, parent: Pid?, folder: Text?, program: Text }
+pub data ProcessView { pid: Pid, started: Int, parent: Pid?, folder: Text?, program: Text }
 ProcessView is Json { writes_null = true }
 
 fn view(state: State, pid: Pid, process: Process) -> ProcessView {
@@ -61,8 +61,10 @@ fn view(state: State, pid: Pid, process: Process) -> ProcessView {
 }
 
 fn list(_: Developer, request: Request, wanted: Wanted) -> Page<ProcessView> {
-  database.read(request, state => {
-    running = state.processes.all()
-    pages.of(running.page(wanted.from, wanted.limit, (pid, process) => view(state, pid, process)))
-  })
+  database.read(request, state => page(state, wanted))
+}
+
+pub fn page(state: State, wanted: Wanted) -> Page<ProcessView> {
+  running = state.processes.all()
+  pages.of(running.page(wanted.from, wanted.limit, (pid, process) => view(state, pid, process)))
 }

@@ -13,8 +13,11 @@ pub fn with_server(scene: fn()) {
   scenarios.run(main.main, settings: ["TOKENS={tokens}", "SECRETS_KEY={"k".repeat(32)}"], scene)
 }
 
-pub fn client(name: Str) -> TestClient {
-  as_user(name).with_header("authorization", "Bearer {token(name)}")
+pub fn client(name: Str) -> TestClient { client_as(name, name) }
+
+// A scene tells clients apart by `user`, so two of them can have one caller's token.
+pub fn client_as(user: Str, caller: Str) -> TestClient {
+  as_user(user).with_header("authorization", "Bearer {token(caller)}")
 }
 
 pub fn developer() -> TestClient { client("developer") }
