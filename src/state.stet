@@ -106,6 +106,16 @@ pub State is saved_state.Stored {
     kept_nothing_left = tx.keeps_rule("a removed profile leaves nothing behind", nothing_left)
     proved require kept_nothing_left
 
+    // So would anything that was saved ahead of its profile.
+    profile_exists = credentials.all_changes(
+      before.credentials,
+      (key, _, sealed) => sealed is none or profiles.has(key.0),
+    ) and folders.all_new_values(before.folders, name => name, name => profiles.has(name))
+
+    kept_profile_exists =
+      tx.keeps_rule("a credential or a folder needs its profile", profile_exists)
+    proved require kept_profile_exists
+
     new_serials = before.last_serial <= last_serial
       and processes.all_changes(before.processes, (_, old_process, new_process) => {
         process = new_process else return true

@@ -42,6 +42,12 @@ test "nothing moves to another client" {
     .contains("leaves nothing")
 }
 
+test "nothing waits for a profile that another client may create" {
+  expect broken_by(state => state.credentials.put(("later", "aws"), Sealed("sealed")))
+    .contains("needs its profile")
+  expect broken_by(state => state.folders.put("/later/", "later")).contains("needs its profile")
+}
+
 test "a process passes nothing on to the next with its number" {
   expect broken_by(state => state.processes.put(2, shell)).contains("never used again")
   expect broken_by(state => state.processes.remove(1), "helper").contains("ends with its process")
