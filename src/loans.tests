@@ -1,7 +1,8 @@
+import tasks
 import server/scenarios { checkpoint, count_writes_containing, kill, start }
 import ./scene {
-  add_folder, approve, ask, client, developer, exits, id, moves, outcome, put_credential, report,
-  run_in, starts, with_clients,
+  add_folder, approve, approved, ask, client, developer, exits, id, lock_screen, moves, outcome,
+  put_credential, put_profile, report, run_in, starts, with_clients,
 }
 
 with scenarios
@@ -111,5 +112,32 @@ test "an approval outlasts a crash, but a secret doesn't open under another key"
     kill()
     start(["SECRETS_KEY={"x".repeat(32)}"])
     expect ask(id(1), "/work/acme").status() == 500
+  })
+}
+
+test "loans that race with the end of their approval don't bring it back" {
+  ending = each("lock", "revoke", "exit", "profile")
+  with_clients(() => {
+    folder = "/work/acme/prod"
+    report([starts(id(2), id(1), folder), starts(id(3), id(1), folder)])
+    _ = approve(id(1), "acme-prod")
+    (first, _, second) = simulate(
+      only: [],
+      () => tasks.all(
+        () => outcome(ask(id(2), folder)),
+        () => match ending {
+          "lock" => lock_screen()
+          "revoke" => expect developer().delete("/approvals/1/acme-prod").status() == 204
+          "exit" => report([exits(id(1))])
+          else => expect put_profile("acme-prod", "acme", production: false).status() == 200
+        },
+        () => outcome(ask(id(3), folder)),
+      ),
+    )
+
+    refusal = if ending == "lock" { "screen_locked" } else { "approval_needed" }
+    expect [first, second].all(it => it == "acme-prod secret" or it == refusal)
+    expect approved() == []
+    expect outcome(ask(id(2), folder)) == refusal
   })
 }
