@@ -9,5 +9,7 @@ limits src/main.stet
   // A secret is decrypted only for a loan.
   only src/loans may use src/secrets.open
   only src/secrets may use Keys.get
+  // Every route takes a Developer, a Helper or a Tool.
+  only src/callers may use http.SignedIn.admit, http.Anyone.admit
   // No change is let off the proofs of the store's rules.
   nobody may use saved_state.Tx.skip_proof
