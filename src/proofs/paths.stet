@@ -7,7 +7,6 @@ pub proof fn idle_steps_are_ignored(start: [u8], rest: [u8]) {
   claim place_of(start + "/./" + rest) == place_of(start + "/" + rest)
   claim place_of(start + "/") == place_of(start)
 
-  parts_join(start, '/', "")
   parts_join(start, '/', ".")
   same_way_on(start + "/", start, rest)
   same_way_on(start + "/.", start, rest)
@@ -20,9 +19,6 @@ pub proof fn detours_are_ignored(start: [u8], name: [u8], rest: [u8]) {
   require is_plain(name)
   claim place_of(start + "/" + name + "/../" + rest) == place_of(start + "/" + rest)
 
-  parts_join(start, '/', name)
-  parts_join(start + "/" + name, '/', "..")
-  prove place_of(start + "/" + name) == place_of(start) + [name]
   same_way_on(start + "/" + name + "/" + "..", start, rest)
   prove start + "/" + name + "/../" + rest == start + "/" + name + "/" + ".." + "/" + rest
 }
@@ -34,7 +30,10 @@ pub proof fn one_folder_for_each_place(path: Str, other: Str) {
     (normalize(other) == folder) == (place_of(other) == place_of(path))
   }
 
+  // Each place can be read back from its normal path, so no two places share one.
   normal_path_leads_there(path)
+
+  // The same goes for the other path.
   normal_path_leads_there(other)
 }
 
@@ -42,19 +41,11 @@ pub proof fn one_folder_for_each_place(path: Str, other: Str) {
 pub proof fn normal_path_leads_there(path: [u8]) {
   claim place_of(written(place_of(path))) == place_of(path)
 
-  names_are_plain(path.parts('/'))
   reads_back(place_of(path))
 }
 
 spec fn is_plain(name: [u8]) -> Bool {
   name != "" and name != "." and name != ".." and not name.has('/')
-}
-
-proof fn names_are_plain(steps: [[u8]]) {
-  require every step in steps { not step.has('/') }
-  claim every name in walk(steps) { is_plain(name) }
-
-  if steps.size > 0 { names_are_plain(steps[..steps.size - 1]) }
 }
 
 proof fn reads_back(names: [[u8]]) {
@@ -63,17 +54,7 @@ proof fn reads_back(names: [[u8]]) {
   claim walk(["".bytes] + names) == names
   claim place_of(written(names)) == names
 
-  if names.last() is some(name) {
-    outer = names[..names.size - 1]
-    reads_back(outer)
-    start = written(outer)[..written(outer).size - 1]
-    prove written(outer) == start + "/"
-    parts_join(start, '/', "")
-    parts_join(start, '/', name)
-    parts_join(start + "/" + name, '/', "")
-  } else {
-    parts_join("", '/', "")
-  }
+  if names.size > 0 { reads_back(names[..names.size - 1]) }
 }
 
 // Two paths that have reached the same place go on to the same place.
@@ -81,8 +62,6 @@ proof fn same_way_on(one: [u8], other: [u8], rest: [u8]) {
   require place_of(one) == place_of(other)
   claim place_of(one + "/" + rest) == place_of(other + "/" + rest)
 
-  parts_join(one, '/', rest)
-  parts_join(other, '/', rest)
   same_walk_on(one.parts('/'), other.parts('/'), rest.parts('/'))
 }
 
