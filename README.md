@@ -71,17 +71,39 @@ An error has a code in `error`, and a `message`. A loan is refused with the firs
 
 ## What's proved, and what's tested
 
-Proved of the function that decides a loan, for any stored data and any request:
-- It grants nothing while the screen is locked.
-- A secret that it grants is the one by that name in the profile of the nearest configured folder to where the helper saw the process.
-- It grants only under an approval for that profile that hasn't reached its end time, and that's held by the process itself, or is inheritable and held by a running ancestor.
-- It never uses an approval that was given to an earlier process with the same number.
+The proofs cover calls that return, and assume that the store and the other libraries work as documented. None shows that the helper or a tool tells the truth.
 
-Proved of every change to the stored data, assuming that the store's library works as documented:
-- A process that leaves the stored tree, or is replaced by another with its number, leaves no approvals behind.
+**Proved of a loan,** for any stored data and any request:
+- Nothing is granted while the screen is locked.
+- A secret that's granted is the one by that name in the profile of the nearest configured folder to where the helper saw the process. It's never from further out than a folder that's configured in another spelling.
+- It's granted only under an approval for that profile that hasn't reached its end time, and that's held by the process itself, or is inheritable and held by a running ancestor. The nearest such approval is used, and is the one that's renewed.
+- An approval that was given to an earlier process with the same number is never used.
+- If the screen is unlocked, the helper saw the process there and a configured folder decides for it, the loan is granted unless the credential or the approval is missing. The refusal then says which.
+- The route decides on the process, folder and name that it was sent, decrypts only what was granted, and replies with that. No other code decrypts a secret.
+
+Which spellings count as alike, and that decrypting gives back what was stored, are only tested. A granted loan can still fail, as on a full disk.
+
+**Proved of a path:** two absolute paths are the same folder exactly when they lead to the same names, after doubled slashes, `.` and `..`. One is refused only if it's relative, has a NUL or is too long. That the routes which configure and remove a folder normalize its path is only tested.
+
+**Proved of the functions that store an event or an approval:**
+- A start is stored with the start time and the folder that were reported, under the parent that it names if that one is running. A move changes only the folder, and an exit removes the process. No other process changes, or loses its approvals.
+- An approval is stored for the process and the profile that were asked for, and is inheritable only if that was asked. It's refused only at a lock, at the limit, or for an unknown profile or process.
+
+That the routes pass on what they were sent, and a report's events in order, is only tested.
+
+**Proved of every change to the stored data,** and checked again as it's saved:
+- Only the developer gives an approval, or changes anything in one but its times. It's always for a running process.
+- Only a tool renews an approval, and never one that has ended. Whenever one is given or renewed, its end is set to exactly its profile's idle time from then.
+- A profile that's changed or removed leaves no approvals, so making it non-production can't carry one through a lock.
 - A change that locks or unlocks the screen leaves no production approval, and no approval is given or renewed while it's locked.
-- A profile or a configured folder doesn't move to another client without first being removed, and a removed profile leaves no credentials or folders behind.
+- Only the helper changes the processes or the lock, and a running process keeps its parent and its start time.
+- A process that leaves the stored tree, or is replaced by another with its number, leaves no approvals behind.
+- A profile or a configured folder doesn't move to another client without first being removed. No credential or folder is saved without its profile, or left behind by it.
 
-Checked as it runs: each folder path is in normal form, and only the developer's token can create an approval.
+These are about changes, so data that's already stored isn't checked again. Who the caller is gets checked on every call, and the proof shows that no change does the developer's, the helper's or a tool's part in these rules without that check.
 
-Only tested: that normalizing gives the right folder, that the process tree matches the helper's reports, that a loan which should be granted is, that the reply has the secret that was granted, how end times are set, who may call each route, that secrets stay out of lists, the log and the disk, and what survives a crash. One test compares the service with a plain model on generated histories, and test/largest.py runs the built program on a chain of 100,000 processes.
+**Proved of secrecy:** replacing a secret makes no difference to the status, to the lists of profiles, folders and processes, to whether or why a loan is refused, or to the grant of another credential. That's proved of the functions that work those out, and says nothing of timing. The list of a profile's credentials, the other routes and the bytes that are sent are only tested, by running the service with two different secrets and comparing all that everyone but the borrower receives.
+
+**Checked as it runs:** each caller's token, and that a normalized path has no empty, `.` or `..` part.
+
+**Also only tested:** which caller may use each route, that the lock, reset, revoke and other routes do what they say, that a restart ends production approvals, that the job removes idle ones, what the status shows, that secrets stay out of the log and the disk, races, and what survives a crash. src/model.tests compares the service with a plain model on generated histories of every route that writes, and test/largest.py runs the built program on a chain of 100,000 processes.
