@@ -1,5 +1,5 @@
 import tasks
-import server/scenarios { kill, power_loss, start }
+import server/scenarios { kill, power_loss, set_disk_fault, start, wait }
 import ./scene {
   approve, approved, client, developer, id, lock_screen, run_in, unlock_screen, with_clients,
 }
@@ -80,5 +80,15 @@ test "whatever fails during a lock, production is shut after the unlock" {
     unlock_screen()
     expect run_in("/work/acme/prod") == "approval_needed"
     expect run_in("/work/acme") == "acme-dev secret"
+  })
+}
+
+test "a lock counts even if the disk was full when it came" {
+  with_both_approved(() => {
+    set_disk_fault(:full)
+    expect client("helper").post("/screen/lock", "").status() == 507
+    set_disk_fault(:ok)
+    wait(10s)
+    expect run_in("/work/acme/prod") == "screen_locked"
   })
 }
