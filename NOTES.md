@@ -28,6 +28,7 @@
 - An approval that goes idle is removed within two seconds, or sooner by a refused loan or a report of events. Until then it can still be revoked, and setting the clock back would bring it back.
 - If the clock is set back, by over a minute, to before an approval's last use, the approval is refused, and the next refused loan or report of events ends it.
 - Production approvals also end at an unlock and when the service restarts, since a lock may have been missed. Other approvals outlast a restart.
+- A lock counts even if it can't be saved, as on a full disk. If the service restarts before the helper has sent it again, production approvals still end, but the others are no longer paused.
 - The screen counts as unlocked until the helper first says otherwise.
 - Changing a profile's `production` or `idle_seconds`, or removing it, ends its approvals.
 - A profile can't be removed while a folder uses it. Once a folder is removed, the next one out decides for it.

@@ -9,6 +9,7 @@ import ./idleness
 import ./lending { Ask, Grant, Refusal }
 import ./paths
 import ./processes { ProcessId }
+import ./screen
 import ./secrets
 import ./state { database, Name }
 
@@ -27,6 +28,9 @@ fn lend(tool: Tool, new: NewLoan) -> Response {
       and asked.credential == new.credential
       and paths.normalize(new.folder) == asked.folder
   }
+
+  // Nothing is decided while a lock is yet to be saved.
+  claim before lending.decide(_, _, _) { screen.has_unsaved_lock returned false }
 
   // Only a secret that was granted is decrypted, and that's the one in the reply.
   claim before secrets.open(profile, name, sealed) {
@@ -52,6 +56,8 @@ fn lend(tool: Tool, new: NewLoan) -> Response {
     folder: folders.read_folder(new.folder),
     credential: new.credential,
   }
+
+  if screen.has_unsaved_lock() { return refuse(:screen_locked) }
 
   decision = database.change(tool.caller, (state, tx) => {
     // What's renewed is the approval that allowed it.

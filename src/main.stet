@@ -47,7 +47,7 @@ fn main() {
 
   // Check the settings first, since opening the data may upgrade it, and that can't be undone.
   http_config.validate(host)
-  with saved_state.Store = database.open(store_options) {
+  with saved_state.Store = database.open(store_options), screen.Locks = screen.LockCounts() {
     // The screen may have been locked while nobody could tell us.
     database.change(rules.no_caller(), (state, tx) => {
       tx.allow_when_full()

@@ -23,6 +23,23 @@ pub fn set_locked(edit state: State, is_locked: Bool) {
   state.is_locked = is_locked
 }
 
+// A lock counts from when it's heard, even if it can't be saved, as on a full disk. So whatever
+// reads `State.is_locked` for a caller asks this too.
+pub fn has_unsaved_lock() -> Bool { Locks.has_unsaved() }
+
+pub shared port Locks = LockCounts { hear, latest, settle, has_unsaved }
+
+// Locks are numbered, so that a slow unlock can't settle one that came after it.
+pub type LockCounts { heard: Int = 0, settled: Int = 0 }
+
+pub fn LockCounts.new() -> LockCounts { LockCounts {} }
+fn LockCounts.has_unsaved(self) -> Bool { @settled < @heard }
+fn LockCounts.hear(edit self) { @heard += 1 }
+fn LockCounts.latest(self) -> Int { @heard }
+
+// The stored data has caught up with the locks up to this one.
+fn LockCounts.settle(edit self, number: Int) { @settled = max(@settled, number) }
+
 pub fn add_routes(edit router: http.Router<Text>) {
   router.with(http.Options { slow: :finish }, group => {
     group.write("POST /screen/lock", lock)
@@ -32,18 +49,26 @@ pub fn add_routes(edit router: http.Router<Text>) {
 
 // This isn't a `database.write`, which would skip a lock whose idempotency key had been used.
 fn lock(helper: Helper) {
+  Locks.hear()
+  number = Locks.latest()
   database.change(helper.caller, (state, tx) => {
     callers.confirm(tx, "helper")
     tx.allow_when_full()
     set_locked(edit state, true)
   })
+
+  Locks.settle(number)
 }
 
 fn unlock(helper: Helper, request: Request) -> Response {
-  database.write(request, helper.caller, (state, tx) => {
+  number = Locks.latest()
+  response = database.write(request, helper.caller, (state, tx) => {
     callers.confirm(tx, "helper")
     tx.allow_when_full()
     set_locked(edit state, false)
     http.empty(204)
   })
+
+  if not response.is_repeat { Locks.settle(number) }
+  response
 }

@@ -164,3 +164,11 @@ test "from any lock to the next saved unlock, all is shut, whatever the disk doe
 test "only a new unlock that's saved ends a lock that wasn't" {
   follow([:lock(each(Health.all)), :unlock_when_full, :repeat_unlock, :approve, :unlock, :approve])
 }
+
+test "a slow unlock doesn't settle a lock that came after it" {
+  var locks = LockCounts()
+  before_unlock = locks.latest()
+  locks.hear()
+  locks.settle(before_unlock)
+  expect locks.has_unsaved()
+}
