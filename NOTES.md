@@ -32,5 +32,5 @@
 - The screen counts as unlocked until the helper first says otherwise.
 - Changing a profile's `production` or `idle_seconds`, or removing it, ends its approvals.
 - A profile can't be removed while a folder uses it. Once a folder is removed, the next one out decides for it.
-- An idempotency key lasts ten minutes. A loan, a lock and a reset ignore it, and run every time.
+- An idempotency key lasts ten minutes, and there's no limit on how many there are. A loan, a lock and a reset ignore it, and run every time.
 - A name is 1 to 100 ASCII letters, digits, dashes or underscores. A secret is 1 to 32,768 bytes of text, a reason up to 1,000, and a normalized path up to 4,096, with its last slash. An idle time is a second to a year. There may be 1,000 approvals at once.

@@ -35,8 +35,12 @@ fn add_routes(edit router: http.Router<Text>) {
 
 const host = "127.0.0.1"
 
-// A caller may have 100,000 keys at once, which a busy helper would use up in the usual day.
-const store_options = saved_state.Options { idempotency_key_ttl: 10m }
+// The helper may send thousands of reports a second, each with its own key, and none may be refused
+// for that. So it's only their short life that limits the keys. A tool can't store any.
+const store_options = saved_state.Options {
+  idempotency_key_ttl: 10m,
+  max_idempotency_keys_per_caller: system.no_limit,
+}
 
 fn main() {
   system.private_file_modes()  // so that this machine's other users can't read what it saves
