@@ -110,6 +110,37 @@ test "an approval that a loan has found idle stays over, even if the clock then 
   })
 }
 
+test "setting the clock back part of the way doesn't lengthen an approval" {
+  with_approval(() => {
+    wait(14m)
+    move_clock(-13m)
+    wait(13m)
+    expect borrow() == "approval_needed"
+  })
+}
+
+test "an approval doesn't come back when the clock catches up with it" {
+  with_approval(() => {
+    move_clock(-1h)
+    wait(65m)
+    expect borrow() == "approval_needed"
+  })
+}
+
+test "the status doesn't show an approval that setting the clock back has ended" {
+  with_approval(() => {
+    move_clock(-1h)
+    expect approved() == []
+  })
+}
+
+test "an approval that has just gone idle isn't there to revoke" {
+  with_approval(() => {
+    move_clock(16m)
+    expect developer().delete("/approvals/1/acme-dev").status() == 404
+  })
+}
+
 test "a refusal that ends nothing needs no room on the disk" {
   with_approval(() => {
     set_disk_fault(:full, optional: true)
