@@ -147,3 +147,74 @@ test "a refusal that ends nothing needs no room on the disk" {
     expect outcome(ask(id(1), "/work/acme", "npm")) == "unknown_credential"
   })
 }
+
+// A sleep moves the date without the service running, and a step back moves it without any time
+// passing.
+table Step   | passes: Duration | sets_back: Duration {
+  short_wait | 4m               | 0s
+  long_wait  | 10m              | 0s
+  sleep      | 7m               | 0s
+  small_step | 0s               | 40s
+  step       | 0s               | 3m
+  large_step | 0s               | 1h
+  restart    | 0s               | 0s
+  loan       | 0s               | 0s
+  approval   | 0s               | 0s
+}
+
+type Steps = List<Step> where it.size <= 12
+
+// This keeps the true time, which the service is never told.
+fn follow(steps: [Step]) {
+  with_approval(() => {
+    var idle = 0s, set_back = 0s, leeway = 0s
+    for step in steps + [:loan] {
+      idle += step.passes
+      set_back += step.sets_back
+      if step is :small_step { leeway += step.sets_back }
+
+      match step {
+        :short_wait | :long_wait => wait(step.passes)
+        :small_step | :step | :large_step => move_clock(0s - step.sets_back)
+        :sleep => {
+          move_clock(step.passes)
+          wait(2s)
+        }
+        :restart => {
+          wait(2s)
+          kill()
+          start([])
+          wait(2s)
+        }
+        :approval => {
+          expect approve(id(1), "acme-dev").status() == 201
+          expect approved() == ["1 acme-dev"]
+          idle = 0s
+        }
+        :loan => {
+          is_shown = approved() == ["1 acme-dev"]
+          expect borrow() == if is_shown { "acme-dev secret" } else { "approval_needed" }
+          if idle >= 15m + leeway { expect not is_shown }
+          if idle < 14m and set_back == 0s { expect is_shown }
+          if is_shown { idle = 0s }
+        }
+      }
+    }
+  })
+}
+
+test "whatever the clock does, what's shown is lent, and nothing that's truly idle" (steps: Steps) {
+  set_time_limit(120s)
+  follow(steps)
+}
+
+test "no step back lengthens an approval, whatever comes before and after it" {
+  set_time_limit(120s)
+  follow([
+    each(Step.long_wait, :sleep),
+    :short_wait,
+    each(Step.step, :large_step),
+    each(Step.short_wait, :sleep, :restart, :approval),
+    :short_wait,
+  ])
+}

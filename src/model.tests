@@ -79,7 +79,6 @@ data Model {
   secrets_set: Int = 0,
   ran: List<Ran> = [],
   allowed: List<Allowed> = [],
-  gone_idle: List<Allowed> = [],
   is_locked: Bool = false,
 }
 
@@ -231,13 +230,7 @@ fn Model.take_action(edit self, action: Action) {
     }
     :revoke(pid, which) => {
       reply = developer().delete("/approvals/{pid}/{which.name}")
-      holder = @running(@id_of(:latest(pid)))
-      expected = @revoke(holder, which)
-
-      // One that has just gone idle can still be revoked, until the job removes it within 2 s.
-      if expected == "" or not @gone_idle.any(it => it.holder == holder and it.profile == which) {
-        expect error_of(reply) == expected
-      }
+      expect error_of(reply) == @revoke(@running(@id_of(:latest(pid))), which)
     }
     :revoke_all => {
       expect developer().delete("/approvals").status() == 204
@@ -291,7 +284,6 @@ fn Model.take_action(edit self, action: Action) {
     :rest => {
       move_clock(10m)
       for edit allowed in @allowed { allowed.rests += 1 }
-      @gone_idle += @allowed.filter(allowed => allowed.rests == @profiles[allowed.profile].rests)
       @allowed.retain(allowed => allowed.rests < @profiles[allowed.profile].rests)
     }
     :crash => {
