@@ -25,8 +25,8 @@
 - Approving the same process and profile again replaces the earlier approval.
 - A loan uses the nearest approval that allows it, and restarts the idle time of that one alone. A refusal restarts nothing.
 - Idle time goes on while the screen is locked, the laptop sleeps or the service is down.
-- An approval that goes idle is removed within two seconds, or sooner by a refused loan or a report of events. Until then it can still be revoked, and setting the clock back would bring it back.
-- If the clock is set back, by over a minute, to before an approval's last use, the approval is refused, and the next refused loan or report of events ends it.
+- Setting the clock back by over a minute, in one step or several, ends every approval. A smaller step lengthens them by that much.
+- A step back can go unnoticed if it comes while the service is down, or within a second of a stop or of the laptop's waking. An approval then ends only if the clock is now before its last use, by any amount.
 - Production approvals also end at an unlock and when the service restarts, since a lock may have been missed. Other approvals outlast a restart.
 - A lock counts even if it can't be saved, as on a full disk. If the service restarts before the helper has sent it again, production approvals still end, but the others are no longer paused.
 - The screen counts as unlocked until the helper first says otherwise.

@@ -5,10 +5,11 @@ import json { Json }
 import server/http { Created, Reply, Request, Response }
 import server/verbs { Verbs }
 import ./callers { Developer }
+import ./idleness
 import ./processes { ProcessId }
 import ./profiles
 import ./screen
-import ./state { database, Approval, Name, Pid, State }
+import ./state { database, Approval, ClockReading, Name, Pid, State }
 
 // It keeps the status short, and lets one change end them all.
 const max_approvals = 1000
@@ -140,10 +141,10 @@ pub fn view(state: State, pid: Pid, name: Str, approval: Approval) -> ApprovalVi
 pub data Status is Json { screen_locked: Bool, approvals: List<ApprovalView> }
 
 fn status(_: Developer, request: Request) -> Status {
-  now = Clock.now()
+  clock = idleness.read_clock()
   has_unsaved_lock = screen.has_unsaved_lock()
   database.read(request, state => {
-    saved = status_at(state, now)
+    saved = status_at(state, clock)
     if has_unsaved_lock { once_locked(saved) } else { saved }
   })
 }
@@ -157,12 +158,14 @@ fn once_locked(before: Status) -> Status {
   }
 }
 
-pub fn status_at(state: State, now: Moment) -> Status {
+pub fn status_at(state: State, clock: ClockReading) -> Status {
+  is_set_back = idleness.is_set_back(state, clock)
   var approvals = List<ApprovalView>()
   for row in state.approvals.all() {
     (pid, profile) = row.key()
     approval = row.value()
-    if now < approval.ends_at { approvals.push(view(state, pid, profile, approval)) }
+    if is_set_back or approval.ends_at <= clock.date { continue }
+    approvals.push(view(state, pid, profile, approval))
   }
 
   Status { screen_locked: state.is_locked, approvals }
@@ -172,13 +175,15 @@ fn add(developer: Developer, request: Request, new: NewApproval) -> Response {
   if screen.has_unsaved_lock() { fail screen_is_locked() }
   database.write(request, developer.caller, (state, tx) => {
     callers.confirm(tx, "developer")
+    idleness.catch_up(edit state, tx.now)
     approval = give(edit state, new, tx.now)
     Created(view(state, new.process.pid, new.profile, approval)).respond()
   })
 }
 
 fn revoke(developer: Developer, request: Request, pid: Pid, profile: Name) -> Response {
-  database.write(request, developer.caller, (state, _) => {
+  database.write(request, developer.caller, (state, tx) => {
+    idleness.catch_up(edit state, tx.now)
     if not state.approvals.has((pid, profile)) { fail error.not_found() }
     state.approvals.remove((pid, profile))
     http.empty(204)

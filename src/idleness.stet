@@ -1,8 +1,8 @@
 // An approval ends when nothing has been borrowed under it for its profile's idle time.
+import tasks
 import server/http
-import server/jobs
-import server/saved_state { Tx }
-import ./state { database, Approval, Pid, State }
+import server/rules
+import ./state { database, Approval, ClockReading, Pid, State }
 
 // If the clock has been set back to before its last use, there's no telling how long it has been
 // idle.
@@ -22,9 +22,8 @@ pub fn renew(edit state: State, pid: Pid, name: Str, now: Moment) -> Approval {
   renewed
 }
 
-// Each loan checks the time itself. Removing the rows too keeps a change of the clock from bringing
-// them back.
-pub fn end_lapsed(edit state: State, now: Moment) {
+// Removing the rows keeps a change of the clock from bringing them back.
+fn end_lapsed(edit state: State, now: Moment) {
   // Only those that are out of time end.
   claim every key: (Pid, Text) {
     if (old state).approvals.row(key) is some(was) and was.used_at <= now < was.ends_at {
@@ -41,10 +40,56 @@ pub fn end_lapsed(edit state: State, now: Moment) {
   }
 }
 
-fn end(edit state: State, edit _tx: Tx, key: (Pid, Text)) { state.approvals.remove(key) }
+// Clocks are often put right by a little, and `tx.now` stands still through a step of this size.
+const max_step_back = 1m
 
+pub fn read_clock() -> ClockReading {
+  ClockReading { date: Clock.now(), monotonic: Clock.monotonic() }
+}
+
+// How far the date has run ahead of the monotonic clock, as it does while the laptop sleeps.
+fn gain(mark: ClockReading, clock: ClockReading) -> Duration {
+  (clock.date - mark.date) - (clock.monotonic - mark.monotonic)
+}
+
+// The mark is the reading at which the date was furthest ahead, so small steps back add up.
+pub fn is_set_back(state: State, clock: ClockReading) -> Bool {
+  state.clock_mark.get(0) is some(mark) and gain(mark, clock) + max_step_back < 0s
+}
+
+// Ends every approval if the clock has been set back, since their end times would all be too late.
+fn watch_clock(edit state: State, clock: ClockReading) {
+  claim every key: (Pid, Text) {
+    state.approvals.row(key)
+      == if is_set_back(old state, clock) { none } else { (old state).approvals.row(key) }
+  }
+
+  if is_set_back(state, clock) {
+    state.approvals.clear()
+  } else if state.clock_mark.get(0) is some(mark) and gain(mark, clock) <= 0s {
+    return
+  }
+
+  state.clock_mark.put(0, clock)
+}
+
+// Ends the approvals that time has ended. A change calls this before it uses or gives one.
+pub fn catch_up(edit state: State, now: Moment) {
+  watch_clock(edit state, read_clock())
+  end_lapsed(edit state, now)
+}
+
+// This reads the clock even when nothing is due, to see a sleep or a step back soon after it.
 pub fn add_job(edit router: http.Router<Text>) {
-  router.background(
-    () => jobs.when_due(database, state => state.approvals.times(it => it.ends), end)
-  )
+  router.background(() => {
+    loop {
+      // The store logs why a change wasn't saved, and the next round does its work.
+      database.change(rules.no_caller(), (state, tx) => {
+        tx.allow_when_full()
+        catch_up(edit state, tx.now)
+      }) catch _ {}
+
+      if tasks.sleep(1s) is not :woke { return }
+    }
+  })
 }

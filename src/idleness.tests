@@ -14,7 +14,6 @@ fn with_approval(play: fn()) {
   })
 }
 
-// Unlike `run_in`, this sends no report first, which would remove an approval that has lapsed.
 fn borrow() -> Text { outcome(ask(id(1), "/work/acme")) }
 
 test "an approval's last moment is just before its end" {
@@ -138,6 +137,29 @@ test "an approval that has just gone idle isn't there to revoke" {
   with_approval(() => {
     move_clock(16m)
     expect developer().delete("/approvals/1/acme-dev").status() == 404
+  })
+}
+
+test "a small step back ends nothing, until such steps add up to over a minute" {
+  with_approval(() => {
+    move_clock(-40s)
+    wait(1m)
+    expect approved() == ["1 acme-dev"] and borrow() == "acme-dev secret"
+    move_clock(-40s)
+    expect borrow() == "approval_needed"
+  })
+}
+
+test "a step back that meets a full disk still ends approvals" {
+  with_approval(() => {
+    wait(10m)
+    set_disk_fault(:full)
+    move_clock(-5m)
+    wait(1m)
+    set_disk_fault(:ok)
+    expect approved() == []
+    wait(10s)
+    expect borrow() == "approval_needed"
   })
 }
 

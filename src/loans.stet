@@ -67,13 +67,14 @@ fn lend(tool: Tool, new: NewLoan) -> Response {
         and granted.profile == profile
     }
 
-    callers.confirm(tx, "tool")
-    grant = lending.decide(state, ask, tx.now) catch refusal {
-      // An approval that was too late for this loan mustn't come back if the clock is set back.
-      idleness.end_lapsed(edit state, tx.now)
-      return Decision.refused(refusal)
+    // It goes by the change's own time, once the approvals that time has ended are gone.
+    claim before lending.decide(_, _, now) {
+      idleness.catch_up(_, now) returned _ and now == (old tx).now
     }
 
+    callers.confirm(tx, "tool")
+    idleness.catch_up(edit state, tx.now)
+    grant = lending.decide(state, ask, tx.now) catch refusal { return Decision.refused(refusal) }
     used = idleness.renew(edit state, grant.holder.pid, grant.profile, tx.now)
     Decision.granted(grant, approvals.view(state, grant.holder.pid, grant.profile, used))
   })

@@ -3,7 +3,6 @@ import json { Json }
 import server/http { Request, Response }
 import server/verbs { Verbs }
 import ./callers { Developer, Helper }
-import ./idleness
 import ./pages { Page, Wanted }
 import ./processes { Event }
 import ./state { database, Pid, Process, State }
@@ -24,9 +23,6 @@ data Report is Json { events: Events }
 fn record(helper: Helper, request: Request, sent: Report) -> Response {
   database.write(request, helper.caller, (state, tx) => {
     callers.confirm(tx, "helper")
-
-    // Reports are frequent, so this soon sees a clock set back.
-    idleness.end_lapsed(edit state, tx.now)
     for event in sent.events { processes.apply(edit state, event) }
     http.empty(204)
   })

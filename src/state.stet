@@ -39,6 +39,9 @@ pub data Approval {
   ends_at: Moment,
 }
 
+// The date, and at the same moment the monotonic clock, which nobody can set.
+pub data ClockReading { date: Moment, monotonic: MonotonicTime }
+
 pub type State {
   pub profiles: store.Table<Text, Profile> = store.Table(),            // by name
   pub credentials: store.Table<(Text, Text), Sealed> = store.Table(),  // by profile and name
@@ -47,9 +50,10 @@ pub type State {
   pub processes: store.Table<Pid, Process> = store.Table(),
   pub last_serial: Serial = 0,
   // By the holder's process number and the profile's name.
-  pub approvals: store.Table<(Pid, Text), Approval, store.InMemory, ApprovalIndexes> =
-    store.Table(),
+  pub approvals: store.Table<(Pid, Text), Approval> = store.Table(),
   pub is_locked: Bool = false,  // the screen
+  // At most one row, for `idleness`. It isn't saved, since a restart may reset the monotonic clock.
+  pub clock_mark: store.Table<Int, ClockReading, store.Unsaved> = store.Table(),
 }
 
 pub State is store.Tables
@@ -65,12 +69,6 @@ FolderIndexes is store.Indexes<Text, Name> {
   }
 }
 
-pub data ApprovalIndexes { ends: store.Due }
-
-ApprovalIndexes is store.Indexes<(Pid, Text), Approval> {
-  fn add_keys(edit self, _key: (Pid, Text), approval: Approval) { @ends.add(approval.ends_at) }
-}
-
 // Returns none unless this very folder is configured.
 pub fn State.client_of(self, folder: Str) -> Name? {
   profile = try @profiles.get(try @folders.get(folder))
@@ -79,7 +77,16 @@ pub fn State.client_of(self, folder: Str) -> Name? {
 
 pub State is saved_state.Stored {
   fn rules(before: State, after: State, edit tx: Tx) {
-    State { profiles, credentials, folders, processes, last_serial, approvals, is_locked } = after
+    State {
+      profiles,
+      credentials,
+      folders,
+      processes,
+      last_serial,
+      approvals,
+      is_locked,
+      clock_mark: _,
+    } = after
 
     same_client = profiles.all_changes(before.profiles, (_, old_profile, new_profile) => {
       old_profile is none or new_profile is none or old_profile?.client == new_profile?.client
