@@ -62,3 +62,10 @@ test "folders are listed in pages" with scenarios {
     expect last.text_at("items.0.folder") == "/b/" and last.json_at("next") == "null"
   })
 }
+
+test "a folder with the longest path can be configured" with scenarios {
+  with_server(() => {
+    _ = put_profile("acme-dev", "acme")
+    expect add_folder("/" + "a".repeat(4094), "acme-dev").status() == 200
+  })
+}
