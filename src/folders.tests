@@ -1,5 +1,7 @@
 import server/scenarios
-import ./scene { add_folder, developer, put_profile, with_server }
+import ./scene {
+  add_folder, approve, developer, id, put_profile, run_in, with_clients, with_server,
+}
 
 fn profile_for(path: Str) -> Text {
   var state = State {}
@@ -68,4 +70,51 @@ test "a folder with the longest path can be configured" with scenarios {
     _ = put_profile("acme-dev", "acme")
     expect add_folder("/" + "a".repeat(4094), "acme-dev").status() == 200
   })
+}
+
+// Some letters grow when their case is folded or their accents are split off.
+table Letter | written: Str {
+  plain      | "a"
+  control    | "\u{1}"
+  accented   | "É"
+  greek      | "\u{390}"
+  hangul     | "\u{d55c}"
+  note       | "\u{1d160}"
+}
+
+type PathSize = Int where 10 <= it <= 4096
+
+// Takes two folders that differ only at their ends through all that's done with a folder.
+fn use_long_folders(letter: Letter, size: PathSize) {
+  outer = "/" + letter.written.repeat((size - 6) / letter.written.size)
+  with_clients(() => {
+    expect add_folder("{outer}/a", "acme-dev").status() == 200
+    expect add_folder("{outer}/g", "globex-dev").status() == 200
+    for profile in ["acme-dev", "globex-dev"] { _ = approve(id(1), profile) }
+    expect run_in("{outer}/a/x") == "acme-dev secret"
+    expect run_in("{outer}/g/x") == "globex-dev secret"
+    expect run_in("{outer}/G/x") == "folder_spelling"
+    expect run_in("{outer}/z/x") == "no_profile"
+
+    var listed = List<Text>(), from = ""
+    loop {
+      reply = developer().get("/folders?limit=1&from={from.percent_encode()}")
+      listed.push(reply.text_at("items.0.folder"))
+      if reply.json_at("next") == "null" { break }
+      from = reply.text_at("next")
+    }
+
+    expect listed.size == 5 and listed.has("{outer}/a/") and listed.has("{outer}/g/")
+    expect developer().delete("/folders?folder={outer.percent_encode()}/a").status() == 204
+    expect run_in("{outer}/a/x") == "no_profile"
+  })
+}
+
+test "a folder of any length and letters works" (letter: Letter, size: PathSize) with scenarios {
+  set_time_limit(120s)
+  use_long_folders(letter, size)
+}
+
+test "the longest folders work, in each kind of letter" with scenarios {
+  use_long_folders(each(Letter.all), 4096)
 }
