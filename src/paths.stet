@@ -2,6 +2,7 @@
 part proofs/paths
 
 import unicode
+import server/rules
 
 // An absolute path with no empty, "." or ".." part. It ends in a slash, so that comparing the
 // starts of two paths compares whole names, and /work/acme-old/ isn't taken for part of
@@ -92,5 +93,6 @@ pub fn outward(folder: Str) -> List<Str> {
   paths
 }
 
-// Two paths have the same look if they differ only in case, or in how an accent is encoded.
-pub fn look_of(path: Str) -> Text { unicode.name_key(path) }
+// Two paths have the same look if they differ only in case, or in how an accent is encoded. A
+// look is kept short, since it has to fit in an index's key along with its path.
+pub fn look_of(path: Str) -> Text { rules.bounded_key(unicode.name_key(path)) }
