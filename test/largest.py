@@ -94,8 +94,14 @@ try:
     assert [each["profile"] for each in call("developer", "GET /status")["approvals"]] == ["dev"]
     assert borrow(depth, deepest)["secret"] == secret
 
+    # A helper that has been missing exits leaves far more processes than ever run at once.
+    for first in range(depth + 1, 600_000, 1000):
+        start_chain(range(first, first + 1000), "/work")
+
     call("helper", "DELETE /processes", status=204)
     assert borrow(depth, deepest, 409)["error"] == "unknown_process"
+    assert call("developer", "GET /processes")["items"] == []
+    assert call("developer", "GET /status")["approvals"] == []
 finally:
     server.kill()
     server.wait()
