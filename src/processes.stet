@@ -172,7 +172,15 @@ fn remove(edit state: State, pid: Pid) {
   state.processes.remove(pid)
 }
 
-pub fn forget_all(edit state: State) {
+// Ends every approval, and forgets as many processes as one change has time for. Returns true once
+// none is left.
+pub fn forget_some(edit state: State) -> Bool {
+  claim every key: (Pid, Text) { state.approvals.row(key) is none }
+  claim if result {
+    every pid: Pid { state.processes.row(pid) is none }
+  }
+
+  batch = 5000
   state.approvals.clear()
-  state.processes.clear()
+  state.processes.remove_range(:all, limit: batch).size < batch
 }

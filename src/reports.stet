@@ -31,11 +31,15 @@ fn record(helper: Helper, request: Request, sent: Report) -> Response {
 // The helper calls this when it starts, and whenever it may have missed an event. It ignores
 // idempotency keys, which a helper that has just restarted may well be using again.
 fn reset(helper: Helper) {
-  database.change(helper.caller, (state, tx) => {
-    callers.confirm(tx, "helper")
-    tx.allow_when_full()
-    processes.forget_all(edit state)
-  })
+  loop {
+    is_done = database.change(helper.caller, (state, tx) => {
+      callers.confirm(tx, "helper")
+      tx.allow_when_full()
+      processes.forget_some(edit state)
+    })
+
+    if is_done { return }
+  }
 }
 
 // `parent` is the parent's number, for as long as that process runs.
