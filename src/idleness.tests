@@ -1,11 +1,12 @@
 import time
+import unix { FakeProcess, Process }
 import server/scenarios { kill, move_clock, set_disk_fault, start, stored_rows, wait }
 import ./scene {
   approve, approved, ask, developer, id, lock_screen, outcome, report, run_in, starts,
   unlock_screen, with_clients,
 }
 
-with scenarios
+with scenarios, Process = FakeProcess.new()
 
 fn with_approval(play: fn()) {
   with_clients(() => {
@@ -170,7 +171,7 @@ test "a refusal that ends nothing needs no room on the disk" {
   })
 }
 
-// A sleep moves the date without the service running, and a step back moves it without any time
+// A sleep passes time without the service running, and a step back moves the date without any time
 // passing.
 table Step   | passes: Duration | sets_back: Duration {
   short_wait | 4m               | 0s
@@ -199,8 +200,8 @@ fn follow(steps: [Step]) {
         :short_wait | :long_wait => wait(step.passes)
         :small_step | :step | :large_step => move_clock(0s - step.sets_back)
         :sleep => {
+          Process.time_asleep += step.passes
           move_clock(step.passes)
-          wait(2s)
         }
         :restart => {
           wait(2s)
@@ -239,4 +240,9 @@ test "no step back lengthens an approval, whatever comes before and after it" {
     each(Step.short_wait, :sleep, :restart, :approval),
     :short_wait,
   ])
+}
+
+test "a sleep doesn't hide a step back that comes just before or after it" {
+  follow([:step, :sleep, :short_wait, :step, :sleep])
+  follow([:long_wait, :sleep, :step])
 }
