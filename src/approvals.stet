@@ -173,17 +173,19 @@ pub fn status_at(state: State, clock: ClockReading) -> Status {
 
 fn add(developer: Developer, request: Request, new: NewApproval) -> Response {
   if screen.has_unsaved_lock() { fail screen_is_locked() }
+  clock = idleness.read_clock()
   database.write(request, developer.caller, (state, tx) => {
     callers.confirm(tx, "developer")
-    idleness.catch_up(edit state, tx.now)
+    idleness.catch_up(edit state, clock, tx.now)
     approval = give(edit state, new, tx.now)
     Created(view(state, new.process.pid, new.profile, approval)).respond()
   })
 }
 
 fn revoke(developer: Developer, request: Request, pid: Pid, profile: Name) -> Response {
+  clock = idleness.read_clock()
   database.write(request, developer.caller, (state, tx) => {
-    idleness.catch_up(edit state, tx.now)
+    idleness.catch_up(edit state, clock, tx.now)
     if not state.approvals.has((pid, profile)) { fail error.not_found() }
     state.approvals.remove((pid, profile))
     http.empty(204)

@@ -1,5 +1,6 @@
 // An approval ends when nothing has been borrowed under it for its profile's idle time.
 import tasks
+import unix { Process }
 import server/http
 import server/rules
 import ./state { database, Approval, ClockReading, Pid, State }
@@ -43,13 +44,15 @@ fn end_lapsed(edit state: State, now: Moment) {
 // Clocks are often put right by a little, and `tx.now` stands still through a step of this size.
 const max_step_back = 1m
 
+// A change can't call this, so read it just before.
 pub fn read_clock() -> ClockReading {
-  ClockReading { date: Clock.now(), monotonic: Clock.monotonic() }
+  since_boot = Duration.from_ms(Process.read_clock(:since_boot) / 1_000_000)
+  ClockReading { date: Clock.now(), since_boot }
 }
 
-// How far the date has run ahead of the monotonic clock, as it does while the laptop sleeps.
+// How much more the date has moved than the time that has passed.
 fn gain(mark: ClockReading, clock: ClockReading) -> Duration {
-  (clock.date - mark.date) - (clock.monotonic - mark.monotonic)
+  (clock.date - mark.date) - (clock.since_boot - mark.since_boot)
 }
 
 // The mark is the reading at which the date was furthest ahead, so small steps back add up.
@@ -74,19 +77,21 @@ fn watch_clock(edit state: State, clock: ClockReading) {
 }
 
 // Ends the approvals that time has ended. A change calls this before it uses or gives one.
-pub fn catch_up(edit state: State, now: Moment) {
-  watch_clock(edit state, read_clock())
+pub fn catch_up(edit state: State, clock: ClockReading, now: Moment) {
+  watch_clock(edit state, clock)
   end_lapsed(edit state, now)
 }
 
-// This reads the clock even when nothing is due, to see a sleep or a step back soon after it.
+// This runs even when nothing is due, so that what a step back ends is saved before any restart.
 pub fn add_job(edit router: http.Router<Text>) {
   router.background(() => {
     loop {
+      clock = read_clock()
+
       // The store logs why a change wasn't saved, and the next round does its work.
       database.change(rules.no_caller(), (state, tx) => {
         tx.allow_when_full()
-        catch_up(edit state, tx.now)
+        catch_up(edit state, clock, tx.now)
       }) catch _ {}
 
       if tasks.sleep(1s) is not :woke { return }

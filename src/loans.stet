@@ -59,6 +59,7 @@ fn lend(tool: Tool, new: NewLoan) -> Response {
 
   if screen.has_unsaved_lock() { return refuse(:screen_locked) }
 
+  clock = idleness.read_clock()
   decision = database.change(tool.caller, (state, tx) => {
     // What's renewed is the approval that allowed it.
     claim before idleness.renew(_, pid, profile, _) {
@@ -69,11 +70,11 @@ fn lend(tool: Tool, new: NewLoan) -> Response {
 
     // It goes by the change's own time, once the approvals that time has ended are gone.
     claim before lending.decide(_, _, now) {
-      idleness.catch_up(_, now) returned _ and now == (old tx).now
+      idleness.catch_up(_, _, now) returned _ and now == (old tx).now
     }
 
     callers.confirm(tx, "tool")
-    idleness.catch_up(edit state, tx.now)
+    idleness.catch_up(edit state, clock, tx.now)
     grant = lending.decide(state, ask, tx.now) catch refusal { return Decision.refused(refusal) }
     used = idleness.renew(edit state, grant.holder.pid, grant.profile, tx.now)
     Decision.granted(grant, approvals.view(state, grant.holder.pid, grant.profile, used))

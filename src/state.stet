@@ -39,8 +39,8 @@ pub data Approval {
   ends_at: Moment,
 }
 
-// The date, and at the same moment the monotonic clock, which nobody can set.
-pub data ClockReading { date: Moment, monotonic: MonotonicTime }
+// The date, and the time since the laptop started, which counts its sleep and can't be set.
+pub data ClockReading { date: Moment, since_boot: Duration }
 
 pub type State {
   pub profiles: store.Table<Text, Profile> = store.Table(),            // by name
@@ -52,7 +52,7 @@ pub type State {
   // By the holder's process number and the profile's name.
   pub approvals: store.Table<(Pid, Text), Approval> = store.Table(),
   pub is_locked: Bool = false,  // the screen
-  // At most one row, for `idleness`. It isn't saved, since a restart may reset the monotonic clock.
+  // At most one row, for `idleness`. It isn't saved, since the laptop may have restarted too.
   pub clock_mark: store.Table<Int, ClockReading, store.Unsaved> = store.Table(),
 }
 
