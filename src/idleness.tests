@@ -246,3 +246,14 @@ test "a sleep doesn't hide a step back that comes just before or after it" {
   follow([:step, :sleep, :short_wait, :step, :sleep])
   follow([:long_wait, :sleep, :step])
 }
+
+// A reading is taken before its change, and changes needn't run in the order of their readings.
+test "readings that arrive out of order show no step back that wasn't made" {
+  earlier = ClockReading { date: Moment.epoch() + 2h, since_boot: 1h }
+  later = ClockReading { date: earlier.date + each(1h, -1h), since_boot: 1h + 1ms }
+  var state = State {}
+  watch_clock(edit state, later)
+  expect not is_set_back(state, earlier)
+  watch_clock(edit state, earlier)
+  expect not is_set_back(state, later)
+}

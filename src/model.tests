@@ -424,3 +424,7 @@ test "a folder in another case gets nothing until it's configured, and then its 
 test "an approval that has just gone idle stays gone when it's revoked" {
   compare([:rest, :rest, :revoke(1, :prod)])
 }
+
+test "the job's first round doesn't take a jump forward for a step back" {
+  compare([:lock, :crash, :rest])
+}
