@@ -50,8 +50,10 @@ pub fn read_clock() -> ClockReading {
   ClockReading { date: Clock.now(), since_boot }
 }
 
-// How much more the date has moved than the time that has passed.
+// How much more the date has moved than the time that has passed. A reading can reach its change
+// after a later one, and then it tells us nothing new.
 fn gain(mark: ClockReading, clock: ClockReading) -> Duration {
+  if clock.since_boot < mark.since_boot { return 0s }
   (clock.date - mark.date) - (clock.since_boot - mark.since_boot)
 }
 
