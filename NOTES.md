@@ -2,10 +2,14 @@
 
 ## Open questions about the spec
 1. **Must a tool prove which process it is?** Here it names itself, by process number and start time, and is believed if it has the tool token. That stops mistakes. It doesn't stop a hostile program that has the token from naming an approved process.
-2. **May one client's folder be inside another's?** Here it may, as under a home folder with a personal profile. The nearest one decides alone, and a credential that its profile lacks is never looked for further out.
+2. **May one client's folder be inside another's?** Here it may, as under a home folder with a personal profile. The nearest one decides alone, and a credential that its profile lacks is never looked for further out. But an inner folder that's removed, or was never configured, gets the outer client's credentials if that profile is approved. Refusing to nest two clients would rule that out.
 3. **What does a screen lock do to an approval that isn't for production?** Here it pauses it. It works again at unlock, unless it has gone idle meanwhile.
 4. **What is idleness?** Here it's a time, set for each profile, in which nothing was borrowed under the approval. The keyboard doesn't count, and an approval that's in steady use has no other time limit.
 5. **What is taking back?** Here the service stops lending. It can't make a tool forget a secret that it was already given.
+6. **Should the service follow symbolic links?** Here it doesn't. If you configure a link to Globex's folder, and the real one is inside Acme's, a tool there gets Acme's credentials. Resolving a folder as it's configured would stop that, but the service would need to read your folders.
+7. **May two spellings of a path go to two clients?** Here /work/acme and /work/ACME may, since on Linux they're two folders. On most Macs they're one. The alternative is to refuse the second.
+8. **What if the helper dies?** Here nothing notices. Locks and exits go unreported, and the processes that are known go on borrowing, production included. A heartbeat would stop that, but every helper would have to send one.
+9. **Should any approval outlast a restart of the service?** Here those that aren't for production do. But a step back of the clock goes unseen while it's down. And until the helper resets after a reboot, a process with an approved one's number and start time would pass for it. Ending them all at a restart would close both.
 
 ## Rules that must always hold
 1. One client's folder never receives another's credentials.
@@ -19,11 +23,13 @@
 ## Other rules that a user would notice
 - Ancestry runs only through running processes. When one exits, those below it stop inheriting from those above it.
 - Every reported start is a new process, even if it repeats a number and a start time.
+- A reset that fails partway may have forgotten only some processes. If it forgot any, every approval has ended.
 - An event about a process that isn't running is ignored. A start whose parent isn't running has no ancestors.
 - A process whose reported folder is missing, relative or too long has no folder, and can borrow nothing.
 - An approval covers all of one profile's credentials, and may be given wherever its holder is. It only works in that profile's folders.
 - Approving the same process and profile again replaces the earlier approval.
-- A loan uses the nearest approval that allows it, and restarts the idle time of that one alone. A refusal restarts nothing.
+- A loan uses the nearest approval that allows it, and restarts the idle time of that one alone. A refusal restarts nothing. A loan whose secret can't be decrypted, as under the wrong `SECRETS_KEY`, gets 500 but still restarts it.
+- Nothing is lent while the disk is full, since a loan saves its approval's new end.
 - Idle time goes on while the screen is locked, the laptop sleeps or the service is down.
 - Setting the clock back by over a minute, in one step or several, ends every approval. A smaller step lengthens them by that much.
 - A step back goes unnoticed if it comes while the service is down, or in the second before it stops. An approval then ends only if the clock is now before its last use, by any amount.
