@@ -102,6 +102,28 @@ pub fn run_in(folder: Str, credential: Str = "aws") -> Text {
   outcome(ask(id(99), folder, credential))
 }
 
+pub const shell = id(40, started: 100)
+pub const deploy = id(41, started: 105)
+
+// `shell` is in Acme's folder, and is approved for both of its profiles. Its child `deploy` is in
+// the production folder. The helper has only just reported them.
+pub fn with_terminal(scene: fn()) {
+  with_clients(() => {
+    report([starts(shell), starts(deploy, shell, "/work/acme/prod")])
+    for profile in ["acme-dev", "acme-prod"] { expect approve(shell, profile).status() == 201 }
+    scene()
+  })
+}
+
+pub fn ask_for_dev() -> Reply { ask(shell, "/work/acme") }
+pub fn ask_for_production() -> Reply { ask(deploy, "/work/acme/prod") }
+
+// Returns a reply's status and its outcome, as in "403 approval_needed".
+pub fn answer(reply: Reply) -> Text { "{reply.status()} {outcome(reply)}" }
+
+// Returns a field of the status, as JSON.
+pub fn shown(field: Str) -> Text { developer().get("/status").json_at(field) }
+
 pub fn lock_screen() {
   expect client("helper").post("/screen/lock", "").status() == 204
 }
