@@ -2,11 +2,11 @@
 // NOTES.md, and calls none of the service's code. It keeps every process that ever ran, and knows
 // each by its position in that list.
 import json
-import server/scenarios { Reply, kill, move_clock, start }
+import server/scenarios { Reply, kill, move_clock, start, wait }
 import ./processes { Event, ProcessId }
 import ./scene {
   add_folder, approve, ask, client, developer, exits, id, lock_screen, moves, outcome,
-  put_credential, report, starts, unlock_screen, with_server,
+  put_credential, report, shown, starts, unlock_screen, with_server,
 }
 
 with scenarios
@@ -33,7 +33,8 @@ type Which = dev | globex | prod
 type Owner = acme | globex
 type Credential = aws | npm
 
-// A rest takes ten minutes, and an approval goes idle during the last of its `rests`.
+// A rest puts the date on by ten minutes, and an approval goes idle during the last of its `rests`.
+// A pause is a rest that also lets a minute pass without a word from the helper.
 type Rests = Int where 1 <= it <= 3
 data Terms { owner: Owner, is_production: Bool = false, rests: Rests = 2 }
 
@@ -65,6 +66,7 @@ type Action =
   | lock
   | unlock
   | rest
+  | pause
   | crash
 
 type Actions = List<Action> where it.size <= 24
@@ -80,6 +82,7 @@ data Model {
   ran: List<Ran> = [],
   allowed: List<Allowed> = [],
   is_locked: Bool = false,
+  is_helper_silent: Bool = true,
 }
 
 fn Model.id_of(self, who: Who) -> ProcessId {
@@ -133,6 +136,7 @@ fn Model.allow(edit self, process: ProcessId, profile: Which, is_inheritable: Bo
   if @is_locked { return "screen_locked" }
   if not @profiles.has(profile) { return "unknown_profile" }
   holder = @running(process) else return "unknown_process"
+  if @is_helper_silent and @profiles[profile].is_production { return "helper_silent" }
   _ = @revoke(holder, profile)
   @allowed.push(Allowed { holder, profile, is_inheritable })
   ""
@@ -286,12 +290,21 @@ fn Model.take_action(edit self, action: Action) {
       for edit allowed in @allowed { allowed.rests += 1 }
       @allowed.retain(allowed => allowed.rests < @profiles[allowed.profile].rests)
     }
+    :pause => {
+      wait(1m)
+      @is_helper_silent = true
+      @end_production()
+      @take_action(:rest)
+    }
     :crash => {
       kill()
       start([])
+      @is_helper_silent = true
       @end_production()
     }
   }
+
+  if action is :tell(_) | :reset | :lock | :unlock { @is_helper_silent = false }
 }
 
 // Returns a line for each approval, in the order of its holder's number and its profile.
@@ -346,6 +359,7 @@ fn compare(actions: List<Action>) {
     for action in actions + [:borrow_all, :unlock, :borrow_all] {
       model.take_action(action)
       expect status_shown() == model.status()
+      expect shown("helper_silent") == "{model.is_helper_silent}"
     }
   })
 }
@@ -376,6 +390,7 @@ test "the service agrees with the model after any one change" {
     :drop_secret(:dev, :aws),
     :borrow(each(Who.latest(3), :impostor(3)), :src, :aws),
     :lock,
+    :pause,
     :crash,
   )
 
@@ -418,6 +433,17 @@ test "a folder in another case gets nothing until it's configured, and then its 
     :set_folder(:shouted, :globex),
     :borrow_all,
     :drop_folder(:prod),
+  ])
+}
+
+test "a production approval doesn't get through a silence as an ordinary one" {
+  (ordinary, production) = (Terms { owner: :acme }, Terms { owner: :acme, is_production: true })
+  compare([
+    :set_profile(:prod, ordinary),
+    :pause,
+    :allow(:latest(1), :prod, true),
+    :set_profile(:prod, production),
+    :allow(:latest(1), :prod, true),
   ])
 }
 

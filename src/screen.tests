@@ -112,6 +112,7 @@ fn report_on(disk: Health, action: Str, key: Str) -> Int {
   reply = client("helper").with_header("idempotency-key", key).post("/screen/{action}", "")
   set_disk_fault(:ok)
   wait(10s)
+  report([])  // so that several failures in a row aren't a silence
   reply.status()
 }
 

@@ -1,8 +1,9 @@
+import json
 import unix { FakeProcess, Process }
-import server/scenarios { move_clock, wait }
+import server/scenarios { move_clock, set_disk_fault, wait }
 import ./scene {
-  answer, approve, approved, ask_for_dev, ask_for_production, client, id, report, shell, shown,
-  with_terminal,
+  answer, approve, approved, ask_for_dev, ask_for_production, client, developer, exits, id,
+  lock_screen, report, shell, shown, starts, with_terminal,
 }
 
 with scenarios, Process = FakeProcess.new()
@@ -51,4 +52,152 @@ test "an empty report puts silence off, and a malformed one doesn't" {
       expect answer(ask_for_production()) == "403 approval_needed"
     }
   })
+}
+
+test "a call on any of the helper's routes ends a silence, even if it's a repeat" {
+  (method, path, body) = each(
+    ("POST", "/processes/events", `{"events":[]}`),
+    ("DELETE", "/processes", ""),
+    ("POST", "/screen/lock", ""),
+    ("POST", "/screen/unlock", ""),
+  )
+
+  with_terminal(() => {
+    helper = client("helper").with_header("idempotency-key", "same")
+    for _ in 0..2 {
+      wait(1m)
+      expect developer().call(method, path, body).status() == 403
+      expect shown("helper_silent") == "true"
+      expect helper.call(method, path, body).status() == 204
+      expect shown("helper_silent") == "false"
+    }
+  })
+}
+
+test "a lock or an unlock that isn't saved doesn't end a silence" {
+  with_terminal(() => {
+    wait(1m)
+    set_disk_fault(:full)
+    helper = client("helper").with_header("idempotency-key", "new")
+    expect helper.post("/screen/{each("lock", "unlock")}", "").status() == 507
+    expect shown("helper_silent") == "true"
+  })
+}
+
+test "silence is the last reason to refuse an approval" {
+  with_terminal(() => {
+    wait(1m)
+    expect answer(approve(shell, "nobody")) == "404 unknown_profile"
+    expect approve(shell, "acme-dev").status() == 201
+    lock_screen()
+    wait(1m)
+    expect answer(approve(shell, "acme-prod")) == "409 screen_locked"
+  })
+}
+
+test "a silence counts even if the disk is full from before it until the helper is back" {
+  with_terminal(() => {
+    set_disk_fault(:full)
+    wait(70s)
+    report([])
+    expect shown("helper_silent") == "false" and approved() == ["40 acme-dev"]
+    set_disk_fault(:ok)
+    wait(10s)
+    expect answer(ask_for_production()) == "403 approval_needed"
+  })
+}
+
+test "a silence counts even if it begins while a report or a loan is being saved" {
+  with_terminal(() => {
+    wait(59.5s)
+    set_disk_fault(:slow(700ms))
+    if each(true, false) { report([starts(id(2))]) }
+    expect answer(ask_for_production()) == "403 approval_needed"
+  })
+}
+
+table Step       | passes: Duration {
+  short_wait     | 25s
+  long_wait      | 45s
+  sleep          | 45s
+  date_forward   | 0s
+  date_back      | 0s
+  empty_report   | 0s
+  repeat_report  | 0s
+  bad_report     | 0s
+  reused_key     | 0s
+  unsaved_report | 10s
+  approval       | 0s
+  loan           | 0s
+}
+
+type Steps = List<Step> where it.size <= 10
+
+fn send_report(key: Str, events: Str) -> Int {
+  helper = client("helper").with_header("idempotency-key", key)
+  helper.post("/processes/events", "\{\"events\":[{events}]}").status()
+}
+
+// This keeps the true time since the helper's last call that succeeded. It only looks at the
+// service where a step says to, so a silence may come and go unseen.
+fn follow(steps: [Step]) {
+  with_terminal(() => {
+    exit = json.encode(exits(id(7)))
+    expect send_report("first", "") == 204
+
+    var quiet = 0s, has_production = true, was_set_back = false
+    for step in steps + [:loan] {
+      quiet += step.passes
+      is_silent = quiet >= 60s
+      if is_silent { has_production = false }
+
+      match step {
+        :short_wait | :long_wait => wait(step.passes)
+        :sleep => sleep_for(step.passes)
+        :date_forward => move_clock(50s)
+        :date_back => {
+          if not was_set_back { move_clock(-40s) }  // Two would end every approval.
+          was_set_back = true
+        }
+        :empty_report => report([])
+        :repeat_report => expect send_report("first", "") == 204
+        :bad_report => expect send_report("bad", "7") == 400
+        :reused_key => expect send_report("first", exit) == 409
+        :unsaved_report => {
+          set_disk_fault(:full)
+          expect send_report("unsaved", exit) == 507
+          set_disk_fault(:ok)
+          wait(step.passes)
+        }
+        :approval => {
+          expect approve(shell, "acme-prod").status() == if is_silent { 409 } else { 201 }
+          has_production = not is_silent
+        }
+        :loan => {
+          expect approved().has("40 acme-prod") == has_production
+          expect shown("helper_silent") == "{is_silent}"
+          expect answer(ask_for_dev()) == "200 acme-dev secret"
+          expect answer(ask_for_production())
+            == if has_production { "200 acme-prod secret" } else { "403 approval_needed" }
+        }
+      }
+
+      if step is :empty_report | :repeat_report { quiet = 0s }
+    }
+  })
+}
+
+test "production is lent just when there's been no silence since its approval" (steps: Steps) {
+  set_time_limit(120s)
+  follow(steps)
+}
+
+test "only time brings a silence, and only a call that succeeds puts it off" {
+  set_time_limit(120s)
+  follow([
+    each(Step.long_wait, :sleep),
+    each(Step.all),
+    :short_wait,
+    each(Step.loan, :empty_report),
+  ])
 }
