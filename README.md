@@ -1,6 +1,6 @@
 # Laptop credential broker
 
-A local HTTP service that lends credentials to terminal sessions. The nearest configured folder chooses a client's profile, and a tool gets a secret from it only if you've approved that profile for the tool's process or one of its ancestors. Approvals end on idleness, and production ones at screen lock. [NOTES.md](NOTES.md) has the rules and the open questions.
+A local HTTP service that lends credentials to terminal sessions. The nearest configured folder chooses a client's profile, and a tool gets a secret from it only if you've approved that profile for the tool's process or one of its ancestors. Approvals end on idleness, and production ones at screen lock or when the helper falls silent. [NOTES.md](NOTES.md) has the rules and the open questions.
 
 It relies on a trusted helper to report processes and the screen. The helper isn't part of this project.
 
@@ -13,7 +13,7 @@ It relies on a trusted helper to report processes and the screen. The helper isn
 
 It listens on 127.0.0.1 alone, at `PORT` (8080), and saves its data in the folder `DATA` (data). Keep `SECRETS_KEY`, since the stored secrets can't be read without it. Keep the developer's and the helper's tokens out of your terminals' environment, or any tool there could approve itself.
 
-Once it prints `ready`, this sets up a client, plays the helper by hand, and borrows a credential:
+Once it prints `ready`, this sets up a client, plays the helper by hand, and borrows a credential. Run it within a minute, or the helper will count as silent:
 
     call() { curl -s -w '\n' -H "authorization: Bearer $1" -X "$2" "127.0.0.1:8080$3" ${4:+--json} ${4:+"$4"}; }
     call $DEVELOPER PUT /profiles/acme-prod '{"client":"acme","production":true,"idle_seconds":300}'
@@ -39,7 +39,7 @@ Once it prints `ready`, this sets up a client, plays the helper by hand, and bor
 | Caller | Route | Body, or what it does |
 |-|-|-|
 | tool | `POST /loans` | `process`, `folder`, `credential`. Returns `secret` and `approval` |
-| developer | `GET /status` | Whether the screen is locked, and each approval's `unlocked`, `origin` and `ends_at` |
+| developer | `GET /status` | `screen_locked`, `helper_silent`, and each approval's `unlocked`, `origin` and `ends_at` |
 | | `POST /approvals` | `process`, `profile`, `inheritable`, and optionally `reason` |
 | | `DELETE /approvals/:pid/:profile`, `DELETE /approvals` | Revokes one, or all |
 | | `PUT /profiles/:name` | `client`, `production`, and optionally `idle_seconds` (900) |
@@ -66,6 +66,8 @@ An error has a code in `error`, and a `message`. A loan is refused with the firs
 | 403 | `approval_needed` | Approve that `profile` for the process or an ancestor |
 
 **A helper** sends its reports in order, parents before children, and waits for each reply. It retries with the same `idempotency-key` header, and never uses a key for two reports. A lock mustn't wait behind a report of events that's being retried. One malformed event gets the whole report a 400, so leave out a `folder` or a `program` that isn't valid UTF-8. When it starts, or may have missed an event, it calls `DELETE /processes` and then reports every running process and the screen.
+
+**A helper should send a report every 15 seconds,** with `{"events":[]}` if it has nothing to say. It's *silent* from the service's start until a call on one of its routes succeeds, and again 60 seconds after the last that did. Silence ends every production approval for good, and approving a production profile meanwhile gets 409 `helper_silent`. Other approvals are given and used as usual.
 
 **Symbolic links aren't followed,** since the service never looks at your folders. Configure, report and ask with real paths, as `pwd -P` prints them.
 

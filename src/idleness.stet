@@ -3,7 +3,8 @@ import tasks
 import unix { Process }
 import server/http
 import server/rules
-import ./state { database, Approval, ClockReading, Pid, State }
+import ./silence
+import ./state { database, Approval, ClockReading, Pid, Spell, State }
 
 // If the clock has been set back to before its last use, there's no telling how long it has been
 // idle.
@@ -44,11 +45,12 @@ fn end_lapsed(edit state: State, now: Moment) {
 // Clocks are often put right by a little, and `tx.now` stands still through a step of this size.
 const max_step_back = 1m
 
-// A change can't call this, so read it just before.
-pub fn read_clock() -> ClockReading {
-  since_boot = Duration.from_ms(Process.read_clock(:since_boot) / 1_000_000)
-  ClockReading { date: Clock.now(), since_boot }
+pub fn since_boot() -> Duration {
+  Duration.from_ms(Process.read_clock(:since_boot) / 1_000_000)
 }
+
+// A change can't call this, so read it just before.
+pub fn read_clock() -> ClockReading { ClockReading { since_boot: since_boot(), date: Clock.now() } }
 
 // How much more the date has moved than the time that has passed. A reading can reach its change
 // after a later one, and then it tells us nothing new.
@@ -79,8 +81,9 @@ fn watch_clock(edit state: State, clock: ClockReading) {
 }
 
 // Ends the approvals that time has ended. A change calls this before it uses or gives one.
-pub fn catch_up(edit state: State, clock: ClockReading, now: Moment) {
+pub fn catch_up(edit state: State, clock: ClockReading, spell: Spell, now: Moment) {
   watch_clock(edit state, clock)
+  silence.catch_up(edit state, spell)
   end_lapsed(edit state, now)
 }
 
@@ -89,11 +92,12 @@ pub fn add_job(edit router: http.Router<Text>) {
   router.background(() => {
     loop {
       clock = read_clock()
+      spell = silence.current_spell()
 
       // The store logs why a change wasn't saved, and the next round does its work.
       database.change(rules.no_caller(), (state, tx) => {
         tx.allow_when_full()
-        catch_up(edit state, clock, tx.now)
+        catch_up(edit state, clock, spell, tx.now)
       }) catch _ {}
 
       if tasks.sleep(1s) is not :woke { return }

@@ -16,6 +16,7 @@ import ./reports
 import ./screen
 import ./secrecy
 import ./secrets
+import ./silence
 import ./state { database }
 
 // Nothing but a loan decrypts a secret.
@@ -51,7 +52,9 @@ fn main() {
 
   // Check the settings first, since opening the data may upgrade it, and that can't be undone.
   http_config.validate(host)
-  with saved_state.Store = database.open(store_options), screen.Locks = screen.LockCounts() {
+  with saved_state.Store = database.open(store_options),
+      screen.Locks = screen.LockCounts(),
+      silence.Calls = silence.CallWatch() {
     // The screen may have been locked while nobody could tell us.
     database.change(rules.no_caller(), (state, tx) => {
       tx.allow_when_full()

@@ -5,6 +5,7 @@ import server/verbs { Verbs }
 import ./callers { Developer, Helper }
 import ./pages { Page, Wanted }
 import ./processes { Event }
+import ./silence
 import ./state { database, Pid, Process, State }
 
 pub fn add_routes(edit router: http.Router<Text>) {
@@ -21,11 +22,14 @@ type Events = List<Event> where it.size <= 1000
 data Report is Json { events: Events }
 
 fn record(helper: Helper, request: Request, sent: Report) -> Response {
-  database.write(request, helper.caller, (state, tx) => {
+  response = database.write(request, helper.caller, (state, tx) => {
     callers.confirm(tx, "helper")
     for event in sent.events { processes.apply(edit state, event) }
     http.empty(204)
   })
+
+  silence.hear(helper)
+  response
 }
 
 // The helper calls this when it starts, and whenever it may have missed an event. It ignores
@@ -38,8 +42,10 @@ fn reset(helper: Helper) {
       processes.forget_some(edit state)
     })
 
-    if is_done { return }
+    if is_done { break }
   }
+
+  silence.hear(helper)
 }
 
 // `parent` is the parent's number, for as long as that process runs.

@@ -3,6 +3,7 @@ import server/http { Request, Response }
 import server/verbs { Verbs }
 import ./approvals
 import ./callers { Helper }
+import ./silence
 import ./state { database, Pid, State }
 
 // An unlock ends production approvals too. It shows that there was a lock, whose own report may
@@ -58,6 +59,7 @@ fn lock(helper: Helper) {
   })
 
   Locks.settle(number)
+  silence.hear(helper)
 }
 
 fn unlock(helper: Helper, request: Request) -> Response {
@@ -70,5 +72,6 @@ fn unlock(helper: Helper, request: Request) -> Response {
   })
 
   if not response.is_repeat { Locks.settle(number) }
+  silence.hear(helper)
   response
 }

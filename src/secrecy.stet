@@ -10,7 +10,7 @@ import ./pages { Wanted }
 import ./profiles
 import ./reports
 import ./secrets { Sealed }
-import ./state { ClockReading, State }
+import ./state { ClockReading, Spell, State }
 
 pub data Swap { profile: Text, name: Text, other: Sealed }
 
@@ -25,13 +25,17 @@ fn replace_secret(edit state: State, swap: Swap) {
   if state.credentials.has(key) { state.credentials.put(key, swap.other) }
 }
 
-pub fn status_tells_nothing(edit state: State, swap: Swap, clock: ClockReading) -> ProofOnly<Bool>
-    fails nothing {
+pub fn status_tells_nothing(
+  edit state: State,
+  swap: Swap,
+  clock: ClockReading,
+  spell: Spell,
+) -> ProofOnly<Bool> fails nothing {
   claim result
 
-  before = approvals.status_at(state, clock)
+  before = approvals.status_at(state, clock, spell)
   replace_secret(edit state, swap)
-  after = approvals.status_at(state, clock)
+  after = approvals.status_at(state, clock, spell)
   proof_only(identical(before, after))
 }
 

@@ -42,6 +42,12 @@ pub data Approval {
 // The date, and the time since the laptop started, which counts its sleep and can't be set.
 pub data ClockReading { date: Moment, since_boot: Duration }
 
+// The helper is silent and heard by turns. Each of those spells has the next number, and the
+// service starts in a silent one.
+pub data Spell { number: Int = 0 }
+
+pub fn Spell.is_silent(self) -> Bool { @number % 2 == 0 }
+
 pub type State {
   pub profiles: store.Table<Text, Profile> = store.Table(),            // by name
   pub credentials: store.Table<(Text, Text), Sealed> = store.Table(),  // by profile and name
@@ -54,6 +60,8 @@ pub type State {
   pub is_locked: Bool = false,  // the screen
   // At most one row, for `idleness`. It isn't saved, since the laptop may have restarted too.
   pub clock_mark: store.Table<Int, ClockReading, store.Unsaved> = store.Table(),
+  // At most one row, for `silence`.
+  pub spell_mark: store.Table<Int, Spell, store.Unsaved> = store.Table(),
 }
 
 pub State is store.Tables
@@ -75,6 +83,9 @@ pub fn State.client_of(self, folder: Str) -> Name? {
   profile.client
 }
 
+// The latest of the helper's spells that the approvals have caught up with.
+pub fn State.spell(self) -> Spell { @spell_mark.get(0) else Spell {} }
+
 pub State is saved_state.Stored {
   fn rules(before: State, after: State, edit tx: Tx) {
     State {
@@ -86,6 +97,7 @@ pub State is saved_state.Stored {
       approvals,
       is_locked,
       clock_mark: _,
+      spell_mark: _,
     } = after
 
     same_client = profiles.all_changes(before.profiles, (_, old_profile, new_profile) => {
@@ -173,6 +185,25 @@ pub State is saved_state.Stored {
 
     kept_production_ends = tx.keeps_rule("no production approval outlasts a lock", production_ends)
     proved require kept_production_ends
+
+    // The developer may give one in the very change that first learns of the helper's return.
+    ends_with_spell = before.spell() == after.spell() or approvals.all().keys().all(key => {
+      profiles.get(key.1)?.is_production != true
+        or (approvals.get(key) is some(approval) and is_given(approval, tx))
+    })
+
+    kept_ends_with_spell =
+      tx.keeps_rule("no production approval outlasts a silence", ends_with_spell)
+    proved require kept_ends_with_spell
+
+    none_while_silent = not after.spell().is_silent()
+      or approvals.all_changes(before.approvals, (key, _, new_approval) => {
+        new_approval is none or profiles.get(key.1)?.is_production != true
+      })
+
+    kept_none_while_silent =
+      tx.keeps_rule("no production approval is given or renewed in a silence", none_while_silent)
+    proved require kept_none_while_silent
 
     // A lock goes by what a profile is now, so a production approval mustn't stay on once its
     // profile has been made an ordinary one.

@@ -23,6 +23,7 @@ fn broken_by(change: fn(edit State), caller: Str = "developer", at: Duration = 0
   before.credentials.put(("globex", "aws"), Sealed("sealed"))
   before.processes.put(1, shell)
   before.approvals.put((1, "acme"), approval)
+  before.spell_mark.put(0, Spell { number: 1 })
 
   var after = copy before, tx = saved_state.fake_tx(caller, Moment.epoch() + at)
   change(edit after)
@@ -80,6 +81,22 @@ test "a lock can't be got round" {
     state.approvals.clear()
     state.approvals.put((1, "dev"), approval)
   }, "helper").contains("while the screen is locked")
+}
+
+test "a silence can't be got round" {
+  for later in [2, 3] {
+    expect broken_by(state => state.spell_mark.put(0, Spell { number: later }), each("tool", ""))
+      .contains("outlasts a silence")
+  }
+
+  number = each(2, 3)
+  broken = broken_by(state => {
+    state.spell_mark.put(0, Spell { number })
+    state.approvals.clear()
+    state.approvals.put((1, "globex"), approval)
+  })
+
+  expect if number == 2 { broken.contains("in a silence") } else { broken == "" }
 }
 
 test "a production approval can't be kept by changing its profile" {

@@ -78,6 +78,7 @@ try:
 
     approve(1, "dev")
     for pid in range(depth - 998, depth + 1):
+        call("helper", "POST /processes/events", {"events": []}, 204)
         approve(pid, "prod")
     approve(2, "prod", 409)
     assert len(call("developer", "GET /status")["approvals"]) == 1000
