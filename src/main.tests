@@ -1,6 +1,9 @@
-// Who may call each route. model.tests compares the whole service with a plain model.
-import server/scenarios { anonymous }
-import ./scene { client, with_clients }
+// Who may call each route, and what a restart leaves. model.tests compares the whole service with a
+// plain model.
+import server/scenarios { anonymous, kill, start }
+import ./scene {
+  answer, approve, approved, ask_for_dev, client, report, shell, shown, with_clients, with_terminal,
+}
 
 with scenarios
 
@@ -34,5 +37,20 @@ test "each route is for one kind of caller" {
         expect status != 401 and (status == 403) == (name != allowed)
       }
     }
+  })
+}
+
+test "a restart ends every approval, and the helper is silent until it calls" {
+  with_terminal(() => {
+    if each(true, false) { kill() }
+    start([])
+    expect answer(ask_for_dev()) == "403 approval_needed"
+    expect approved() == [] and shown("helper_silent") == "true"
+
+    expect approve(shell, "acme-dev").status() == 201
+    expect answer(ask_for_dev()) == "200 acme-dev secret"
+    expect answer(approve(shell, "acme-prod")) == "409 helper_silent"
+    report([])
+    expect approve(shell, "acme-prod").status() == 201
   })
 }
