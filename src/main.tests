@@ -1,8 +1,9 @@
 // Who may call each route, and what a restart leaves. model.tests compares the whole service with a
 // plain model.
-import server/scenarios { anonymous, kill, start }
+import server/scenarios { anonymous, kill, power_loss, start }
 import ./scene {
-  answer, approve, approved, ask_for_dev, client, report, shell, shown, with_clients, with_terminal,
+  answer, approve, approved, ask_for_dev, client, developer, report, shell, shown, with_clients,
+  with_terminal,
 }
 
 with scenarios
@@ -52,5 +53,20 @@ test "a restart ends every approval, and the helper is silent until it calls" {
     expect answer(approve(shell, "acme-prod")) == "409 helper_silent"
     report([])
     expect approve(shell, "acme-prod").status() == 201
+  })
+}
+
+fn stored_lists() -> List<Text> {
+  paths = ["/profiles", "/profiles/acme-dev/credentials", "/folders", "/processes"]
+  paths.map(path => developer().get(path).json_at("items"))
+}
+
+test "whatever fails during a restart, the approvals are gone and the rest is kept" {
+  with_terminal(() => {
+    before = stored_lists()
+    if each(true, false) { power_loss() }
+    simulate(() => start([]))
+    expect approved() == [] and answer(ask_for_dev()) == "403 approval_needed"
+    expect stored_lists() == before
   })
 }
