@@ -8,7 +8,6 @@
 5. **What is taking back?** Here the service stops lending. It can't make a tool forget a secret that it was already given.
 6. **Should the service follow symbolic links?** Here it doesn't. If you configure a link to Globex's folder, and the real one is inside Acme's, a tool there gets Acme's credentials. Resolving a folder as it's configured would stop that, but the service would need to read your folders.
 7. **May two spellings of a path go to two clients?** Here /work/acme and /work/ACME may, since on Linux they're two folders. On most Macs they're one. The alternative is to refuse the second.
-8. **Should any approval outlast a restart of the service?** Here those that aren't for production do. But a step back of the clock goes unseen while it's down. And until the helper resets after a reboot, a process with an approved one's number and start time would pass for it. Ending them all at a restart would close both.
 
 ## Rules that must always hold
 1. One client's folder never receives another's credentials.
@@ -19,6 +18,7 @@
 6. An approval that has gone idle is over.
 7. A secret leaves only in a loan. It's never in a list, in the log or readable on disk.
 8. No production secret is lent while the helper is silent, or under an approval from before a silence.
+9. No approval outlasts a restart of the service.
 
 ## Other rules that a user would notice
 - Ancestry runs only through running processes. When one exits, those below it stop inheriting from those above it.
@@ -30,11 +30,11 @@
 - Approving the same process and profile again replaces the earlier approval.
 - A loan uses the nearest approval that allows it, and restarts the idle time of that one alone. A refusal restarts nothing. A loan whose secret can't be decrypted, as under the wrong `SECRETS_KEY`, gets 500 but still restarts it.
 - Nothing is lent while the disk is full, since a loan saves its approval's new end.
-- Idle time goes on while the screen is locked, the laptop sleeps or the service is down.
+- Idle time goes on while the screen is locked or the laptop sleeps.
 - Setting the clock back by over a minute, in one step or several, ends every approval. A smaller step lengthens them by that much.
-- A step back goes unnoticed if it comes while the service is down, or in the second before it stops. An approval then ends only if the clock is now before its last use, by any amount.
-- Production approvals also end at an unlock and when the service restarts, since a lock may have been missed. Other approvals outlast a restart.
-- A lock counts even if it can't be saved, as on a full disk. If the service restarts before the helper has sent it again, production approvals still end, but the others are no longer paused.
+- Production approvals also end at an unlock, since a lock may have been missed.
+- Every approval ends when the service starts, however it stopped. Profiles, credentials, folders, processes and a saved lock stay.
+- A lock counts even if it can't be saved, as on a full disk. If the service restarts before the helper has sent it again, the lock is forgotten, but every approval has ended.
 - The laptop's sleep counts towards the helper's 60 seconds, and setting the date makes no difference. They run from when its call succeeded. A repeat of an idempotency key succeeds, and a call that gets any error doesn't.
 - `helper_silent` comes after `screen_locked`, `unknown_profile` and `unknown_process`, and before `too_many`. An approval's `ends_at` is its idle end, though a silence may end it sooner.
 - While the helper is silent, locks and exits go unreported, and the processes that are known go on using their ordinary approvals.

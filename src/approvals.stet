@@ -168,13 +168,13 @@ fn once_locked(before: Status) -> Status {
 }
 
 pub fn status_at(state: State, clock: ClockReading, spell: Spell) -> Status {
-  is_set_back = idleness.is_set_back(state, clock)
+  are_all_over = idleness.has_lost_track(state, clock)
   is_production_over = spell.is_silent() or silence.has_ended_production(state, spell)
   var approvals = List<ApprovalView>()
   for row in state.approvals.all() {
     (pid, profile) = row.key()
     approval = row.value()
-    if is_set_back or approval.ends_at <= clock.date { continue }
+    if are_all_over or approval.ends_at <= clock.date { continue }
     shown = view(state, pid, profile, approval)
     if not (shown.production and is_production_over) { approvals.push(shown) }
   }

@@ -1,4 +1,5 @@
-// An approval ends when nothing has been borrowed under it for its profile's idle time.
+// An approval ends when nothing has been borrowed under it for its profile's idle time, or when the
+// service loses track of the time.
 import tasks
 import unix { Process }
 import server/http
@@ -60,18 +61,28 @@ fn gain(mark: ClockReading, clock: ClockReading) -> Duration {
 }
 
 // The mark is the reading at which the date was furthest ahead, so small steps back add up.
-pub fn is_set_back(state: State, clock: ClockReading) -> Bool {
+fn is_set_back(state: State, clock: ClockReading) -> Bool {
   state.clock_mark.get(0) is some(mark) and gain(mark, clock) + max_step_back < 0s
 }
 
-// Ends every approval if the clock has been set back, since their end times would all be too late.
+// Whether every stored approval is over. If the clock has been set back, their end times are all
+// too late. If there's no mark, they're from before the service started, and their process numbers
+// may be other programs' by now.
+pub fn has_lost_track(state: State, clock: ClockReading) -> Bool {
+  not state.clock_mark.has(0) or is_set_back(state, clock)
+}
+
 fn watch_clock(edit state: State, clock: ClockReading) {
   claim every key: (Pid, Text) {
     state.approvals.row(key)
-      == if is_set_back(old state, clock) { none } else { (old state).approvals.row(key) }
+      == if (old state).clock_mark.row(0) is none or is_set_back(old state, clock) {
+        none
+      } else {
+        (old state).approvals.row(key)
+      }
   }
 
-  if is_set_back(state, clock) {
+  if has_lost_track(state, clock) {
     state.approvals.clear()
   } else if state.clock_mark.get(0) is some(mark) and gain(mark, clock) <= 0s {
     return
@@ -87,7 +98,7 @@ pub fn catch_up(edit state: State, clock: ClockReading, spell: Spell, now: Momen
   end_lapsed(edit state, now)
 }
 
-// This runs even when nothing is due, so that what a step back ends is saved before any restart.
+// This runs even when nothing is due, so that the mark keeps up with a date that moves forward.
 pub fn add_job(edit router: http.Router<Text>) {
   router.background(() => {
     loop {

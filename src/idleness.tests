@@ -69,13 +69,10 @@ test "a loan renews only the nearest approval that allows it" {
   })
 }
 
-test "idle time goes on while the screen is locked or the service is down" {
+test "idle time goes on while the screen is locked" {
   with_approval(() => {
     lock_screen()
-    move_clock(10m)
-    kill()
-    move_clock(10m)
-    start([])
+    move_clock(20m)
     unlock_screen()
     expect borrow() == "approval_needed"
   })
@@ -190,7 +187,7 @@ type Steps = List<Step> where it.size <= 12
 // This keeps the true time, which the service is never told.
 fn follow(steps: [Step]) {
   with_approval(() => {
-    var idle = 0s, set_back = 0s, leeway = 0s
+    var idle = 0s, set_back = 0s, leeway = 0s, has_restarted = false
     for step in steps + [:loan] {
       idle += step.passes
       set_back += step.sets_back
@@ -208,17 +205,19 @@ fn follow(steps: [Step]) {
           kill()
           start([])
           wait(2s)
+          has_restarted = true
         }
         :approval => {
           expect approve(id(1), "acme-dev").status() == 201
           expect approved() == ["1 acme-dev"]
           idle = 0s
+          has_restarted = false
         }
         :loan => {
           is_shown = approved() == ["1 acme-dev"]
           expect borrow() == if is_shown { "acme-dev secret" } else { "approval_needed" }
-          if idle >= 15m + leeway { expect not is_shown }
-          if idle < 14m and set_back == 0s { expect is_shown }
+          if idle >= 15m + leeway or has_restarted { expect not is_shown }
+          if idle < 14m and set_back == 0s and not has_restarted { expect is_shown }
           if is_shown { idle = 0s }
         }
       }

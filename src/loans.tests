@@ -102,15 +102,16 @@ test "a repeated request is judged afresh, and no secret is kept for it" {
   })
 }
 
-test "an approval outlasts a crash, but a secret doesn't open under another key" {
+test "a secret outlasts a crash, but doesn't open under another key" {
   with_clients(() => {
-    _ = approve(id(1), "acme-dev")
     kill()
     start([])
+    _ = approve(id(1), "acme-dev")
     expect run_in("/work/acme") == "acme-dev secret"
 
     kill()
     start(["SECRETS_KEY={"x".repeat(32)}"])
+    _ = approve(id(1), "acme-dev")
     expect ask(id(1), "/work/acme").status() == 500
   })
 }

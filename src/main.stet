@@ -4,7 +4,6 @@ import system
 import server/auth
 import server/config
 import server/http
-import server/rules
 import server/saved_state
 import ./approvals
 import ./credentials
@@ -55,12 +54,6 @@ fn main() {
   with saved_state.Store = database.open(store_options),
       screen.Locks = screen.LockCounts(),
       silence.Calls = silence.CallWatch() {
-    // The screen may have been locked while nobody could tell us.
-    database.change(rules.no_caller(), (state, tx) => {
-      tx.allow_when_full()
-      approvals.end_production(edit state)
-    })
-
     http.serve(
       host,
       port,

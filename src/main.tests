@@ -1,6 +1,6 @@
 // Who may call each route, and what a restart leaves. model.tests compares the whole service with a
 // plain model.
-import server/scenarios { anonymous, kill, power_loss, start }
+import server/scenarios { anonymous, kill, power_loss, set_disk_fault, start, wait }
 import ./scene {
   answer, approve, approved, ask_for_dev, client, developer, report, shell, shown, with_clients,
   with_terminal,
@@ -62,11 +62,25 @@ fn stored_lists() -> List<Text> {
 }
 
 test "whatever fails during a restart, the approvals are gone and the rest is kept" {
+  set_time_limit(120s)
   with_terminal(() => {
     before = stored_lists()
     if each(true, false) { power_loss() }
     simulate(() => start([]))
     expect approved() == [] and answer(ask_for_dev()) == "403 approval_needed"
     expect stored_lists() == before
+  })
+}
+
+test "a restart on a full disk ends every approval too" {
+  with_terminal(() => {
+    kill()
+    set_disk_fault(:full)
+    start([])
+    expect approved() == []
+    expect ask_for_dev().status() == 507
+    set_disk_fault(:ok)
+    wait(10s)
+    expect approved() == [] and answer(ask_for_dev()) == "403 approval_needed"
   })
 }

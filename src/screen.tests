@@ -1,5 +1,5 @@
 import tasks
-import server/scenarios { DiskFault, kill, power_loss, set_disk_fault, start, wait }
+import server/scenarios { DiskFault, checkpoint, power_loss, set_disk_fault, start, wait }
 import ./scene {
   approve, approved, ask, client, developer, id, lock_screen, outcome, report, run_in, starts,
   unlock_screen, with_clients,
@@ -36,13 +36,7 @@ test "a lock ends production approvals, and pauses the others" {
 
 test "production approvals end even if the lock was never reported" {
   with_both_approved(() => {
-    if each(true, false) {
-      unlock_screen()
-    } else {
-      kill()
-      start([])
-    }
-
+    unlock_screen()
     expect approved() == ["1 acme-dev"]
   })
 }
@@ -76,11 +70,13 @@ test "an approval that races with a lock doesn't outlast it" {
 
 test "whatever fails during a lock, production is shut after the unlock" {
   with_both_approved(() => {
+    since = checkpoint()
     reply = simulate(() => client("helper").post("/screen/lock", ""))
+    has_restarted = since.output().contains("ready")
     if reply.end is :status(204) { expect run_in("/work/acme") == "screen_locked" }
     unlock_screen()
     expect run_in("/work/acme/prod") == "approval_needed"
-    expect run_in("/work/acme") == "acme-dev secret"
+    expect run_in("/work/acme") == if has_restarted { "approval_needed" } else { "acme-dev secret" }
   })
 }
 

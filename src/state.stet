@@ -58,7 +58,7 @@ pub type State {
   // By the holder's process number and the profile's name.
   pub approvals: store.Table<(Pid, Text), Approval> = store.Table(),
   pub is_locked: Bool = false,  // the screen
-  // At most one row, for `idleness`. It isn't saved, since the laptop may have restarted too.
+  // At most one row, for `idleness`. It isn't saved, and that's how a restart is noticed.
   pub clock_mark: store.Table<Int, ClockReading, store.Unsaved> = store.Table(),
   // At most one row, for `silence`.
   pub spell_mark: store.Table<Int, Spell, store.Unsaved> = store.Table(),
@@ -96,7 +96,7 @@ pub State is saved_state.Stored {
       last_serial,
       approvals,
       is_locked,
-      clock_mark: _,
+      clock_mark,
       spell_mark: _,
     } = after
 
@@ -204,6 +204,17 @@ pub State is saved_state.Stored {
     kept_none_while_silent =
       tx.keeps_rule("no production approval is given or renewed in a silence", none_while_silent)
     proved require kept_none_while_silent
+
+    // There's no mark until a change has dealt with the approvals that the service started with.
+    ends_at_start = before.clock_mark.has(0)
+      or (approvals.all_changes(before.approvals, (_, _, new_approval) => new_approval is none)
+        and not clock_mark.has(0))
+      or approvals.all()
+        .keys()
+        .all(key => approvals.get(key) is some(approval) and is_given(approval, tx))
+
+    kept_ends_at_start = tx.keeps_rule("no approval outlasts a restart", ends_at_start)
+    proved require kept_ends_at_start
 
     // A lock goes by what a profile is now, so a production approval mustn't stay on once its
     // profile has been made an ordinary one.

@@ -15,8 +15,16 @@ const approval = Approval {
 
 fn production(client: Name) -> Profile { Profile { client, is_production: true, idle_time: 15m } }
 
+const reading = ClockReading { date: Moment.epoch(), since_boot: 0s }
+
 // Returns the name of the rule that this caller's change would break, or "" if there's none.
-fn broken_by(change: fn(edit State), caller: Str = "developer", at: Duration = 0s) -> Text {
+// `is_first` makes it the first change since the service started.
+fn broken_by(
+  change: fn(edit State),
+  caller: Str = "developer",
+  at: Duration = 0s,
+  is_first: Bool = false,
+) -> Text {
   var before = State { last_serial: 1 }
   for client in ["acme", "globex"] { before.profiles.put(client, production(client)) }
   before.folders.put("/acme/", "acme")
@@ -24,6 +32,7 @@ fn broken_by(change: fn(edit State), caller: Str = "developer", at: Duration = 0
   before.processes.put(1, shell)
   before.approvals.put((1, "acme"), approval)
   before.spell_mark.put(0, Spell { number: 1 })
+  if not is_first { before.clock_mark.put(0, reading) }
 
   var after = copy before, tx = saved_state.fake_tx(caller, Moment.epoch() + at)
   change(edit after)
@@ -116,6 +125,17 @@ test "a production approval can't be kept by changing its profile" {
     state.approvals.clear()
     state.profiles.put("acme", ordinary)
   }) == ""
+}
+
+test "an approval from before a restart is neither kept nor renewed" {
+  expect broken_by(state => state.clock_mark.put(0, reading), "", is_first: true)
+    .contains("outlasts a restart")
+  expect broken_by(
+    state => state.approvals.put((1, "acme"), renewed(1m)),
+    "tool",
+    1m,
+    is_first: true,
+  ).contains("outlasts a restart")
 }
 
 test "only the developer gives an approval" {

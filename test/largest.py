@@ -87,12 +87,14 @@ try:
     assert borrow(depth, "/work", 409)["error"] == "folder_mismatch"
 
     call("helper", "POST /screen/lock", status=204)
+    assert [each["profile"] for each in call("developer", "GET /status")["approvals"]] == ["dev"]
     server.kill()
     server.wait()
     server = start()
     assert borrow(depth, deepest, 409)["error"] == "screen_locked"
     call("helper", "POST /screen/unlock", status=204)
-    assert [each["profile"] for each in call("developer", "GET /status")["approvals"]] == ["dev"]
+    assert borrow(depth, deepest, 403)["error"] == "approval_needed"
+    approve(1, "dev")
     assert borrow(depth, deepest)["secret"] == secret
 
     # A helper that has been missing exits leaves far more processes than ever run at once.
