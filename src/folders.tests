@@ -47,6 +47,32 @@ test "a folder stays with its client until it's removed, however it's written" w
   })
 }
 
+test "a folder stays with its client until every spelling of it is removed" with scenarios {
+  with_clients(() => {
+    before = developer().get("/folders").body
+    refusal = add_folder("/work/./ACME/", "globex-dev")
+    expect refusal.status() == 409 and refusal.text_at("error") == "other_client"
+    expect developer().get("/folders").body == before
+
+    expect add_folder("/work/ACME", "acme-prod").status() == 200
+    expect developer().delete("/folders?folder=/work/acme").status() == 204
+    expect add_folder("/work/acme", "globex-dev").status() == 409
+    expect developer().delete("/folders?folder=/work/ACME").status() == 204
+    expect add_folder("/work/acme", "globex-dev").status() == 200
+  })
+}
+
+test "an accent's encoding is only a spelling, but the accent and the whole path count"
+    with scenarios {
+  with_clients(() => {
+    expect add_folder("/work/caf\u{e9}", "acme-dev").status() == 200
+    expect add_folder("/work/cafe\u{301}", "globex-dev").status() == 409
+    for folder in ["/work/cafe", "/work/ACME/vendor"] {
+      expect add_folder(folder, "globex-dev").status() == 200
+    }
+  })
+}
+
 test "a folder needs an absolute path and a profile that exists" with scenarios {
   with_server(() => {
     _ = put_profile("acme-dev", "acme")
