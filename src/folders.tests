@@ -116,6 +116,7 @@ fn use_long_folders(letter: Letter, size: PathSize) {
   with_clients(() => {
     expect add_folder("{outer}/a", "acme-dev").status() == 200
     expect add_folder("{outer}/g", "globex-dev").status() == 200
+    expect add_folder("{outer}/A", "globex-dev").status() == 409
     for profile in ["acme-dev", "globex-dev"] { _ = approve(id(1), profile) }
     expect run_in("{outer}/a/x") == "acme-dev secret"
     expect run_in("{outer}/g/x") == "globex-dev secret"

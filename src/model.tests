@@ -170,7 +170,11 @@ fn Model.drop_profile(edit self, which: Which) -> Text {
 
 fn Model.set_folder(edit self, place: Place, which: Which) -> Text {
   terms = @profiles.get(which) else return "unknown_profile"
-  if @profiles[@folders.get(place) else which].owner != terms.owner { return "other_client" }
+  for taken, profile in @folders {
+    is_same = taken == place or (taken is :prod | :shouted and place is :prod | :shouted)
+    if is_same and @profiles[profile].owner != terms.owner { return "other_client" }
+  }
+
   @folders[place] = which
   ""
 }
@@ -391,7 +395,7 @@ test "the service agrees with the model after any one change" {
     :set_profile(:dev, Terms { owner: :acme, rests: each(1, 2, 3) }),
     :set_profile(:dev, Terms { owner: each(Owner.all), is_production: true }),
     :drop_profile(:dev),
-    :set_folder(each(Place.acme, :src), each(Which.globex, :prod)),
+    :set_folder(each(Place.acme, :src, :shouted), each(Which.globex, :prod)),
     :drop_folder(each(Place.acme, :prod)),
     :set_secret(:dev, :aws),
     :drop_secret(:dev, :aws),
@@ -439,7 +443,13 @@ test "a folder in another case gets nothing until it's configured, and then its 
     :borrow_all,
     :set_folder(:shouted, :globex),
     :borrow_all,
+    :set_folder(:shouted, :dev),
+    :borrow_all,
     :drop_folder(:prod),
+    :set_folder(:prod, :globex),
+    :set_folder(:shouted, :globex),
+    :drop_folder(:shouted),
+    :set_folder(:shouted, :globex),
   ])
 }
 

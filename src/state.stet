@@ -115,6 +115,16 @@ pub State is saved_state.Stored {
     kept_folder_stays = tx.keeps_rule("a folder never moves to another client", folder_stays)
     proved require kept_folder_stays
 
+    // On some disks, two spellings are one folder. A pair that's already stored may stay.
+    one_client = folders.all_changes(before.folders, (folder, _, new_profile) => {
+      spellings = folders.all_with_key(it => it.look, paths.look_of(folder)).keys()
+      new_profile is none
+        or spellings.all(other => after.client_of(other) == after.client_of(folder))
+    })
+
+    kept_one_client = tx.keeps_rule("no two clients get spellings of one folder", one_client)
+    proved require kept_one_client
+
     // What's left of a profile would pass to the next one of that name, which may be another
     // client's.
     nothing_left = profiles.all_changes(before.profiles, (name, _, new_profile) => {

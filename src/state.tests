@@ -52,6 +52,11 @@ test "nothing moves to another client" {
     .contains("leaves nothing")
 }
 
+test "only a folder's own client gets it in another spelling" {
+  expect broken_by(state => state.folders.put("/ACME/", "globex")).contains("no two clients")
+  expect broken_by(state => state.folders.put("/ACME/", "acme")) == ""
+}
+
 test "nothing waits for a profile that another client may create" {
   expect broken_by(state => state.credentials.put(("later", "aws"), Sealed("sealed")))
     .contains("needs its profile")
