@@ -7,7 +7,6 @@
 4. **What is idleness?** Here it's a time, set for each profile, in which nothing was borrowed under the approval. The keyboard doesn't count, and an approval that's in steady use has no other time limit.
 5. **What is taking back?** Here the service stops lending. It can't make a tool forget a secret that it was already given.
 6. **Should the service follow symbolic links?** Here it doesn't. If you configure a link to Globex's folder, and the real one is inside Acme's, a tool there gets Acme's credentials. Resolving a folder as it's configured would stop that, but the service would need to read your folders.
-7. **May two spellings of a path go to two clients?** Here /work/acme and /work/ACME may, since on Linux they're two folders. On most Macs they're one. The alternative is to refuse the second.
 
 ## Rules that must always hold
 1. One client's folder never receives another's credentials.
@@ -19,6 +18,7 @@
 7. A secret leaves only in a loan. It's never in a list, in the log or readable on disk.
 8. No production secret is lent while the helper is silent, or under an approval from before a silence.
 9. No approval outlasts a restart of the service.
+10. No folder is given to a client while another has it in another spelling.
 
 ## Other rules that a user would notice
 - Ancestry runs only through running processes. When one exits, those below it stop inheriting from those above it.
@@ -40,6 +40,7 @@
 - While the helper is silent, locks and exits go unreported, and the processes that are known go on using their ordinary approvals.
 - The screen counts as unlocked until the helper first says otherwise.
 - Changing a profile's `production` or `idle_seconds`, or removing it, ends its approvals.
+- Two folders are spellings of one if their whole paths differ only in case, by Unicode's default rules, or in how accents are encoded. One client may have several. If two clients' spellings are already stored, each goes on deciding for its own path, and giving either again is refused until one is removed.
 - A profile can't be removed while a folder uses it. Once a folder is removed, the next one out decides for it.
 - An idempotency key lasts ten minutes, and there's no limit on how many there are. A loan, a lock and a reset ignore it, and run every time.
 - A name is 1 to 100 ASCII letters, digits, dashes or underscores. A secret is 1 to 32,768 bytes of text, a reason up to 1,000, and a normalized path up to 4,096, with its last slash. An idle time is a second to a year. There may be 1,000 approvals at once.

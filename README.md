@@ -44,7 +44,7 @@ Once it prints `ready`, this sets up a client, plays the helper by hand, and bor
 | | `DELETE /approvals/:pid/:profile`, `DELETE /approvals` | Revokes one, or all |
 | | `PUT /profiles/:name` | `client`, `production`, and optionally `idle_seconds` (900) |
 | | `PUT /profiles/:profile/credentials/:name` | `secret` |
-| | `POST /folders` | `folder`, `profile` |
+| | `POST /folders` | `folder`, `profile`. Gets 409 `other_client` if another client has that folder, even in another case or with its accents encoded differently |
 | | `DELETE /profiles/:name`, `/profiles/:profile/credentials/:name`, `/folders?folder=PATH` | Removes it |
 | | `GET /profiles`, `/profiles/:profile/credentials`, `/folders`, `/processes` | A page of `items`. Pass its `next` as `?from=` for more |
 | helper | `POST /processes/events` | Up to 1,000 `events`, in up to 8 MiB, each with a `type` and a `process`: `start` (with `parent`, `folder`, `program`), `move` (with `folder`) or `exit` |

@@ -74,6 +74,30 @@ fn has_look_of(state: State, path: Str) -> Bool {
   state.folders.count_by(it => it.look, paths.look_of(path)) > 0
 }
 
+// Gives a folder, by its normal path, to a profile.
+fn assign(edit state: State, folder: Str, name: Name) {
+  // It's refused just when there's no such profile, or another client has it in any spelling.
+  claim succeeds
+    == ((old state).profiles.row(name) is some(wanted) and every other: Text {
+      if paths.look_of(other) == paths.look_of(folder)
+          and (old state).folders.row(other) is not none {
+        (old state).client_of(other) == wanted.client
+      }
+    })
+
+  claim if succeeds {
+    state.folders.row(folder) == name and state.folders.differs_only_at((old state).folders, folder)
+  }
+
+  profile = profiles.named(state, name)
+  spellings = state.folders.all_with_key(it => it.look, paths.look_of(folder)).keys()
+  if spellings.any(other => state.client_of(other) != profile.client) {
+    fail error.conflict("That folder belongs to another client.", code: "other_client")
+  }
+
+  state.folders.put(folder, name)
+}
+
 // Reads the field "folder" of a request.
 pub fn read_folder(path: Str) -> Folder {
   error.check_field("folder", paths.normalize(path), "must be an absolute path under 4,096 bytes")
@@ -99,12 +123,7 @@ data NewFolder is Json { folder: Text, profile: Name }
 fn add(developer: Developer, request: Request, new: NewFolder) -> Response {
   folder = Text(read_folder(new.folder))
   database.write(request, developer.caller, (state, _) => {
-    profile = profiles.named(state, new.profile)
-    if state.client_of(folder) is some(client) and client != profile.client {
-      fail error.conflict("That folder belongs to another client.", code: "other_client")
-    }
-
-    state.folders.put(folder, new.profile)
+    assign(edit state, folder, new.profile)
     http.json_of(200, Match { folder, profile: new.profile })
   })
 }

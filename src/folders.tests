@@ -1,7 +1,9 @@
+import server/saved_state
 import server/scenarios
 import ./scene {
   add_folder, approve, developer, id, put_profile, run_in, with_clients, with_server,
 }
+import ./state { Profile }
 
 fn profile_for(path: Str) -> Text {
   var state = State {}
@@ -71,6 +73,37 @@ test "an accent's encoding is only a spelling, but the accent and the whole path
       expect add_folder(folder, "globex-dev").status() == 200
     }
   })
+}
+
+test "two clients' spellings that are already stored stay until one is removed" {
+  var before = State {}
+  for (client, folder) in [("acme", "/work/acme/"), ("globex", "/work/ACME/")] {
+    before.profiles.put(client, Profile {
+      client: Name(client),
+      is_production: false,
+      idle_time: 15m,
+    })
+
+    before.folders.put(folder, Name(client))
+  }
+
+  var after = copy before
+  for folder in ["/work/acme/", "/work/ACME/", "/work/Acme/"] {
+    expect assign(edit after, folder, each("acme", "globex")) fails error.Error { status: 409, .. }
+  }
+
+  assign(edit after, "/work/other/", "acme")
+  expect nearest(after, read_folder("/work/acme")).profile == "acme"
+  expect nearest(after, read_folder("/work/ACME")).profile == "globex"
+
+  if each(true, false) {
+    after.folders.remove("/work/ACME/")
+    assign(edit after, "/work/Acme/", "acme")
+  }
+
+  var tx = saved_state.fake_tx("developer", Moment.epoch())
+  saved_state.run_rules(before, after, edit tx)
+  expect tx.broken_rule is none
 }
 
 test "a folder needs an absolute path and a profile that exists" with scenarios {
