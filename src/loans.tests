@@ -1,8 +1,9 @@
 import tasks
-import server/scenarios { checkpoint, count_writes_containing, kill, start }
+import server/scenarios { checkpoint, count_writes_containing, kill, start, wait }
 import ./scene {
-  add_folder, approve, approved, ask, client, developer, exits, id, lock_screen, moves, outcome,
-  put_credential, put_profile, report, run_in, starts, with_clients,
+  add_folder, answer, approve, approved, ask, ask_for_dev, client, developer, exits, id,
+  lock_screen, moves, outcome, put_credential, put_profile, report, run_in, shell, shown, starts,
+  with_clients, with_terminal,
 }
 
 with scenarios
@@ -113,6 +114,25 @@ test "a secret outlasts a crash, but doesn't open under another key" {
     start(["SECRETS_KEY={"x".repeat(32)}"])
     _ = approve(id(1), "acme-dev")
     expect ask(id(1), "/work/acme").status() == 500
+  })
+}
+
+test "a loan whose secret can't be decrypted says so, and restarts no idle time" {
+  with_terminal(() => {
+    start(["SECRETS_KEY={"x".repeat(32)}"])
+    expect answer(ask_for_dev()) == "403 approval_needed"
+    _ = approve(shell, "acme-dev")
+    ends_at = shown("approvals.0.ends_at")
+
+    wait(10s)
+    refusal = ask_for_dev()
+    expect shown("approvals.0.ends_at") == ends_at
+    expect answer(refusal) == "500 secret_unreadable"
+    expect refusal.text_at("message").contains("SECRETS_KEY")
+
+    _ = put_credential("acme-dev", "aws", "stored again")
+    expect answer(ask_for_dev()) == "200 stored again"
+    expect shown("approvals.0.ends_at") > ends_at
   })
 }
 
