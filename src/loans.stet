@@ -40,6 +40,11 @@ fn lend(tool: Tool, new: NewLoan) -> Response {
     }
   }
 
+  // No idle time restarts until the secret that was asked for has been decrypted.
+  claim before idleness.renew(_, _, profile, _) {
+    secrets.open(profile, new.credential, _) returned _
+  }
+
   claim before http.json_of<Loan>(_, loan) {
     last secrets.open returned opened and opened == loan.secret
   }

@@ -21,6 +21,9 @@ import ./state { database }
 // Nothing but a loan decrypts a secret.
 claim never uses secrets.open except [loans.lend]
 
+// Nor does anything else restart an idle time.
+claim never uses idleness.renew except [loans.lend]
+
 fn add_routes(edit router: http.Router<Text>) {
   profiles.add_routes(edit router)
   credentials.add_routes(edit router)
