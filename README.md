@@ -64,6 +64,7 @@ An error has a code in `error`, and a `message`. A loan is refused with the firs
 | 409 | `folder_spelling` | The nearest folder is only configured in another case, or with its accents encoded differently |
 | 404 | `unknown_credential` | The folder's `profile` has none by that name |
 | 403 | `approval_needed` | Approve that `profile` for the process or an ancestor |
+| 500 | `secret_unreadable` | It was stored under another `SECRETS_KEY`. Restart with that key, or store the secret again |
 
 **A helper** sends its reports in order, parents before children, and waits for each reply. It retries with the same `idempotency-key` header, and never uses a key for two reports. A lock mustn't wait behind a report of events that's being retried. One malformed event gets the whole report a 400, so leave out a `folder` or a `program` that isn't valid UTF-8. When it starts, or may have missed an event, it calls `DELETE /processes` and then reports every running process and the screen.
 

@@ -19,19 +19,21 @@ pub fn add_routes(edit router: http.Router<Text>) { router.write("POST /loans", 
 data NewLoan is Json { process: ProcessId, folder: Text, credential: Name }
 data Loan is Json { secret: Text, approval: ApprovalView }
 
-type Decision = granted(Grant, ApprovalView) | refused(Refusal)
+data Opened { grant: Grant, secret: Text }
 
-// This isn't a `database.write`, which would store the reply and send it again after a lock.
+type Decision = refused(Refusal) | to_open(Grant) | lent(Loan)
+
+// A change can't decrypt, so a loan takes two attempts. The first finds which secret to decrypt,
+// and the second lends it. There's another only if what's granted has changed in between.
 fn lend(tool: Tool, new: NewLoan) -> Response {
   // What's decided is what was asked.
-  claim before lending.decide(_, asked, _) {
+  claim before attempt(_, asked, _) {
     asked.process == new.process
       and asked.credential == new.credential
       and paths.normalize(new.folder) == asked.folder
   }
 
-  // Nothing is decided while a lock is yet to be saved.
-  claim before lending.decide(_, _, _) { screen.has_unsaved_lock returned false }
+  claim never uses lending.decide except [attempt]
 
   // Only a secret that was granted is decrypted, and that's the one in the reply.
   claim before secrets.open(profile, name, sealed) {
@@ -40,21 +42,21 @@ fn lend(tool: Tool, new: NewLoan) -> Response {
     }
   }
 
-  // No idle time restarts until the secret that was asked for has been decrypted.
-  claim before idleness.renew(_, _, profile, _) {
-    secrets.open(profile, new.credential, _) returned _
-  }
-
   claim before http.json_of<Loan>(_, loan) {
     last secrets.open returned opened and opened == loan.secret
   }
 
   claim if succeeds {
-    after secrets.open(_, _, _) returned _ {
+    after attempt(_, _, _) returned :lent(_) {
       any http.json_of<Loan>(status, _) returned reply {
         status == 200 and identical(reply, result)
       }
     }
+  }
+
+  // No idle time restarts until the secret that was asked for has been decrypted.
+  claim before idleness.renew(_, _, profile, _) {
+    secrets.open(profile, new.credential, _) returned some(_)
   }
 
   ask = Ask {
@@ -63,42 +65,71 @@ fn lend(tool: Tool, new: NewLoan) -> Response {
     credential: new.credential,
   }
 
-  if screen.has_unsaved_lock() { return refuse(:screen_locked) }
+  var opened: Opened? = none
+  loop {
+    invariant if opened is some(it) {
+      secrets.open(it.grant.profile, new.credential, _) returned some(_)
+    }
+
+    match attempt(tool, ask, opened) {
+      :refused(refusal) => return refuse(refusal)
+      :lent(loan) => return http.json_of(200, loan)
+      :to_open(grant) => {
+        secret = secrets.open(grant.profile, ask.credential, grant.sealed) else {
+          message = "The secret was stored under another SECRETS_KEY."
+          return refused(500, "secret_unreadable", message, grant.profile)
+        }
+
+        opened = Opened { grant, secret }
+      }
+    }
+  }
+}
+
+// This isn't a `database.write`, which would store the reply and send it again after a lock.
+fn attempt(tool: Tool, ask: Ask, opened: Opened?) -> Decision {
+  claim before lending.decide(_, asked, _) { asked == ask }
+
+  // Nothing is decided while a lock is yet to be saved.
+  claim before lending.decide(_, _, _) { screen.has_unsaved_lock returned false }
+
+  if screen.has_unsaved_lock() { return :refused(:screen_locked) }
 
   clock = idleness.read_clock()
   spell = silence.current_spell()
   decision = database.change(tool.caller, (state, tx) => {
-    // What's renewed is the approval that allowed it.
+    // What's renewed is the approval that allowed it, and only for the secret that's granted now.
     claim before idleness.renew(_, pid, profile, _) {
       last lending.decide returned granted
         and granted.holder.pid == pid
         and granted.profile == profile
+        and opened?.grant == granted
     }
+
+    claim if succeeds { (result is :lent(_)) == (idleness.renew called) }
 
     // It goes by the change's own time, once the approvals that time has ended are gone.
     claim before lending.decide(_, _, now) {
-      idleness.catch_up(_, _, _, now) returned _ and now == (old tx).now
+      idleness.catch_up(_, clock, spell, now) returned _ and now == (old tx).now
     }
 
     callers.confirm(tx, "tool")
     idleness.catch_up(edit state, clock, spell, tx.now)
     grant = lending.decide(state, ask, tx.now) catch refusal { return Decision.refused(refusal) }
+    ready = opened else return Decision.to_open(grant)
+    if ready.grant != grant { return Decision.to_open(grant) }
+
     used = idleness.renew(edit state, grant.holder.pid, grant.profile, tx.now)
-    Decision.granted(grant, approvals.view(state, grant.holder.pid, grant.profile, used))
+    approval = approvals.view(state, grant.holder.pid, grant.profile, used)
+    Decision.lent(Loan { secret: ready.secret, approval })
   })
 
-  match decision {
-    :refused(refusal) => refuse(refusal)
-    :granted(grant, approval) => {
-      // A silence may have begun while the loan was being saved.
-      if approval.production and silence.current_spell() != spell {
-        return refuse(:approval_needed(grant.profile))
-      }
-
-      secret = secrets.open(grant.profile, ask.credential, grant.sealed)
-      http.json_of(200, Loan { secret, approval })
-    }
+  // A silence may have begun while the loan was being saved.
+  if decision is :lent(loan) and loan.approval.production and silence.current_spell() != spell {
+    return :refused(:approval_needed(loan.approval.profile))
   }
+
+  decision
 }
 
 // This is the form of every other error, with the profile added where the folder has one.

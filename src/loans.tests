@@ -1,9 +1,9 @@
 import tasks
 import server/scenarios { checkpoint, count_writes_containing, kill, start, wait }
 import ./scene {
-  add_folder, answer, approve, approved, ask, ask_for_dev, client, developer, exits, id,
-  lock_screen, moves, outcome, put_credential, put_profile, report, run_in, shell, shown, starts,
-  with_clients, with_terminal,
+  add_folder, answer, approve, approved, ask, ask_for_dev, ask_for_production, client, developer,
+  exits, id, lock_screen, moves, outcome, put_credential, put_profile, report, run_in, shell, shown,
+  starts, with_clients, with_terminal,
 }
 
 with scenarios
@@ -133,6 +133,37 @@ test "a loan whose secret can't be decrypted says so, and restarts no idle time"
     _ = put_credential("acme-dev", "aws", "stored again")
     expect answer(ask_for_dev()) == "200 stored again"
     expect shown("approvals.0.ends_at") > ends_at
+  })
+}
+
+test "every other refusal comes before a secret that can't be decrypted" {
+  with_terminal(() => {
+    start(["SECRETS_KEY={"x".repeat(32)}"])
+    _ = approve(shell, "acme-dev")
+    expect outcome(ask_for_production()) == "approval_needed"
+    expect outcome(ask(shell, "/work/acme", "npm")) == "unknown_credential"
+    expect outcome(ask(shell, "/work/globex")) == "folder_mismatch"
+    lock_screen()
+    expect outcome(ask_for_dev()) == "screen_locked"
+  })
+}
+
+test "a loan that races with its secret being stored again renews only if it's lent" {
+  with_terminal(() => {
+    is_readable = each(true, false)
+    if not is_readable { start(["SECRETS_KEY={"x".repeat(32)}"]) }
+    _ = approve(shell, "acme-dev")
+    ends_at = shown("approvals.0.ends_at")
+    wait(1s)
+    (loan, _) = simulate(
+      only: [],
+      () => tasks.all(() => ask_for_dev(), () => put_credential("acme-dev", "aws", "new")),
+    )
+
+    expect ["new", if is_readable { "acme-dev secret" } else { "secret_unreadable" }].has(
+      outcome(loan)
+    )
+    expect (shown("approvals.0.ends_at") > ends_at) == (loan.status() == 200)
   })
 }
 

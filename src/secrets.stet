@@ -25,11 +25,12 @@ pub fn seal(profile: Str, name: Str, secret: Str) -> Sealed {
   Sealed(sealed)
 }
 
-pub fn open(profile: Str, name: Str, sealed: Sealed) -> Text {
+// Returns none if it was sealed under another key.
+pub fn open(profile: Str, name: Str, sealed: Sealed) -> Text? {
   opened = keys.unseal(secrets_key(), context(profile, name), Text(sealed)) catch _ {
     fail error.unavailable("couldn't decrypt a secret")
   }
 
-  secret = opened else fail error.other("a secret was saved under another SECRETS_KEY")
+  secret = try opened
   secret.into_text() else panic("only text is sealed")
 }
