@@ -1,5 +1,6 @@
 // The helper's reports about the screen.
 import server/http { Request, Response }
+import server/saved_state
 import server/verbs { Verbs }
 import ./approvals
 import ./callers { Helper }
@@ -50,6 +51,12 @@ pub fn add_routes(edit router: http.Router<Text>) {
 
 // This isn't a `database.write`, which would skip a lock whose idempotency key had been used.
 fn lock(helper: Helper) {
+  // It settles only the locks that were heard before its change began, and only once that's saved.
+  claim before Locks.latest() { saved_state.Database.change never called }
+  claim before Locks.settle(settled) {
+    last Locks.latest returned heard and heard == settled and saved_state.Database.change returned _
+  }
+
   Locks.hear()
   number = Locks.latest()
   database.change(helper.caller, (state, tx) => {
@@ -63,6 +70,12 @@ fn lock(helper: Helper) {
 }
 
 fn unlock(helper: Helper, request: Request) -> Response {
+  // It settles only the locks that were heard before its write began, and only once that's saved.
+  claim before Locks.latest() { saved_state.Database.write never called }
+  claim before Locks.settle(settled) {
+    last Locks.latest returned heard and heard == settled and saved_state.Database.write returned _
+  }
+
   number = Locks.latest()
   response = database.write(request, helper.caller, (state, tx) => {
     callers.confirm(tx, "helper")

@@ -1,8 +1,8 @@
 import tasks
 import server/scenarios { DiskFault, checkpoint, power_loss, set_disk_fault, start, wait }
 import ./scene {
-  approve, approved, ask, client, developer, id, lock_screen, outcome, report, run_in, starts,
-  unlock_screen, with_clients,
+  answer, approve, approved, ask, ask_for_dev, client, client_as, developer, id, lock_screen,
+  outcome, report, run_in, shown, starts, unlock_screen, with_clients, with_terminal,
 }
 
 with scenarios
@@ -160,6 +160,34 @@ test "from any lock to the next saved unlock, all is shut, whatever the disk doe
 
 test "only a new unlock that's saved ends a lock that wasn't" {
   follow([:lock(each(Health.all)), :unlock_when_full, :repeat_unlock, :approve, :unlock, :approve])
+}
+
+test "a lock that arrives while an unlock is being saved holds until a new unlock is saved" {
+  lock_status = each(507, 503, 204)  // The disk fills up, fails, or saves the lock too.
+  with_terminal(() => {
+    lock_screen()
+    set_disk_fault(if lock_status == 503 { :error_after(1) } else { :slow(100ms) })
+    helper = client_as("unlocker", "helper").with_header("idempotency-key", "slow")
+    (unlocked, locked) = tasks.all(
+      () => helper.post("/screen/unlock", ""),
+      () => {
+        _ = tasks.sleep(if lock_status == 503 { 2ms } else { 50ms })
+        if lock_status == 507 { set_disk_fault(:full) }
+        client("helper").post("/screen/lock", "")
+      },
+    )
+
+    expect unlocked.status() == 204 and locked.status() == lock_status
+    set_disk_fault(:ok)
+    wait(10s)
+    for _ in 0..2 {
+      expect answer(ask_for_dev()) == "409 screen_locked" and shown("screen_locked") == "true"
+      expect helper.post("/screen/unlock", "").status() == 204  // It's only a repeat.
+    }
+
+    unlock_screen()
+    expect answer(ask_for_dev()) == "200 acme-dev secret" and shown("screen_locked") == "false"
+  })
 }
 
 test "a slow unlock doesn't settle a lock that came after it" {
