@@ -1,4 +1,5 @@
 import json
+import tasks
 import unix { FakeProcess, Process }
 import server/scenarios { move_clock, set_disk_fault, wait }
 import ./scene {
@@ -113,6 +114,27 @@ test "a silence counts even if it begins while a report or a loan is being saved
     set_disk_fault(:slow(700ms))
     if each(true, false) { report([starts(id(2))]) }
     expect answer(ask_for_production()) == "403 approval_needed"
+  })
+}
+
+test "calls that race with the helper's return neither revive an approval nor lose a new one" {
+  with_terminal(() => {
+    sleep_for(61s)
+    (_, loan, given) = simulate(
+      only: [],
+      () => tasks.all(
+        () => report([]),
+        () => ask_for_production(),
+        () => approve(id(1), "acme-prod"),
+      ),
+    )
+
+    expect answer(loan) == "403 approval_needed"
+    if given.status() == 201 {
+      expect approved() == ["1 acme-prod", "40 acme-dev"]
+    } else {
+      expect answer(given) == "409 helper_silent" and approved() == ["40 acme-dev"]
+    }
   })
 }
 
