@@ -1,19 +1,14 @@
 # Notes
 
 ## Open questions about the spec
-1. **Must a tool prove which process it is?** Here it names itself, by process number and start time, and is believed if it has the tool token. That stops mistakes. It doesn't stop a hostile program that has the token from naming an approved process.
-2. **May one client's folder be inside another's?** Here it may, as under a home folder with a personal profile. The nearest one decides alone, and a credential that its profile lacks is never looked for further out. But an inner folder that's removed, or was never configured, gets the outer client's credentials if that profile is approved. Refusing to nest two clients would rule that out.
-3. **What does a screen lock do to an approval that isn't for production?** Here it pauses it. It works again at unlock, unless it has gone idle meanwhile.
-4. **What is idleness?** Here it's a time, set for each profile, in which nothing was borrowed under the approval. The keyboard doesn't count, and an approval that's in steady use has no other time limit.
-5. **What is taking back?** Here the service stops lending. It can't make a tool forget a secret that it was already given.
-6. **Should the service follow symbolic links?** Here it doesn't. If you configure a link to Globex's folder, and the real one is inside Acme's, a tool there gets Acme's credentials. Resolving a folder as it's configured would stop that, but the service would need to read your folders.
+None.
 
 ## Rules that must always hold
 1. One client's folder never receives another's credentials.
 2. A folder is the same folder however its path is written.
 3. Nothing is lent unless I approved that profile for the process that asks, or gave one of its ancestors an inheritable approval.
 4. A reused process number never inherits the earlier process's approvals.
-5. Nothing is lent while the screen is locked. Production approvals end at the lock, and don't return on unlock.
+5. Nothing is lent from a lock until an unlock that came after it. Production approvals end at the lock, and don't return on unlock.
 6. An approval that has gone idle is over.
 7. A secret leaves only in a loan. It's never in a list, in the log or readable on disk.
 8. No production secret is lent while the helper is silent, or under an approval from before a silence.
@@ -21,6 +16,12 @@
 10. No folder is given to a client while another has it in another spelling.
 
 ## Other rules that a user would notice
+- A tool that has the tool token is believed about which process it is. That stops mistakes, but not a hostile program that names an approved process.
+- One client's folder may be inside another's. The nearest decides alone, and a credential that its profile lacks is never looked for further out. So an inner folder that's removed, or was never configured, gets the outer client's credentials if that profile is approved.
+- Symbolic links aren't followed. If you configure a link to Globex's folder, and the real one is inside Acme's, a tool there gets Acme's credentials.
+- A lock pauses an approval that isn't for production. It works again at unlock, unless it has gone idle meanwhile.
+- Idle means that nothing was borrowed under the approval. The keyboard doesn't count, and steady use can keep one going for any time.
+- Taking back means no more loans. A tool can't be made to forget a secret that it was given, and a loan that was already being saved when a lock came is still sent.
 - Ancestry runs only through running processes. When one exits, those below it stop inheriting from those above it.
 - Every reported start is a new process, even if it repeats a number and a start time.
 - A reset that fails partway may have forgotten only some processes. If it forgot any, every approval has ended.
@@ -29,7 +30,7 @@
 - An approval covers all of one profile's credentials, and may be given wherever its holder is. It only works in that profile's folders.
 - Approving the same process and profile again replaces the earlier approval.
 - A loan uses the nearest approval that allows it, and restarts the idle time of that one alone. A refusal restarts nothing, and neither does a secret that can't be decrypted.
-- Nothing is lent while the disk is full, since a loan saves its approval's new end.
+- Nothing is lent while the disk is full, since a loan saves its approval's new end. A secret that can't be decrypted gets `secret_unreadable` even then.
 - Idle time goes on while the screen is locked or the laptop sleeps.
 - Setting the clock back by over a minute, in one step or several, ends every approval. A smaller step lengthens them by that much.
 - Production approvals also end at an unlock, since a lock may have been missed.
