@@ -72,13 +72,18 @@ test "whatever fails during a restart, the approvals are gone and the rest is ke
   })
 }
 
-test "a restart on a full disk ends every approval too" {
+test "a restart ends every approval, even if the disk is full and then fails" {
   with_terminal(() => {
     kill()
     set_disk_fault(:full)
     start([])
     expect approved() == []
     expect ask_for_dev().status() == 507
+    if each(true, false) {
+      set_disk_fault(:error)
+      wait(10s)
+    }
+
     set_disk_fault(:ok)
     wait(10s)
     expect approved() == [] and answer(ask_for_dev()) == "403 approval_needed"

@@ -108,6 +108,18 @@ test "a silence counts even if the disk is full from before it until the helper 
   })
 }
 
+test "a silence counts even if a failing disk undoes the change that noticed it" {
+  with_terminal(() => {
+    wait(50s)
+    set_disk_fault(:error)
+    wait(20s)
+    set_disk_fault(:ok)
+    wait(10s)
+    report([])
+    expect approved() == ["40 acme-dev"] and answer(ask_for_production()) == "403 approval_needed"
+  })
+}
+
 test "a silence counts even if it begins while a report or a loan is being saved" {
   with_terminal(() => {
     wait(59.5s)
