@@ -87,7 +87,7 @@ The proofs cover calls that return, and assume that the store and the other libr
 
 Which spellings count as alike, that decrypting gives back what was stored, and that the route doesn't refuse or fail where it could lend, are only tested. A granted loan can still fail, as on a full disk or under the wrong key.
 
-**Proved of the helper's silence:** a reading is silent exactly when the last one was and no call has come since, or 60 seconds have passed since the last call. Before a loan is decided, the production approvals end if there's a silence or there has been one, and silence ends no others. That each of the helper's routes counts as a call just when it succeeds, that a sleep counts and the date doesn't, and that a loan is withheld if a silence begins while it's being saved, are only tested.
+**Proved of the helper's silence:** it begins exactly 60 seconds after the last call that was counted, and lasts until the next. A change that's told of a silence, even one that's over, ends the production approvals and no others. That each of the helper's routes is counted just when it succeeds, that the other routes ask about silence afresh, that a sleep counts and the date doesn't, and that a loan is withheld if a silence begins while it's being saved, are only tested.
 
 **Proved of a path:** two absolute paths are the same folder exactly when they lead to the same names, after doubled slashes, `.` and `..`. One is refused only if it's relative, has a NUL or is too long. That the routes which configure and remove a folder normalize its path is only tested.
 

@@ -93,6 +93,8 @@ fn watch_clock(edit state: State, clock: ClockReading) {
 
 // Ends the approvals that time has ended. A change calls this before it uses or gives one.
 pub fn catch_up(edit state: State, clock: ClockReading, spell: Spell, now: Moment) {
+  claim state.spell().number >= spell.number
+
   watch_clock(edit state, clock)
   silence.catch_up(edit state, spell)
   end_lapsed(edit state, now)
