@@ -113,7 +113,7 @@ That the routes pass on what they were sent, and a report's events in order, is 
 
 These are about changes, so data that's already stored isn't checked again. Who the caller is gets checked on every call, and the proof shows that no change does the developer's, the helper's or a tool's part in these rules without that check.
 
-**Proved of secrecy:** replacing a secret makes no difference to the status, to the lists of profiles, folders and processes, to whether or why a loan is refused, or to the grant of another credential. That's proved of the functions that work those out, and says nothing of timing. The list of a profile's credentials, the other routes and the bytes that are sent are only tested, by running the service with two different secrets and comparing all that everyone but the borrower receives.
+**Proved of secrecy:** replacing a secret makes no difference to the status, to the lists of profiles, folders and processes, to whether or why a loan isn't granted, or to the grant of another credential. That's proved of the functions that work those out, and says nothing of timing. The list of a profile's credentials, the other routes and the bytes that are sent are only tested, by running the service with two different secrets and comparing all that everyone but the borrower receives.
 
 **Checked as it runs:** each caller's token, and that a normalized path has no empty, `.` or `..` part.
 
