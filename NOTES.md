@@ -14,6 +14,8 @@ None.
 8. No production secret is lent while the helper is silent, or under an approval from before a silence.
 9. No approval outlasts a restart of the service.
 10. No folder is given to a client while another has it in another spelling.
+11. Approving a request gives only the profile that it showed, on the terms that profile then had, to the very process that it showed as the terminal.
+12. A request, waiting or denied, never changes whether a secret is lent, or which one.
 
 ## Other rules that a user would notice
 - A tool that has the tool token is believed about which process it is. That stops mistakes, but not a hostile program that names an approved process.
@@ -24,7 +26,7 @@ None.
 - Taking back means no more loans. A tool can't be made to forget a secret that it was given, and a loan that was granted just before a lock is still sent once it's saved.
 - Ancestry runs only through running processes. When one exits, those below it stop inheriting from those above it.
 - Every reported start is a new process, even if it repeats a number and a start time.
-- A reset that fails partway may have forgotten only some processes. If it forgot any, every approval has ended.
+- A reset that fails partway may have forgotten only some processes. If it forgot any, every approval and every request has ended.
 - An event about a process that isn't running is ignored. A start whose parent isn't running has no ancestors.
 - A process whose reported folder is missing, relative or too long has no folder, and can borrow nothing.
 - An approval covers all of one profile's credentials, and may be given wherever its holder is. It only works in that profile's folders.
@@ -32,7 +34,7 @@ None.
 - A loan uses the nearest approval that allows it, and restarts the idle time of that one alone. A refusal restarts nothing, and neither does a secret that can't be decrypted.
 - Nothing is lent while the disk is full, since a loan saves its approval's new end. A secret that can't be decrypted gets `secret_unreadable` even then.
 - Idle time goes on while the screen is locked or the laptop sleeps.
-- Setting the clock back by over a minute, in one step or several, ends every approval. A smaller step lengthens them by that much.
+- Setting the clock back by over a minute, in one step or several, ends every approval and every request. A smaller step lengthens them by that much.
 - Production approvals also end at an unlock, since a lock may have been missed.
 - Every approval ends when the service starts, however it stopped. Profiles, credentials, folders, processes and a saved lock stay.
 - A lock counts even if it can't be saved, as on a full disk. If the service restarts before the helper has sent it again, the lock is forgotten, but every approval has ended.
@@ -40,8 +42,14 @@ None.
 - `helper_silent` comes after `screen_locked`, `unknown_profile` and `unknown_process`, and before `too_many`. An approval's `ends_at` is its idle end, though a silence may end it sooner.
 - While the helper is silent, locks and exits go unreported, and the processes that are known go on using their ordinary approvals.
 - The screen counts as unlocked until the helper first says otherwise.
-- Changing a profile's `production` or `idle_seconds`, or removing it, ends its approvals.
+- Changing a profile's `production` or `idle_seconds`, or removing it, ends its approvals and its requests.
 - Two folders are spellings of one if their whole paths differ only in case, by Unicode's default rules, or in how accents are encoded. One client may have several. If two clients' spellings are already stored, each goes on deciding for its own path, and giving either again is refused until one is removed.
 - A profile can't be removed while a folder uses it. Once a folder is removed, the next one out decides for it.
+- A request keeps the terminal and the profile that it was opened for, even if the tool exits, the terminal moves, or the folder is given another profile.
+- A request's five minutes go on while the screen is locked or the laptop sleeps. A lock, a silence or revoking approvals ends no request, and neither does an approval that isn't inheritable, or is for another process.
+- A denial only changes the refusal that the terminal's tools get. One that has an approval still gets its secret.
+- Requests are kept in memory, so they're opened, joined and denied even on a full disk. But while an approval has ended and the disk can't record that, a loan or a denial fails with the disk's error.
+- A production loan that's withheld, because a silence began while it was being saved, is decided again, so it opens a request like any other.
+- In approving a request, a bad body gets its 400 after `screen_locked` and `unknown_request`.
 - An idempotency key lasts ten minutes, and there's no limit on how many there are. A loan, a lock and a reset ignore it, and run every time.
-- A name is 1 to 100 ASCII letters, digits, dashes or underscores. A secret is 1 to 32,768 bytes of text, a reason up to 1,000, and a normalized path up to 4,096, with its last slash. An idle time is a second to a year. There may be 1,000 approvals at once.
+- A name is 1 to 100 ASCII letters, digits, dashes or underscores. A secret is 1 to 32,768 bytes of text, a reason up to 1,000, and a normalized path up to 4,096, with its last slash. An idle time is a second to a year. There may be 1,000 approvals at once, and 100 requests, counting those that are denied.
