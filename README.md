@@ -47,7 +47,7 @@ Once it prints `ready`, this sets up a client, plays the helper by hand, and bor
 | | `POST /folders` | `folder`, `profile`. Gets 409 `other_client` if another client has that folder, even in another case or with its accents encoded differently |
 | | `DELETE /profiles/:name`, `/profiles/:profile/credentials/:name`, `/folders?folder=PATH` | Removes it |
 | | `GET /profiles`, `/profiles/:profile/credentials`, `/folders`, `/processes` | A page of `items`. Pass its `next` as `?from=` for more |
-| helper | `POST /processes/events` | Up to 1,000 `events`, in up to 8 MiB, each with a `type` and a `process`: `start` (with `parent`, `folder`, `program`), `move` (with `folder`) or `exit` |
+| helper | `POST /processes/events` | Up to 1,000 `events`, in up to 8 MiB, each with a `type` and a `process`: `start` (with `parent`, `folder`, `program`, `terminal`), `move` (with `folder`) or `exit` |
 | | `DELETE /processes` | Forgets every process, and so every approval |
 | | `POST /screen/lock`, `POST /screen/unlock` | Reports that event |
 | anyone | `GET /healthz` | |

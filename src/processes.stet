@@ -8,7 +8,14 @@ import ./state { Link, Pid, Process, State }
 // only compared, so any unit will do.
 pub data ProcessId is Json { pid: Pid, started: Int }
 
-pub data Start { process: ProcessId, parent: ProcessId?, folder: Text?, program: Text = "" }
+pub data Start {
+  process: ProcessId,
+  parent: ProcessId?,
+  folder: Text?,
+  program: Text = "",
+  terminal: Bool = false,
+}
+
 pub data Move { process: ProcessId, folder: Text? }
 pub data Exit { process: ProcessId }
 
@@ -107,6 +114,7 @@ pub fn apply(edit state: State, event: Event) {
     state.processes.row(pid) is some(process)
       and process.started == start.process.started
       and process.program == start.program
+      and process.is_terminal == start.terminal
       and is_at(process.folder, start.folder)
       and is_parent(old state, process.parent, start)
   }
@@ -164,6 +172,7 @@ fn add(edit state: State, start: Start) {
     parent,
     folder: folder_of(start.folder),
     program: start.program,
+    is_terminal: start.terminal,
   })
 }
 

@@ -49,7 +49,15 @@ fn reset(helper: Helper) {
 }
 
 // `parent` is the parent's number, for as long as that process runs.
-pub data ProcessView { pid: Pid, started: Int, parent: Pid?, folder: Text?, program: Text }
+pub data ProcessView {
+  pid: Pid,
+  started: Int,
+  parent: Pid?,
+  folder: Text?,
+  program: Text,
+  terminal: Bool,
+}
+
 ProcessView is Json { writes_null = true }
 
 fn view(state: State, pid: Pid, process: Process) -> ProcessView {
@@ -63,6 +71,7 @@ fn view(state: State, pid: Pid, process: Process) -> ProcessView {
     },
     folder: process.folder.map(folder => Text(folder)),
     program: process.program,
+    terminal: process.is_terminal,
   }
 }
 

@@ -12,7 +12,20 @@ test "the developer sees what the helper reported, even after a crash" {
     listed = developer().get("/processes")
     expect listed.int_at("items.size") == 2
     expect listed.json_at("items.1")
-      == `{"pid":2,"started":1,"parent":1,"folder":"/work/globex/","program":"zsh"}`
+      == `{"pid":2,"started":1,"parent":1,"folder":"/work/globex/","program":"zsh","terminal":false}`
+  })
+}
+
+test "a process is marked as a terminal only if its own start says so" {
+  with_server(() => {
+    report([starts(id(1), terminal: true), moves(id(1), "/tmp")])
+    child = `{"type":"start","process":{"pid":2,"started":1},"parent":{"pid":1,"started":1}}`
+    expect client("helper").post("/processes/events", "\{\"events\":[{child}]}").status() == 204
+    kill()
+    start([])
+    listed = developer().get("/processes")
+    expect listed.json_at("items.0.terminal") == "true"
+    expect listed.json_at("items.1.terminal") == "false"
   })
 }
 

@@ -38,8 +38,14 @@ pub fn put_credential(profile: Str, name: Str, secret: Str) -> Reply {
 
 pub fn id(pid: Pid, started: Int = 1) -> ProcessId { ProcessId { pid, started } }
 
-pub fn starts(process: ProcessId, parent: ProcessId? = none, folder: Str = "/work/acme") -> Event {
-  :start(Start { process, parent, folder, program: "zsh" })
+pub fn starts(
+  process: ProcessId,
+  parent: ProcessId? = none,
+  folder: Str = "/work/acme",
+  program: Str = "zsh",
+  terminal: Bool = false,
+) -> Event {
+  :start(Start { process, parent, folder, program, terminal })
 }
 
 pub fn moves(process: ProcessId, folder: Str) -> Event { :move(Move { process, folder }) }

@@ -25,8 +25,14 @@ pub type Serial = Int where it >= 0
 pub data Link { pid: Pid, serial: Serial }
 
 // A parent is older than its child, so no process is its own ancestor.
-pub data Process { serial: Serial, started: Int, parent: Link?, folder: Folder?, program: Text }
-  where (parent?.serial else -1) < serial
+pub data Process {
+  serial: Serial,
+  started: Int,
+  parent: Link?,
+  folder: Folder?,
+  program: Text,
+  is_terminal: Bool = false,  // whether the helper marked it as a terminal's shell
+} where (parent?.serial else -1) < serial
 
 // The developer's leave for one process to borrow one profile's credentials.
 pub data Approval {
