@@ -12,6 +12,7 @@ import ./idleness
 import ./loans
 import ./profiles
 import ./reports
+import ./requests
 import ./screen
 import ./secrecy
 import ./secrets
@@ -30,6 +31,7 @@ fn add_routes(edit router: http.Router<Text>) {
   folders.add_routes(edit router)
   reports.add_routes(edit router)
   approvals.add_routes(edit router)
+  requests.add_routes(edit router)
   loans.add_routes(edit router)
   screen.add_routes(edit router)
   idleness.add_job(edit router)

@@ -25,6 +25,7 @@ test "each route is for one kind of caller" {
       ("developer", "POST", "/approvals"),
       ("developer", "DELETE", "/approvals"),
       ("developer", "DELETE", "/approvals/1/acme-dev"),
+      ("developer", "GET", "/requests"),
       ("helper", "POST", "/processes/events"),
       ("helper", "DELETE", "/processes"),
       ("helper", "POST", "/screen/lock"),

@@ -2,6 +2,7 @@
 import json { Json }
 import ./approvals
 import ./paths
+import ./requests
 import ./state { Link, Pid, Process, State }
 
 // How a caller names a process. `started` tells it from the others that have had its number. It's
@@ -70,6 +71,17 @@ pub fn lineage(state: State, first: Link) -> List<Link> {
   }
 
   links
+}
+
+// Returns the nearest marked process in this one's lineage, or else this one.
+pub fn terminal_of(state: State, first: Link) -> Link {
+  var next: Link? = first
+  while next is some(link) and follow(state, link) is some(process) {
+    if process.is_terminal { return link }
+    next = process.parent
+  }
+
+  first
 }
 
 // Whether the stored process with this number is this very one.
@@ -178,11 +190,12 @@ fn add(edit state: State, start: Start) {
 
 fn remove(edit state: State, pid: Pid) {
   approvals.end_for_process(edit state, pid)
+  requests.end_for_process(edit state, pid)
   state.processes.remove(pid)
 }
 
-// Ends every approval, and forgets as many processes as one change has time for. Returns true once
-// none is left.
+// Ends every approval and request, and forgets as many processes as one change has time for.
+// Returns true once none is left.
 pub fn forget_some(edit state: State) -> Bool {
   claim every key: (Pid, Text) { state.approvals.row(key) is none }
   claim if result {
@@ -191,5 +204,6 @@ pub fn forget_some(edit state: State) -> Bool {
 
   batch = 5000
   state.approvals.clear()
+  state.requests.clear()
   state.processes.remove_range(:all, limit: batch).size < batch
 }

@@ -6,6 +6,7 @@ import server/verbs { Verbs }
 import ./approvals
 import ./callers { Developer }
 import ./pages { Page, Wanted }
+import ./requests
 import ./state { database, Name, Profile, State }
 
 pub fn named(state: State, name: Str) -> Profile {
@@ -56,6 +57,7 @@ fn put(developer: Developer, request: Request, name: Name, new: NewProfile) -> R
       }
 
       approvals.end_for_profile(edit state, name)  // They were given on other terms.
+      requests.end_for_profile(edit state, name)
     }
 
     state.profiles.put(name, profile)
@@ -73,6 +75,7 @@ fn remove(developer: Developer, request: Request, name: Name) -> Response {
     }
 
     approvals.end_for_profile(edit state, name)
+    requests.end_for_profile(edit state, name)
     _ = state.credentials.remove_range(:under(name))
     state.profiles.remove(name)
     http.empty(204)

@@ -45,6 +45,20 @@ pub data Approval {
   ends_at: Moment,
 }
 
+// A loan that had no approval. Its process may have exited since.
+pub data RefusedLoan { pid: Pid, started: Int, program: Text, folder: Folder, credential: Name }
+
+// One terminal's wait for an approval of one profile.
+pub data ApprovalRequest {
+  id: Text,
+  position: Int,  // It's greater than those of the requests that were opened before it.
+  terminal: Serial,
+  count: Int,  // of the loans that opened or joined it
+  latest: RefusedLoan,
+  opened_at: Moment,
+  ends_at: Moment,
+}
+
 // The date, and the time since the laptop started, which counts its sleep and can't be set.
 pub data ClockReading { date: Moment, since_boot: Duration }
 
@@ -63,6 +77,9 @@ pub type State {
   pub last_serial: Serial = 0,
   // By the holder's process number and the profile's name.
   pub approvals: store.Table<(Pid, Text), Approval> = store.Table(),
+  // By the terminal's process number and the profile's name. They aren't saved, so they end at a
+  // restart, and a refusal needs no disk.
+  pub requests: store.Table<(Pid, Text), ApprovalRequest, store.Unsaved> = store.Table(),
   pub is_locked: Bool = false,  // the screen
   // At most one row, for `idleness`. It isn't saved, and that's how a restart is noticed.
   pub clock_mark: store.Table<Int, ClockReading, store.Unsaved> = store.Table(),
@@ -101,6 +118,7 @@ pub State is saved_state.Stored {
       processes,
       last_serial,
       approvals,
+      requests: _,
       is_locked,
       clock_mark,
       spell_mark: _,

@@ -1,0 +1,178 @@
+import server/scenarios { Reply, set_disk_fault, start, wait }
+import ./scene {
+  add_folder, answer, ask, client, developer, exits, id, lock_screen, moves, put_credential,
+  put_profile, report, starts, with_clients,
+}
+
+with scenarios
+
+// The scene of the ticket's cases. tmux has two terminals, 40 and 50, and nothing is approved.
+fn with_tmux(play: fn()) {
+  with_clients(() => {
+    _ = put_credential("acme-dev", "db", "acme-dev db secret")
+    report([
+      starts(id(30), program: "tmux"),
+      starts(id(40), id(30), terminal: true),
+      starts(id(50), id(30), terminal: true),
+      starts(id(41), id(40), program: "make"),
+      starts(id(42), id(41), program: "aws"),
+      starts(id(43), id(40), program: "psql"),
+      starts(id(44), id(40), "/work/acme/prod", program: "deploy"),
+      starts(id(51), id(50), program: "aws"),
+    ])
+
+    play()
+  })
+}
+
+fn borrow(pid: Pid, credential: Str = "aws") -> Reply {
+  ask(id(pid), if pid == 44 { "/work/acme/prod" } else { "/work/acme" }, credential)
+}
+
+// Asks for a loan that has no approval, and returns its request's id.
+fn request_by(pid: Pid, credential: Str = "aws") -> Text {
+  refusal = borrow(pid, credential)
+  expect answer(refusal) == "403 approval_needed"
+  refusal.text_at("request")
+}
+
+// Returns each request's terminal, profile and count.
+fn listed() -> List<Text> {
+  list = developer().get("/requests")
+  List.filled_by(Size(list.int_at("items.size")), i => {
+    pid = list.int_at("items.{i}.terminal.process.pid")
+    "{pid} {list.text_at("items.{i}.profile")} {list.int_at("items.{i}.count")}"
+  })
+}
+
+test "a request shows who asked for what, even after the tools have exited" {
+  with_tmux(() => {
+    request = request_by(42)
+    wait(10s)
+    expect ask(id(43), "/work//acme/.", "db").text_at("request") == request
+    report([exits(id(42)), exits(id(43))])
+
+    expect listed() == ["40 acme-dev 2"]
+    list = developer().get("/requests")
+    expect list.text_at("items.0.id") == request
+    expect list.text_at("items.0.client") == "acme"
+    expect list.json_at("items.0.production") == "false"
+    expect list.json_at("items.0.terminal") == `{"process":{"pid":40,"started":1},"program":"zsh"}`
+    expect list.json_at("items.0.last")
+      == `{"process":{"pid":43,"started":1},"program":"psql","folder":"/work/acme/","credential":"db"}`
+    expect list.text_at("items.0.opened_at").starts_with("2027-03-01T09:00:00")
+    expect list.text_at("items.0.ends_at").starts_with("2027-03-01T09:05:10")
+  })
+}
+
+test "each terminal has one request for each profile, in the order they were opened" {
+  with_tmux(() => {
+    for pid in [51, 44, 42, 51] { _ = request_by(Pid(pid)) }
+    expect listed() == ["50 acme-dev 2", "40 acme-prod 1", "40 acme-dev 1"]
+    expect developer().get("/requests").json_at("items.1.production") == "true"
+
+    report([exits(id(50))])
+    _ = request_by(30)
+    expect listed() == ["40 acme-prod 1", "40 acme-dev 1", "30 acme-dev 1"]
+  })
+}
+
+test "no other refusal opens or changes a request" {
+  with_tmux(() => {
+    _ = request_by(42)
+    before = developer().get("/requests").body
+    report([starts(id(45), id(40), "/tmp"), starts(id(46), id(40), "/work/ACME")])
+    var refusals: List<Reply> = [
+      borrow(42, "nope"),
+      borrow(51, "nope"),
+      borrow(99),
+      borrow(45),
+      ask(id(45), "/tmp"),
+      ask(id(46), "/work/ACME"),
+    ]
+
+    lock_screen()
+    refusals.append([borrow(42), borrow(51)])
+    expect refusals.all(refusal => refusal.status() > 403 and not refusal.contains(`"request"`))
+    expect developer().get("/requests").body == before
+  })
+}
+
+test "a process's terminal is itself if it's marked, else its nearest marked ancestor, else itself" {
+  with_tmux(() => {
+    report([exits(id(41)), starts(id(45), id(40), terminal: true), starts(id(46), id(45))])
+    for pid in [42, 46, 40, 30, 45] { _ = request_by(Pid(pid)) }
+    expect listed() == ["42 acme-dev 1", "45 acme-dev 2", "40 acme-dev 1", "30 acme-dev 1"]
+  })
+}
+
+test "a request ends for good with its terminal, its profile's terms or the service" {
+  with_tmux(() => {
+    first = request_by(42)
+    match each("reuse", "exit", "reset", "production", "idle time", "removal", "restart") {
+      "reuse" => report([starts(id(40), id(30), terminal: true)])
+      "exit" => report([exits(id(40))])
+      "reset" => expect client("helper").delete("/processes").status() == 204
+      "production" => _ = put_profile("acme-dev", "acme", production: true)
+      "idle time" => {
+        body = `{"client":"acme","production":false,"idle_seconds":60}`
+        _ = developer().put("/profiles/acme-dev", body)
+      }
+      "removal" => {
+        _ = developer().delete("/folders?folder=/work/acme")
+        _ = developer().delete("/profiles/acme-dev")
+      }
+      else => start([])
+    }
+
+    expect listed() == []
+
+    _ = put_profile("acme-dev", "acme")
+    _ = add_folder("/work/acme", "acme-dev")
+    _ = put_credential("acme-dev", "aws", "acme-dev secret")
+    if developer().get("/processes").int_at("items.size") == 0 { report([starts(id(42))]) }
+    expect listed() == [] and request_by(42) != first
+  })
+}
+
+test "a request outlasts changes to other processes, profiles and folders" {
+  with_tmux(() => {
+    _ = request_by(42)
+    report([moves(id(40), "/work/globex"), exits(id(30)), exits(id(40, started: 2))])
+    _ = put_profile("acme-dev", "acme")
+    _ = put_profile("acme-prod", "acme", production: false)
+    _ = add_folder("/work/acme", "acme-prod")
+    _ = request_by(42)
+    expect listed() == ["40 acme-dev 1", "40 acme-prod 1"]
+  })
+}
+
+test "opening or joining a request needs no disk" {
+  with_tmux(() => {
+    set_disk_fault(each(:full, :error), optional: true)
+    expect request_by(42) == request_by(43)
+    expect listed() == ["40 acme-dev 2"]
+  })
+}
+
+// Starts terminals 101 to 201, and has each but the last ask once. Returns the first one's request.
+fn fill_the_list() -> Text {
+  report(List.filled_by(101, i => starts(id(Pid(101 + i)), terminal: true)))
+  requests = List.filled_by(100, i => request_by(Pid(101 + i)))
+  expect Set.of(requests).size == 100
+  requests[0]
+}
+
+fn gets_no_request(pid: Pid) -> Bool {
+  refusal = borrow(pid)
+  answer(refusal) == "403 approval_needed" and not refusal.contains(`"request"`)
+}
+
+test "at the limit, a request can be joined but not opened" {
+  with_tmux(() => {
+    first = fill_the_list()
+    expect gets_no_request(201)
+    expect request_by(101) == first
+    expect listed().size == 100 and listed()[0] == "101 acme-dev 2"
+  })
+}
