@@ -8,6 +8,7 @@ import ./callers { Developer }
 import ./idleness
 import ./processes { ProcessId }
 import ./profiles
+import ./requests
 import ./screen
 import ./silence
 import ./state { database, Approval, ClockReading, Name, Pid, Spell, State }
@@ -73,6 +74,7 @@ pub fn give(edit state: State, new: NewApproval, now: Moment) -> Approval {
   }
 
   state.approvals.put((new.process.pid, new.profile), approval)
+  if new.inheritable { state.requests.remove((new.process.pid, new.profile)) }
   approval
 }
 
@@ -145,7 +147,12 @@ pub fn view(state: State, pid: Pid, name: Str, approval: Approval) -> ApprovalVi
   }
 }
 
-pub data Status is Json { screen_locked: Bool, helper_silent: Bool, approvals: List<ApprovalView> }
+pub data Status is Json {
+  screen_locked: Bool,
+  helper_silent: Bool,
+  waiting: Int,
+  approvals: List<ApprovalView>,
+}
 
 fn status(_: Developer, request: Request) -> Status {
   clock = idleness.read_clock()
@@ -179,7 +186,12 @@ pub fn status_at(state: State, clock: ClockReading, spell: Spell) -> Status {
     if not (shown.production and is_production_over) { approvals.push(shown) }
   }
 
-  Status { screen_locked: state.is_locked, helper_silent: spell.is_silent(), approvals }
+  Status {
+    screen_locked: state.is_locked,
+    helper_silent: spell.is_silent(),
+    waiting: requests.count_waiting(state, clock),
+    approvals,
+  }
 }
 
 fn add(developer: Developer, request: Request, new: NewApproval) -> Response {

@@ -4,6 +4,7 @@ import tasks
 import unix { Process }
 import server/http
 import server/rules
+import ./requests
 import ./silence
 import ./state { database, Approval, ClockReading, Pid, Spell, State }
 
@@ -65,9 +66,9 @@ fn is_set_back(state: State, clock: ClockReading) -> Bool {
   state.clock_mark.get(0) is some(mark) and gain(mark, clock) + max_step_back < 0s
 }
 
-// Whether every stored approval is over. If the clock has been set back, their end times are all
-// too late. If there's no mark, they're from before the service started, and their process numbers
-// may be other programs' by now.
+// Whether every stored approval and request is over. If the clock has been set back, their end
+// times are all too late. If there's no mark, they're from before the service started, and their
+// process numbers may be other programs' by now.
 pub fn has_lost_track(state: State, clock: ClockReading) -> Bool {
   not state.clock_mark.has(0) or is_set_back(state, clock)
 }
@@ -84,6 +85,7 @@ fn watch_clock(edit state: State, clock: ClockReading) {
 
   if has_lost_track(state, clock) {
     state.approvals.clear()
+    state.requests.clear()
   } else if state.clock_mark.get(0) is some(mark) and gain(mark, clock) <= 0s {
     return
   }
@@ -91,13 +93,15 @@ fn watch_clock(edit state: State, clock: ClockReading) {
   state.clock_mark.put(0, clock)
 }
 
-// Ends the approvals that time has ended. A change calls this before it uses or gives one.
+// Ends the approvals and requests that time has ended. A change calls this before it uses or makes
+// one.
 pub fn catch_up(edit state: State, clock: ClockReading, spell: Spell, now: Moment) {
   claim state.spell().number >= spell.number
 
   watch_clock(edit state, clock)
   silence.catch_up(edit state, spell)
   end_lapsed(edit state, now)
+  requests.end_lapsed(edit state, now)
 }
 
 // This runs even when nothing is due, so that the mark keeps up with a date that moves forward.

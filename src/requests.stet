@@ -5,9 +5,10 @@ import uuid
 import server/http { Request }
 import server/verbs { Verbs }
 import ./callers { Developer }
+import ./idleness
 import ./lending { Ask }
 import ./processes { ProcessId }
-import ./state { database, ApprovalRequest, Link, Pid, RefusedLoan, State }
+import ./state { database, ApprovalRequest, ClockReading, Link, Pid, RefusedLoan, State }
 
 const max_requests = 100
 const lifetime = 5m
@@ -65,6 +66,29 @@ pub fn end_for_profile(edit state: State, profile: Str) {
   }
 }
 
+// As with an approval, there's no telling how long one has waited if the clock has been set back to
+// before its time began.
+pub fn end_lapsed(edit state: State, now: Moment) {
+  for key in state.requests.all().keys() {
+    ends_at = state.requests.read(key, request => request.ends_at) else continue
+    if not (ends_at - lifetime <= now < ends_at) { state.requests.remove(key) }
+  }
+}
+
+// The keys of the requests that time hasn't ended, in the order they were opened.
+fn open_keys(state: State, clock: ClockReading) -> List<(Pid, Text)> {
+  if idleness.has_lost_track(state, clock) { return [] }
+  var open = List<(Int, (Pid, Text))>()
+  for row in state.requests.all() {
+    request = row.value()
+    if clock.date < request.ends_at { open.push((request.position, row.key())) }
+  }
+
+  open.sorted().map(((_, key)) => key)
+}
+
+pub fn count_waiting(state: State, clock: ClockReading) -> Int { open_keys(state, clock).size }
+
 pub fn add_routes(edit router: http.Router<Text>) { router.read("GET /requests", list) }
 
 data TerminalView { process: ProcessId, program: Text }
@@ -82,7 +106,8 @@ pub data RequestView {
   ends_at: Moment,
 }
 
-fn view(state: State, pid: Pid, name: Str, request: ApprovalRequest) -> RequestView {
+fn view(state: State, pid: Pid, name: Str) -> RequestView {
+  request = state.requests.get((pid, name)) else panic("the caller has just found it")
   profile = state.profiles.get(name) else panic("a request ends with its profile")
   terminal = state.processes.get(pid) else panic("a request ends with its terminal")
   loan = request.latest
@@ -110,11 +135,10 @@ fn view(state: State, pid: Pid, name: Str, request: ApprovalRequest) -> RequestV
 pub data RequestList is Json { items: List<RequestView> }
 
 fn list(_: Developer, request: Request) -> RequestList {
-  database.read(request, state => list_at(state))
+  clock = idleness.read_clock()
+  database.read(request, state => list_at(state, clock))
 }
 
-pub fn list_at(state: State) -> RequestList {
-  var rows = state.requests.all().to_list()
-  rows.sort_by(((_, request)) => request.position)
-  RequestList { items: rows.map(((key, request)) => view(state, key.0, key.1, request)) }
+pub fn list_at(state: State, clock: ClockReading) -> RequestList {
+  RequestList { items: open_keys(state, clock).map(((pid, name)) => view(state, pid, name)) }
 }

@@ -1,7 +1,7 @@
-import server/scenarios { Reply, set_disk_fault, start, wait }
+import server/scenarios { Reply, move_clock, set_disk_fault, start, wait }
 import ./scene {
-  add_folder, answer, ask, client, developer, exits, id, lock_screen, moves, put_credential,
-  put_profile, report, starts, with_clients,
+  add_folder, answer, approve, ask, client, developer, exits, id, lock_screen, moves,
+  put_credential, put_profile, report, shown, starts, unlock_screen, with_clients,
 }
 
 with scenarios
@@ -45,6 +45,15 @@ fn listed() -> List<Text> {
   })
 }
 
+// Lets this much time pass, with a report from the helper every 15 seconds.
+fn pass(time: Duration) {
+  until = Clock.now() + time
+  while Clock.now() < until {
+    report([])
+    wait(min(until - Clock.now(), 15s))
+  }
+}
+
 test "a request shows who asked for what, even after the tools have exited" {
   with_tmux(() => {
     request = request_by(42)
@@ -52,7 +61,7 @@ test "a request shows who asked for what, even after the tools have exited" {
     expect ask(id(43), "/work//acme/.", "db").text_at("request") == request
     report([exits(id(42)), exits(id(43))])
 
-    expect listed() == ["40 acme-dev 2"]
+    expect listed() == ["40 acme-dev 2"] and shown("waiting") == "1"
     list = developer().get("/requests")
     expect list.text_at("items.0.id") == request
     expect list.text_at("items.0.client") == "acme"
@@ -106,10 +115,10 @@ test "a process's terminal is itself if it's marked, else its nearest marked anc
   })
 }
 
-test "a request ends for good with its terminal, its profile's terms or the service" {
+test "a request ends for good with its terminal, its profile's terms, the service or its time" {
   with_tmux(() => {
     first = request_by(42)
-    match each("reuse", "exit", "reset", "production", "idle time", "removal", "restart") {
+    match each("reuse", "exit", "reset", "production", "idle time", "removal", "time", "restart") {
       "reuse" => report([starts(id(40), id(30), terminal: true)])
       "exit" => report([exits(id(40))])
       "reset" => expect client("helper").delete("/processes").status() == 204
@@ -122,10 +131,11 @@ test "a request ends for good with its terminal, its profile's terms or the serv
         _ = developer().delete("/folders?folder=/work/acme")
         _ = developer().delete("/profiles/acme-dev")
       }
+      "time" => pass(300s)
       else => start([])
     }
 
-    expect listed() == []
+    expect listed() == [] and shown("waiting") == "0"
 
     _ = put_profile("acme-dev", "acme")
     _ = add_folder("/work/acme", "acme-dev")
@@ -144,6 +154,72 @@ test "a request outlasts changes to other processes, profiles and folders" {
     _ = add_folder("/work/acme", "acme-prod")
     _ = request_by(42)
     expect listed() == ["40 acme-dev 1", "40 acme-prod 1"]
+  })
+}
+
+test "an approval ends a request only if it's inheritable, and for that terminal and profile" {
+  with_tmux(() => {
+    for pid in [42, 44, 51, 42] { _ = request_by(Pid(pid)) }
+    all_three: List<Text> = ["40 acme-dev 2", "40 acme-prod 1", "50 acme-dev 1"]
+    expect listed() == all_three
+    expect answer(borrow(51, "nope")) == "404 unknown_credential" and listed() == all_three
+
+    expect approve(id(40), "acme-dev", inheritable: false).status() == 201
+    for pid in [30, 41] { expect approve(id(Pid(pid)), "acme-dev").status() == 201 }
+    expect listed() == all_three
+
+    expect approve(id(40), "acme-dev").status() == 201
+    expect listed() == ["40 acme-prod 1", "50 acme-dev 1"]
+  })
+}
+
+test "a lock, a silence or revoking approvals ends no request" {
+  with_tmux(() => {
+    request = request_by(44)
+    _ = approve(id(40), "acme-prod", inheritable: false)
+    expect developer().delete(each("/approvals", "/approvals/40/acme-prod")).status() == 204
+    lock_screen()
+    expect listed() == ["40 acme-prod 1"] and shown("waiting") == "1"
+    unlock_screen()
+    wait(2m)
+    expect request_by(44) == request
+  })
+}
+
+test "each loan that joins a request puts its end off" {
+  with_tmux(() => {
+    request = request_by(42)
+    for _ in 0..2 {
+      pass(299s)
+      expect request_by(43) == request
+    }
+
+    pass(299s)
+    expect answer(borrow(42, "nope")) == "404 unknown_credential" and listed() == ["40 acme-dev 3"]
+    pass(1s)
+    expect listed() == [] and request_by(42) != request
+  })
+}
+
+// These don't leave the job time to remove it.
+test "a request is over as soon as the date passes its end, or goes back by over a minute" {
+  with_tmux(() => {
+    request = request_by(42)
+    pass(2m)
+    move_clock(each(3m, -61s, -1h))
+    expect listed() == [] and shown("waiting") == "0"
+    expect request_by(42) != request
+  })
+}
+
+test "a small step back ends no request, and revives none" {
+  with_tmux(() => {
+    request = request_by(42)
+    move_clock(-40s)
+    expect request_by(42) == request and listed() == ["40 acme-dev 2"]
+    pass(5m + 42s)
+    move_clock(-15s)
+    expect listed() == [] and request_by(42) != request
   })
 }
 
