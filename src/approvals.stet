@@ -16,7 +16,7 @@ import ./state { database, Approval, ClockReading, Name, Pid, Spell, State }
 // It keeps the status short, and lets one change end them all.
 const max_approvals = 1000
 
-type Reason = Text where it.size <= 1000
+pub type Reason = Text where it.size <= 1000
 
 pub data NewApproval is Json {
   process: ProcessId,
@@ -26,7 +26,7 @@ pub data NewApproval is Json {
 }
 
 // This replaces the approval that the process already has for that profile, if there is one.
-pub fn give(edit state: State, new: NewApproval, now: Moment) -> Approval {
+pub fn give(edit state: State, new: NewApproval, now: Moment, request: Text? = none) -> Approval {
   // It's only refused at a lock, for a profile or a process that isn't there, for production while
   // the helper is silent, or at the limit.
   claim succeeds
@@ -42,6 +42,7 @@ pub fn give(edit state: State, new: NewApproval, now: Moment) -> Approval {
     state.approvals.row((new.process.pid, new.profile)) == result
       and result.is_inheritable == new.inheritable
       and result.reason == new.reason
+      and result.request == request
       and state.processes.row(new.process.pid) is some(holder)
       and result.holder == holder.serial
       and result.approved_in == holder.folder
@@ -69,6 +70,7 @@ pub fn give(edit state: State, new: NewApproval, now: Moment) -> Approval {
     reason: new.reason,
     approved_at: now,
     approved_in: holder.folder,
+    request,
     used_at: now,
     ends_at: now + profile.idle_time,
   }
@@ -78,7 +80,7 @@ pub fn give(edit state: State, new: NewApproval, now: Moment) -> Approval {
   approval
 }
 
-fn screen_is_locked() -> error.Error {
+pub fn screen_is_locked() -> error.Error {
   error.conflict("The screen is locked.", code: "screen_locked")
 }
 
@@ -114,7 +116,15 @@ pub fn add_routes(edit router: http.Router<Text>) {
   router.write("DELETE /approvals", revoke_all)
 }
 
-data Origin { process: ProcessId, program: Text, folder: Text?, at: Moment, reason: Text }
+data Origin {
+  process: ProcessId,
+  program: Text,
+  folder: Text?,
+  at: Moment,
+  reason: Text,
+  request: Text?,
+}
+
 Origin is Json { writes_null = true }
 
 pub data ApprovalView is Json {
@@ -142,6 +152,7 @@ pub fn view(state: State, pid: Pid, name: Str, approval: Approval) -> ApprovalVi
       folder: approval.approved_in.map(folder => Text(folder)),
       at: approval.approved_at,
       reason: approval.reason,
+      request: approval.request,
     },
     ends_at: approval.ends_at,
   }

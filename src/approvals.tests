@@ -30,6 +30,7 @@ test "the status says where an approval came from" {
     expect status.text_at("approvals.1.origin.program") == "zsh"
     expect status.text_at("approvals.1.origin.folder") == "/work/acme/"
     expect status.text_at("approvals.1.origin.reason") == "ticket 12"
+    expect status.json_at("approvals.1.origin.request") == "null"
     expect status.text_at("approvals.1.origin.at").starts_with("2027-03-01T09:00")
   })
 }

@@ -26,6 +26,7 @@ test "each route is for one kind of caller" {
       ("developer", "DELETE", "/approvals"),
       ("developer", "DELETE", "/approvals/1/acme-dev"),
       ("developer", "GET", "/requests"),
+      ("developer", "POST", "/requests/1/approve"),
       ("helper", "POST", "/processes/events"),
       ("helper", "DELETE", "/processes"),
       ("helper", "POST", "/screen/lock"),

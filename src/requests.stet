@@ -1,14 +1,20 @@
 // What terminals have asked for, and have no approval for. A request that has ended is removed, so
 // that nothing can bring it back.
+import error
 import json { Json }
 import uuid
-import server/http { Request }
+import server/http { Created, Reply, Request, Response }
 import server/verbs { Verbs }
+import ./approvals { NewApproval, Reason }
 import ./callers { Developer }
 import ./idleness
 import ./lending { Ask }
 import ./processes { ProcessId }
-import ./state { database, ApprovalRequest, ClockReading, Link, Pid, RefusedLoan, State }
+import ./screen
+import ./silence
+import ./state {
+  database, Approval, ApprovalRequest, ClockReading, Link, Name, Pid, RefusedLoan, State,
+}
 
 const max_requests = 100
 const lifetime = 5m
@@ -58,6 +64,27 @@ fn next_position(state: State) -> Int {
   next
 }
 
+// Returns the key of the request that has this id.
+fn find(state: State, id: Str) -> (Pid, Text) {
+  for row in state.requests.all() {
+    if row.value().id == id { return row.key() }
+  }
+
+  fail error.new(404, "There's no such request, or it has ended.", code: "unknown_request")
+}
+
+// Gives a request's terminal an inheritable approval for its profile, which ends the request.
+fn give_approval(edit state: State, key: (Pid, Text), reason: Reason, now: Moment) -> Approval {
+  (pid, profile) = key
+  request = state.requests.get(key) else panic("the caller has just found it")
+  terminal = processes.follow(state, Link { pid, serial: request.terminal })
+    else panic("a request ends with its terminal")
+
+  process = ProcessId { pid, started: terminal.started }
+  new = NewApproval { process, profile: Name(profile), inheritable: true, reason }
+  approvals.give(edit state, new, now, request.id)
+}
+
 pub fn end_for_process(edit state: State, pid: Pid) { _ = state.requests.remove_range(:under(pid)) }
 
 pub fn end_for_profile(edit state: State, profile: Str) {
@@ -89,7 +116,10 @@ fn open_keys(state: State, clock: ClockReading) -> List<(Pid, Text)> {
 
 pub fn count_waiting(state: State, clock: ClockReading) -> Int { open_keys(state, clock).size }
 
-pub fn add_routes(edit router: http.Router<Text>) { router.read("GET /requests", list) }
+pub fn add_routes(edit router: http.Router<Text>) {
+  router.read("GET /requests", list)
+  router.write("POST /requests/:id/approve", approve)
+}
 
 data TerminalView { process: ProcessId, program: Text }
 data LoanView { process: ProcessId, program: Text, folder: Text, credential: Text }
@@ -141,4 +171,21 @@ fn list(_: Developer, request: Request) -> RequestList {
 
 pub fn list_at(state: State, clock: ClockReading) -> RequestList {
   RequestList { items: open_keys(state, clock).map(((pid, name)) => view(state, pid, name)) }
+}
+
+data Consent is Json { reason: Reason = "" }
+
+// The body is read late, since only a lock comes before an unknown request.
+fn approve(developer: Developer, request: Request, id: Str, body: http.Later<Consent>) -> Response {
+  if screen.has_unsaved_lock() { fail approvals.screen_is_locked() }
+  clock = idleness.read_clock()
+  spell = silence.current_spell()
+  database.write(request, developer.caller, (state, tx) => {
+    callers.confirm(tx, "developer")
+    idleness.catch_up(edit state, clock, spell, tx.now)
+    if state.is_locked { fail approvals.screen_is_locked() }
+    key = find(state, id)
+    approval = give_approval(edit state, key, body.read().reason, tx.now)
+    Created(approvals.view(state, key.0, key.1, approval)).respond()
+  })
 }

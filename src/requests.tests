@@ -1,7 +1,7 @@
-import server/scenarios { Reply, move_clock, set_disk_fault, start, wait }
+import server/scenarios { DiskFault, move_clock, set_disk_fault, start, wait }
 import ./scene {
-  add_folder, answer, approve, ask, client, developer, exits, id, lock_screen, moves,
-  put_credential, put_profile, report, shown, starts, unlock_screen, with_clients,
+  add_folder, answer, approve_request, approved, ask, client, developer, exits, id, lock_screen,
+  moves, put_credential, put_profile, report, shown, starts, unlock_screen, with_clients,
 }
 
 with scenarios
@@ -25,7 +25,7 @@ fn with_tmux(play: fn()) {
   })
 }
 
-fn borrow(pid: Pid, credential: Str = "aws") -> Reply {
+fn borrow(pid: Pid, credential: Str = "aws") -> scenarios.Reply {
   ask(id(pid), if pid == 44 { "/work/acme/prod" } else { "/work/acme" }, credential)
 }
 
@@ -74,6 +74,65 @@ test "a request shows who asked for what, even after the tools have exited" {
   })
 }
 
+test "approving a request gives its terminal an inheritable approval, once" {
+  with_tmux(() => {
+    request = request_by(42)
+    _ = request_by(43, "db")
+    report([exits(id(42)), exits(id(43))])
+    given = approve_request(request, `{"reason":"deploy"}`)
+    expect given.status() == 201 and given.body == shown("approvals.0")
+    expect given.text_at("profile") == "acme-dev" and given.json_at("inheritable") == "true"
+    expect given.json_at("origin.process") == `{"pid":40,"started":1}`
+    expect given.text_at("origin.reason") == "deploy" and given.text_at("origin.request") == request
+
+    expect listed() == [] and answer(approve_request(request)) == "404 unknown_request"
+    loan = borrow(41)
+    expect answer(loan) == "200 acme-dev secret"
+    expect loan.text_at("approval.origin.request") == request
+    expect request_by(51) != request
+  })
+}
+
+test "a request that's refused at a lock or in a silence stays as it was" {
+  with_tmux(() => {
+    request = request_by(44)
+    before = developer().get("/requests").body
+    lock_screen()
+    expect answer(approve_request(request)) == "409 screen_locked"
+    expect answer(borrow(44)) == "409 screen_locked"
+    unlock_screen()
+    wait(60s)
+    expect answer(approve_request(request)) == "409 helper_silent"
+    expect developer().get("/requests").body == before
+
+    report([])
+    expect approve_request(request).status() == 201
+    expect answer(borrow(44)) == "200 acme-prod secret"
+    lock_screen()
+    unlock_screen()
+    expect answer(approve_request(request)) == "404 unknown_request"
+    expect request_by(44) != request
+  })
+}
+
+test "only a lock comes before an unknown request, even one that couldn't be saved" {
+  with_tmux(() => {
+    request = request_by(44)
+    wait(1m)
+    body = each("\{}", `{"reason":"` + "r".repeat(1001) + `"}`, `{"profile":"globex-dev"}`)
+    expect answer(approve_request("no.such.id", body)) == "404 unknown_request"
+    expect approve_request(request, body).status() == if body == "\{}" { 409 } else { 400 }
+
+    if each(true, false) { set_disk_fault(:full) }
+    _ = client("helper").post("/screen/lock", "")
+    for it in ["no.such.id", request] {
+      expect answer(approve_request(it, body)) == "409 screen_locked"
+    }
+
+    expect listed() == ["40 acme-prod 1"] and approved() == []
+  })
+}
+
 test "each terminal has one request for each profile, in the order they were opened" {
   with_tmux(() => {
     for pid in [51, 44, 42, 51] { _ = request_by(Pid(pid)) }
@@ -91,7 +150,7 @@ test "no other refusal opens or changes a request" {
     _ = request_by(42)
     before = developer().get("/requests").body
     report([starts(id(45), id(40), "/tmp"), starts(id(46), id(40), "/work/ACME")])
-    var refusals: List<Reply> = [
+    var refusals: List<scenarios.Reply> = [
       borrow(42, "nope"),
       borrow(51, "nope"),
       borrow(99),
@@ -136,6 +195,7 @@ test "a request ends for good with its terminal, its profile's terms, the servic
     }
 
     expect listed() == [] and shown("waiting") == "0"
+    expect answer(approve_request(first)) == "404 unknown_request" and approved() == []
 
     _ = put_profile("acme-dev", "acme")
     _ = add_folder("/work/acme", "acme-dev")
@@ -147,13 +207,14 @@ test "a request ends for good with its terminal, its profile's terms, the servic
 
 test "a request outlasts changes to other processes, profiles and folders" {
   with_tmux(() => {
-    _ = request_by(42)
+    request = request_by(42)
     report([moves(id(40), "/work/globex"), exits(id(30)), exits(id(40, started: 2))])
     _ = put_profile("acme-dev", "acme")
     _ = put_profile("acme-prod", "acme", production: false)
     _ = add_folder("/work/acme", "acme-prod")
     _ = request_by(42)
     expect listed() == ["40 acme-dev 1", "40 acme-prod 1"]
+    expect approve_request(request).status() == 201 and approved() == ["40 acme-dev"]
   })
 }
 
@@ -164,11 +225,14 @@ test "an approval ends a request only if it's inheritable, and for that terminal
     expect listed() == all_three
     expect answer(borrow(51, "nope")) == "404 unknown_credential" and listed() == all_three
 
-    expect approve(id(40), "acme-dev", inheritable: false).status() == 201
-    for pid in [30, 41] { expect approve(id(Pid(pid)), "acme-dev").status() == 201 }
+    expect scene.approve(id(40), "acme-dev", inheritable: false).status() == 201
+    for pid in [30, 41] {
+      expect scene.approve(id(Pid(pid)), "acme-dev").status() == 201
+    }
+
     expect listed() == all_three
 
-    expect approve(id(40), "acme-dev").status() == 201
+    expect scene.approve(id(40), "acme-dev").json_at("origin.request") == "null"
     expect listed() == ["40 acme-prod 1", "50 acme-dev 1"]
   })
 }
@@ -176,7 +240,7 @@ test "an approval ends a request only if it's inheritable, and for that terminal
 test "a lock, a silence or revoking approvals ends no request" {
   with_tmux(() => {
     request = request_by(44)
-    _ = approve(id(40), "acme-prod", inheritable: false)
+    _ = scene.approve(id(40), "acme-prod", inheritable: false)
     expect developer().delete(each("/approvals", "/approvals/40/acme-prod")).status() == 204
     lock_screen()
     expect listed() == ["40 acme-prod 1"] and shown("waiting") == "1"
@@ -208,6 +272,7 @@ test "a request is over as soon as the date passes its end, or goes back by over
     pass(2m)
     move_clock(each(3m, -61s, -1h))
     expect listed() == [] and shown("waiting") == "0"
+    expect answer(approve_request(request)) == "404 unknown_request"
     expect request_by(42) != request
   })
 }
@@ -223,11 +288,18 @@ test "a small step back ends no request, and revives none" {
   })
 }
 
-test "opening or joining a request needs no disk" {
+test "opening or joining a request needs no disk, and it outlasts an approval that isn't saved" {
   with_tmux(() => {
-    set_disk_fault(each(:full, :error), optional: true)
-    expect request_by(42) == request_by(43)
-    expect listed() == ["40 acme-dev 2"]
+    (fault, status) = each((DiskFault.full, 507), (DiskFault.error, 503))
+    set_disk_fault(fault)
+    request = request_by(42)
+    expect request_by(43) == request and listed() == ["40 acme-dev 2"]
+
+    expect approve_request(request).status() == status
+    set_disk_fault(:ok)
+    wait(10s)
+    expect listed() == ["40 acme-dev 2"] and approved() == []
+    expect approve_request(request).status() == 201
   })
 }
 
@@ -250,5 +322,8 @@ test "at the limit, a request can be joined but not opened" {
     expect gets_no_request(201)
     expect request_by(101) == first
     expect listed().size == 100 and listed()[0] == "101 acme-dev 2"
+
+    expect approve_request(first).status() == 201
+    expect request_by(201) != first
   })
 }

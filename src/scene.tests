@@ -61,6 +61,10 @@ pub fn approve(process: ProcessId, profile: Name, inheritable: Bool = true) -> R
   developer().post("/approvals", json.encode(new))
 }
 
+pub fn approve_request(request: Str, body: Str = "\{}") -> Reply {
+  developer().post("/requests/{request}/approve", body)
+}
+
 // Returns each approval that the status shows, as its holder's number and its profile.
 pub fn approved() -> List<Text> {
   status = developer().get("/status")

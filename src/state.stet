@@ -41,7 +41,8 @@ pub data Approval {
   reason: Text,
   approved_at: Moment,
   approved_in: Folder?,
-  used_at: Moment,  // when it was given, or last borrowed under
+  request: Text? = none,  // the id of the request that it answered
+  used_at: Moment,        // when it was given, or last borrowed under
   ends_at: Moment,
 }
 
