@@ -162,6 +162,7 @@ fn refuse_unapproved(profile: Str, outcome: Outcome) -> Response {
   message = "Approve the profile for this terminal."
   match outcome {
     :waiting(id) => refused(403, "approval_needed", message, profile, id)
+    :denied(id) => refused(403, "denied", "The developer has denied this request.", profile, id)
     :no_request => refused(403, "approval_needed", message, profile)
   }
 }

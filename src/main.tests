@@ -27,6 +27,7 @@ test "each route is for one kind of caller" {
       ("developer", "DELETE", "/approvals/1/acme-dev"),
       ("developer", "GET", "/requests"),
       ("developer", "POST", "/requests/1/approve"),
+      ("developer", "POST", "/requests/1/deny"),
       ("helper", "POST", "/processes/events"),
       ("helper", "DELETE", "/processes"),
       ("helper", "POST", "/screen/lock"),

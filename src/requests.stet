@@ -20,7 +20,7 @@ const max_requests = 100
 const lifetime = 5m
 
 // What came of a loan that had no approval. A case that has a value gives the request's id.
-pub type Outcome = waiting(Text) | no_request
+pub type Outcome = waiting(Text) | denied(Text) | no_request
 
 // Opens a request for the terminal of a loan that had no approval, or joins the one that it has.
 pub fn open_or_join(edit state: State, ask: Ask, profile: Str, now: Moment) -> Outcome {
@@ -36,6 +36,7 @@ pub fn open_or_join(edit state: State, ask: Ask, profile: Str, now: Moment) -> O
 
   key = (terminal.pid, Text(profile))
   if state.requests.get(key) is some(was) {
+    if was.is_denied { return :denied(was.id) }
     joined = ApprovalRequest { ..was, count: was.count + 1, latest, ends_at: now + lifetime }
     state.requests.put(key, joined)
     return :waiting(was.id)
@@ -51,6 +52,7 @@ pub fn open_or_join(edit state: State, ask: Ask, profile: Str, now: Moment) -> O
     terminal: terminal.serial,
     count: 1,
     latest,
+    is_denied: false,
     opened_at: now,
     ends_at: now + lifetime,
   })
@@ -85,6 +87,12 @@ fn give_approval(edit state: State, key: (Pid, Text), reason: Reason, now: Momen
   approvals.give(edit state, new, now, request.id)
 }
 
+fn mark_denied(edit state: State, key: (Pid, Text), now: Moment) {
+  was = state.requests.get(key) else panic("the caller has just found it")
+  if was.is_denied { return }
+  state.requests.put(key, ApprovalRequest { ..was, is_denied: true, ends_at: now + lifetime })
+}
+
 pub fn end_for_process(edit state: State, pid: Pid) { _ = state.requests.remove_range(:under(pid)) }
 
 pub fn end_for_profile(edit state: State, profile: Str) {
@@ -114,11 +122,14 @@ fn open_keys(state: State, clock: ClockReading) -> List<(Pid, Text)> {
   open.sorted().map(((_, key)) => key)
 }
 
-pub fn count_waiting(state: State, clock: ClockReading) -> Int { open_keys(state, clock).size }
+pub fn count_waiting(state: State, clock: ClockReading) -> Int {
+  open_keys(state, clock).count(key => state.requests.read(key, it => it.is_denied) == false)
+}
 
 pub fn add_routes(edit router: http.Router<Text>) {
   router.read("GET /requests", list)
   router.write("POST /requests/:id/approve", approve)
+  router.write("POST /requests/:id/deny", deny)
 }
 
 data TerminalView { process: ProcessId, program: Text }
@@ -129,6 +140,7 @@ pub data RequestView {
   profile: Text,
   client: Text,
   production: Bool,
+  denied: Bool,
   terminal: TerminalView,
   count: Int,
   last: LoanView,
@@ -146,6 +158,7 @@ fn view(state: State, pid: Pid, name: Str) -> RequestView {
     profile: name,
     client: profile.client,
     production: profile.is_production,
+    denied: request.is_denied,
     terminal: TerminalView {
       process: ProcessId { pid, started: terminal.started },
       program: terminal.program,
@@ -187,5 +200,17 @@ fn approve(developer: Developer, request: Request, id: Str, body: http.Later<Con
     key = find(state, id)
     approval = give_approval(edit state, key, body.read().reason, tx.now)
     Created(approvals.view(state, key.0, key.1, approval)).respond()
+  })
+}
+
+fn deny(developer: Developer, request: Request, id: Str) -> Response {
+  clock = idleness.read_clock()
+  spell = silence.current_spell()
+  database.write(request, developer.caller, (state, tx) => {
+    callers.confirm(tx, "developer")
+    tx.allow_when_full()
+    idleness.catch_up(edit state, clock, spell, tx.now)
+    mark_denied(edit state, find(state, id), tx.now)
+    http.empty(204)
   })
 }

@@ -1,7 +1,8 @@
 import server/scenarios { DiskFault, move_clock, set_disk_fault, start, wait }
 import ./scene {
-  add_folder, answer, approve_request, approved, ask, client, developer, exits, id, lock_screen,
-  moves, put_credential, put_profile, report, shown, starts, unlock_screen, with_clients,
+  add_folder, answer, approve_request, approved, ask, client, deny_request, developer, exits, id,
+  lock_screen, moves, put_credential, put_profile, report, shown, starts, unlock_screen,
+  with_clients,
 }
 
 with scenarios
@@ -66,6 +67,7 @@ test "a request shows who asked for what, even after the tools have exited" {
     expect list.text_at("items.0.id") == request
     expect list.text_at("items.0.client") == "acme"
     expect list.json_at("items.0.production") == "false"
+    expect list.json_at("items.0.denied") == "false"
     expect list.json_at("items.0.terminal") == `{"process":{"pid":40,"started":1},"program":"zsh"}`
     expect list.json_at("items.0.last")
       == `{"process":{"pid":43,"started":1},"program":"psql","folder":"/work/acme/","credential":"db"}`
@@ -133,6 +135,53 @@ test "only a lock comes before an unknown request, even one that couldn't be sav
   })
 }
 
+test "a denial stands for five minutes, and stops no loan that has an approval" {
+  with_tmux(() => {
+    request = request_by(42)
+    for _ in 0..2 {
+      pass(100s)
+      expect deny_request(request).status() == 204
+    }
+
+    before = developer().get("/requests")
+    _ = scene.approve(id(43), "acme-dev", inheritable: false)
+    pass(199s)
+    expect answer(borrow(43)) == "200 acme-dev secret"
+    refusal = borrow(42, each("aws", "db"))
+    expect answer(refusal) == "403 denied"
+    expect refusal.text_at("request") == request and refusal.text_at("profile") == "acme-dev"
+
+    expect developer().get("/requests").body == before.body
+    expect listed() == ["40 acme-dev 1"] and shown("waiting") == "0"
+    expect before.json_at("items.0.denied") == "true"
+    expect before.text_at("items.0.ends_at").starts_with("2027-03-01T09:06:40")
+
+    pass(1s)
+    next = request_by(42)
+    expect next != request
+    expect deny_request(next).status() == 204 and approve_request(next).status() == 201
+    expect answer(borrow(42)) == "200 acme-dev secret"
+  })
+}
+
+test "a request is denied even at a lock, in a silence or on a full disk, and no other is" {
+  with_tmux(() => {
+    request = request_by(44)
+    is_locked = each(true, false)
+    if is_locked { lock_screen() }
+    wait(1m)
+    set_disk_fault(:full, optional: true)
+    expect deny_request(request).status() == 204
+    expect answer(borrow(44)) == if is_locked { "409 screen_locked" } else { "403 denied" }
+
+    set_disk_fault(:ok)
+    unlock_screen()
+    expect answer(borrow(44)) == "403 denied"
+    expect answer(borrow(44, "nope")) == "404 unknown_credential"
+    expect request_by(42) != request and shown("waiting") == "1"
+  })
+}
+
 test "each terminal has one request for each profile, in the order they were opened" {
   with_tmux(() => {
     for pid in [51, 44, 42, 51] { _ = request_by(Pid(pid)) }
@@ -177,6 +226,7 @@ test "a process's terminal is itself if it's marked, else its nearest marked anc
 test "a request ends for good with its terminal, its profile's terms, the service or its time" {
   with_tmux(() => {
     first = request_by(42)
+    if each(false, true) { expect deny_request(first).status() == 204 }
     match each("reuse", "exit", "reset", "production", "idle time", "removal", "time", "restart") {
       "reuse" => report([starts(id(40), id(30), terminal: true)])
       "exit" => report([exits(id(40))])
@@ -196,6 +246,7 @@ test "a request ends for good with its terminal, its profile's terms, the servic
 
     expect listed() == [] and shown("waiting") == "0"
     expect answer(approve_request(first)) == "404 unknown_request" and approved() == []
+    expect answer(deny_request(first)) == "404 unknown_request"
 
     _ = put_profile("acme-dev", "acme")
     _ = add_folder("/work/acme", "acme-dev")
@@ -272,7 +323,8 @@ test "a request is over as soon as the date passes its end, or goes back by over
     pass(2m)
     move_clock(each(3m, -61s, -1h))
     expect listed() == [] and shown("waiting") == "0"
-    expect answer(approve_request(request)) == "404 unknown_request"
+    reply = if each(true, false) { approve_request(request) } else { deny_request(request) }
+    expect answer(reply) == "404 unknown_request"
     expect request_by(42) != request
   })
 }
@@ -323,6 +375,8 @@ test "at the limit, a request can be joined but not opened" {
     expect request_by(101) == first
     expect listed().size == 100 and listed()[0] == "101 acme-dev 2"
 
+    expect deny_request(first).status() == 204
+    expect gets_no_request(201) and shown("waiting") == "99"
     expect approve_request(first).status() == 201
     expect request_by(201) != first
   })

@@ -65,6 +65,8 @@ pub fn approve_request(request: Str, body: Str = "\{}") -> Reply {
   developer().post("/requests/{request}/approve", body)
 }
 
+pub fn deny_request(request: Str) -> Reply { developer().post("/requests/{request}/deny", "") }
+
 // Returns each approval that the status shows, as its holder's number and its profile.
 pub fn approved() -> List<Text> {
   status = developer().get("/status")

@@ -56,6 +56,7 @@ pub data ApprovalRequest {
   terminal: Serial,
   count: Int,  // of the loans that opened or joined it
   latest: RefusedLoan,
+  is_denied: Bool,
   opened_at: Moment,
   ends_at: Moment,
 }
