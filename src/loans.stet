@@ -22,8 +22,13 @@ data Loan is Json { secret: Text, approval: ApprovalView }
 
 data Opened { grant: Grant, secret: Text }
 
-// `unapproved` names the folder's profile.
-type Decision = refused(Refusal) | unapproved(Text, Outcome) | to_open(Grant) | lent(Loan)
+// `unapproved` and `withheld` name the folder's profile.
+type Decision =
+  | refused(Refusal)
+  | unapproved(Text, Outcome)
+  | to_open(Grant)
+  | lent(Loan)
+  | withheld(Text)
 
 // A change can't decrypt, so a loan takes two attempts. The first finds which secret to decrypt,
 // and the second lends it. There's another only if what's granted has changed in between.
@@ -67,16 +72,22 @@ fn lend(tool: Tool, new: NewLoan) -> Response {
     credential: new.credential,
   }
 
-  var opened: Opened? = none
+  var opened: Opened? = none, withheld: Text? = none
   loop {
     invariant if opened is some(it) {
       secrets.open(it.grant.profile, new.credential, _) returned some(_)
     }
 
-    match attempt(tool, ask, opened) {
+    // A withheld loan needs an approval, even if the attempt that opens its request fails.
+    decision = attempt(tool, ask, opened) catch failure {
+      return refuse(:approval_needed(withheld else fail failure))
+    }
+
+    match decision {
       :refused(refusal) => return refuse(refusal)
       :unapproved(profile, outcome) => return refuse_unapproved(profile, outcome)
       :lent(loan) => return http.json_of(200, loan)
+      :withheld(profile) => withheld = profile
       :to_open(grant) => {
         secret = secrets.open(grant.profile, ask.credential, grant.sealed) else {
           message = "The secret was stored under another SECRETS_KEY."
@@ -132,9 +143,10 @@ fn attempt(tool: Tool, ask: Ask, opened: Opened?) -> Decision {
     Decision.lent(Loan { secret: ready.secret, approval })
   })
 
-  // A silence may have begun while the loan was being saved.
+  // A silence may have begun while the loan was being saved. The next attempt then finds that its
+  // approval has ended, and opens a request.
   if decision is :lent(loan) and loan.approval.production and silence.current_spell() != spell {
-    return :refused(:approval_needed(loan.approval.profile))
+    return :withheld(loan.approval.profile)
   }
 
   decision

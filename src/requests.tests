@@ -1,3 +1,4 @@
+import tasks
 import server/scenarios { DiskFault, move_clock, set_disk_fault, start, wait }
 import ./scene {
   add_folder, answer, approve_request, approved, ask, client, deny_request, developer, exits, id,
@@ -352,6 +353,43 @@ test "opening or joining a request needs no disk, and it outlasts an approval th
     wait(10s)
     expect listed() == ["40 acme-dev 2"] and approved() == []
     expect approve_request(request).status() == 201
+  })
+}
+
+// Has 44 borrow, under an approval of its own, so that a silence begins while the loan is being
+// saved. `then` is how the disk behaves for the changes after that one.
+fn borrow_into_silence(then: DiskFault) -> scenarios.Reply {
+  report([])
+  expect scene.approve(id(44), "acme-prod", inheritable: false).status() == 201
+  wait(59.7s)
+  set_disk_fault(:slow(700ms))
+  (reply, _) = tasks.all(
+    () => borrow(44),
+    () => {
+      _ = tasks.sleep(100ms)
+      set_disk_fault(then, optional: true)
+    },
+  )
+
+  reply
+}
+
+test "a loan that's withheld for a silence opens a request, or hears of its denial" {
+  with_tmux(() => {
+    is_denied = each(false, true)
+    if is_denied { _ = deny_request(request_by(44)) }
+    refusal = borrow_into_silence(:ok)
+    expect answer(refusal) == if is_denied { "403 denied" } else { "403 approval_needed" }
+    expect listed() == ["40 acme-prod 1"]
+    expect refusal.text_at("request") == developer().get("/requests").text_at("items.0.id")
+  })
+}
+
+test "a withheld loan whose request can't be stored still gets approval_needed" {
+  with_tmux(() => {
+    refusal = borrow_into_silence(:full)
+    expect answer(refusal) == "403 approval_needed" and not refusal.contains(`"request"`)
+    expect listed() == []
   })
 }
 
