@@ -1,12 +1,12 @@
 // Compares the service with a plain model, on generated histories. The model is written from
-// NOTES.md, and calls none of the service's code. It keeps every process that ever ran, and knows
-// each by its position in that list.
+// NOTES.md and README.md, and calls none of the service's code. It keeps every process that ever
+// ran and every request that was ever opened, and knows each by its position in its list.
 import json
 import server/scenarios { Reply, kill, move_clock, power_loss, send_sigterm, start, wait }
 import ./processes { Event, ProcessId }
 import ./scene {
-  add_folder, approve, ask, client, developer, exits, id, lock_screen, moves, outcome,
-  put_credential, report, shown, starts, unlock_screen, with_server,
+  add_folder, approve, approve_request, ask, client, deny_request, developer, exits, id,
+  lock_screen, moves, outcome, put_credential, report, shown, starts, unlock_screen, with_server,
 }
 
 with scenarios
@@ -34,7 +34,8 @@ type Owner = acme | globex
 type Credential = aws | npm
 
 // A rest puts the date on by ten minutes, and an approval goes idle during the last of its `rests`.
-// A pause is a rest that also lets a minute pass without a word from the helper.
+// A pause is a rest that also lets a minute pass without a word from the helper. A nap puts the
+// date on by two minutes, which a request outlasts.
 type Rests = Int where 1 <= it <= 3
 data Terms { owner: Owner, is_production: Bool = false, rests: Rests = 2 }
 
@@ -46,7 +47,15 @@ type Started = Int where 1 <= it <= 2
 // The latest process to have a number, or one with that number and the other start time.
 type Who = latest(Number) | impostor(Number)
 
-type Report = spawn(Number, Started, Who, Place) | quit(Who) | cd(Who, Place)
+// 1 is the latest request to be opened, 2 the one before it, and so on. It may have ended.
+type Recent = Int where 1 <= it <= 4
+
+type Report =
+  | spawn(Number, Started, Who, Place)
+  | spawn_terminal(Number, Started, Who, Place)
+  | quit(Who)
+  | cd(Who, Place)
+
 type Reports = List<Report> where it.size <= 3
 
 type Stop = shutdown | crash | power_cut
@@ -55,6 +64,8 @@ type Action =
   | tell(Reports)
   | reset
   | allow(Who, Which, Bool)
+  | accept(Recent)
+  | deny(Recent)
   | revoke(Number, Which)
   | revoke_all
   | set_profile(Which, Terms)
@@ -67,6 +78,7 @@ type Action =
   | borrow_all
   | lock
   | unlock
+  | nap
   | rest
   | pause
   | restart(Stop)
@@ -74,9 +86,27 @@ type Action =
 
 type Actions = List<Action> where it.size <= 24
 
-data Ran { id: ProcessId, parent: Int?, place: Place, is_running: Bool = true }
+data Ran { id: ProcessId, parent: Int?, place: Place, is_terminal: Bool, is_running: Bool = true }
 data Stored { secret: Text, key: Text }
-data Allowed { holder: Int, profile: Which, is_inheritable: Bool, rests: Int = 0 }
+
+data Allowed {
+  holder: Int,
+  profile: Which,
+  is_inheritable: Bool,
+  request: Text?,
+  idle: Duration = 0s,
+}
+
+data Asked {
+  id: Text,
+  terminal: Int,
+  profile: Which,
+  count: Int = 0,
+  latest: Text = "",  // the last loan's process number and credential
+  age: Duration = 0s,
+  is_denied: Bool = false,
+  is_open: Bool = true,
+}
 
 data Model {
   profiles: Map<Which, Terms> = Map(),
@@ -86,6 +116,7 @@ data Model {
   secrets_set: Int = 0,
   ran: List<Ran> = [],
   allowed: List<Allowed> = [],
+  asked: List<Asked> = [],
   is_locked: Bool = false,
   is_helper_silent: Bool = true,
 }
@@ -105,16 +136,36 @@ fn Model.quit(edit self, process: ProcessId) {
   at = @running(process) else return
   @ran[at].is_running = false
   @allowed.retain(allowed => allowed.holder != at)
+  @end_requests(asked => asked.terminal == at)
+}
+
+fn Model.end_requests(edit self, ends: fn(Asked) -> Bool) {
+  for edit asked in @asked {
+    if ends(asked) { asked.is_open = false }
+  }
+}
+
+fn Model.end_all(edit self) {
+  @allowed.clear()
+  @end_requests(_ => true)
+}
+
+fn Model.pass(edit self, time: Duration) {
+  for edit allowed in @allowed { allowed.idle += time }
+  @allowed.retain(allowed => allowed.idle < 10m * @profiles[allowed.profile].rests - 5m)
+  for edit asked in @asked { asked.age += time }
+  @end_requests(asked => asked.age >= 5m)
 }
 
 // Returns the event that tells the service the same.
 fn Model.hear(edit self, told: Report) -> Event {
   match told {
-    :spawn(pid, started, who, place) => {
+    :spawn(pid, started, who, place) | :spawn_terminal(pid, started, who, place) => {
+      is_terminal = told is :spawn_terminal(_, _, _, _)
       parent = @id_of(who)
       @quit(@id_of(:latest(pid)))
-      @ran.push(Ran { id: id(pid, started), parent: @running(parent), place })
-      starts(id(pid, started), parent, place.path)
+      @ran.push(Ran { id: id(pid, started), parent: @running(parent), place, is_terminal })
+      starts(id(pid, started), parent, place.path, terminal: is_terminal)
     }
     :quit(who) => {
       @quit(@id_of(who))
@@ -127,23 +178,50 @@ fn Model.hear(edit self, told: Report) -> Event {
   }
 }
 
-fn Model.end_profile(edit self, which: Which) { @allowed.retain(it => it.profile != which) }
+fn Model.end_profile(edit self, which: Which) {
+  @allowed.retain(it => it.profile != which)
+  @end_requests(asked => asked.profile == which)
+}
 
 fn Model.end_production(edit self) {
   for which in Which.all {
-    if @profiles.get(which)?.is_production == true { @end_profile(which) }
+    if @profiles.get(which)?.is_production == true { @allowed.retain(it => it.profile != which) }
   }
 }
 
 // Each of these returns the code of the error that the service should give, or else "".
 
-fn Model.allow(edit self, process: ProcessId, profile: Which, is_inheritable: Bool) -> Text {
+fn Model.allow(
+  edit self,
+  process: ProcessId,
+  profile: Which,
+  is_inheritable: Bool,
+  request: Text? = none,
+) -> Text {
   if @is_locked { return "screen_locked" }
   if not @profiles.has(profile) { return "unknown_profile" }
   holder = @running(process) else return "unknown_process"
   if @is_helper_silent and @profiles[profile].is_production { return "helper_silent" }
   _ = @revoke(holder, profile)
-  @allowed.push(Allowed { holder, profile, is_inheritable })
+  @allowed.push(Allowed { holder, profile, is_inheritable, request })
+  if is_inheritable {
+    @end_requests(asked => asked.terminal == holder and asked.profile == profile)
+  }
+
+  ""
+}
+
+fn Model.accept(edit self, request: Str) -> Text {
+  if @is_locked { return "screen_locked" }
+  asked = @asked.first_where(it => it.id == request and it.is_open) else return "unknown_request"
+  @allow(@ran[asked.terminal].id, asked.profile, true, request)
+}
+
+fn Model.deny(edit self, request: Str) -> Text {
+  edit asked =
+    @asked.first_where(it => it.id == request and it.is_open) else return "unknown_request"
+  if not asked.is_denied { asked.age = 0s }
+  asked.is_denied = true
   ""
 }
 
@@ -182,8 +260,15 @@ fn Model.set_folder(edit self, place: Place, which: Which) -> Text {
   ""
 }
 
-// Returns the secret, or else the error's code.
-fn Model.borrow(edit self, process: ProcessId, place: Place, credential: Credential) -> Text {
+// Returns the secret, or else the error's code and any request's id. `new_id` is for a request that
+// it opens.
+fn Model.borrow(
+  edit self,
+  process: ProcessId,
+  place: Place,
+  credential: Credential,
+  new_id: Str,
+) -> Text {
   if @is_locked { return "screen_locked" }
   asker = @running(process) else return "unknown_process"
   if @ran[asker].place != place { return "folder_mismatch" }
@@ -199,22 +284,40 @@ fn Model.borrow(edit self, process: ProcessId, place: Place, credential: Credent
 
   profile = @folders[nearest]
   stored = @secrets.get((profile, credential)) else return "unknown_credential"
-  var next: Int? = asker
+  var next: Int? = asker, marked: Int? = none
   while next is some(at) and @ran[at].is_running {
     for edit allowed in @allowed {
       if allowed.holder == at
           and allowed.profile == profile
           and (at == asker or allowed.is_inheritable) {
         if stored.key != @key { return "secret_unreadable" }
-        allowed.rests = 0
+        allowed.idle = 0s
         return stored.secret
       }
     }
 
+    if marked is none and @ran[at].is_terminal { marked = at }
     next = @ran[at].parent
   }
 
-  "approval_needed"
+  terminal = marked else asker
+  at = @asked.find_where(it => it.is_open and it.terminal == terminal and it.profile == profile)
+    else @asked.size
+  if at == @asked.size {
+    expect new_id != "" and @asked.all(it => it.id != new_id)
+    @asked.push(Asked { id: new_id, terminal, profile })
+  }
+
+  edit asked = @asked[at]
+  if asked.is_denied { return "denied {asked.id}" }
+  asked.count += 1
+  asked.latest = "{process.pid} {credential.name}"
+  asked.age = 0s
+  "approval_needed {asked.id}"
+}
+
+fn Model.request_id(self, recent: Recent) -> Text {
+  @asked.get(@asked.size - recent)?.id else "none"
 }
 
 fn error_of(reply: Reply) -> Text {
@@ -236,11 +339,19 @@ fn Model.take_action(edit self, action: Action) {
     :reset => {
       expect client("helper").delete("/processes").status() == 204
       for edit ran in @ran { ran.is_running = false }
-      @allowed.clear()
+      @end_all()
     }
     :allow(who, which, is_inheritable) => {
       reply = approve(@id_of(who), which.name, is_inheritable)
       expect error_of(reply) == @allow(@id_of(who), which, is_inheritable)
+    }
+    :accept(recent) => {
+      request = @request_id(recent)
+      expect error_of(approve_request(request)) == @accept(request)
+    }
+    :deny(recent) => {
+      request = @request_id(recent)
+      expect error_of(deny_request(request)) == @deny(request)
     }
     :revoke(pid, which) => {
       reply = developer().delete("/approvals/{pid}/{which.name}")
@@ -279,7 +390,8 @@ fn Model.take_action(edit self, action: Action) {
     }
     :borrow(who, place, credential) => {
       reply = ask(@id_of(who), place.path, credential.name)
-      expect outcome(reply) == @borrow(@id_of(who), place, credential)
+      request = json.parse(reply.body).at("request").opt_text() else ""
+      expect "{outcome(reply)} {request}".trim() == @borrow(@id_of(who), place, credential, request)
     }
     :borrow_all => for pid in 1..=4 {
       place = @ran.last_where(ran => ran.id.pid == pid)?.place else Place.src
@@ -295,13 +407,14 @@ fn Model.take_action(edit self, action: Action) {
       @is_locked = false
       @end_production()
     }
-    :rest => {
-      move_clock(10m)
-      for edit allowed in @allowed { allowed.rests += 1 }
-      @allowed.retain(allowed => allowed.rests < @profiles[allowed.profile].rests)
+    :nap | :rest => {
+      time = if action is :nap { 2m } else { 10m }
+      move_clock(time)
+      @pass(time)
     }
     :pause => {
       wait(1m)
+      @pass(1m)
       @is_helper_silent = true
       @end_production()
       @take_action(:rest)
@@ -315,13 +428,13 @@ fn Model.take_action(edit self, action: Action) {
 
       start([])
       @is_helper_silent = true
-      @allowed.clear()
+      @end_all()
     }
     :swap_key => {
       @key = if @key == "k" { "x" } else { "k" }
       start(["SECRETS_KEY={@key.repeat(32)}"])
       @is_helper_silent = true
-      @allowed.clear()
+      @end_all()
     }
   }
 
@@ -334,21 +447,41 @@ fn Model.status(self) -> List<Text> {
     .map(allowed => {
       (holder, terms) = (@ran[allowed.holder].id, @profiles[allowed.profile])
       "{holder.pid} {allowed.profile.name} {holder.started} {terms.owner.name} "
-        + "{terms.is_production} {allowed.is_inheritable} {not @is_locked}"
+        + "{terms.is_production} {allowed.is_inheritable} {not @is_locked} "
+        + (allowed.request else "null")
     })
     .sorted()
 }
 
-fn status_shown() -> List<Text> {
-  status = developer().get("/status")
-  List.filled_by(Size(status.int_at("approvals.size")), i => {
-    [
-      "origin.process.pid", "profile", "origin.process.started", "client", "production",
-      "inheritable", "unlocked",
-    ]
-      .map(field => status.json_at("approvals.{i}.{field}").replace(`"`, ""))
-      .join(" ")
+// Returns a line for each request that hasn't ended, in the order they were opened.
+fn Model.requests(self) -> List<Text> {
+  @asked.filter(asked => asked.is_open).map(asked => {
+    (terminal, terms) = (@ran[asked.terminal].id, @profiles[asked.profile])
+    "{asked.id} {terminal.pid} {terminal.started} {asked.profile.name} {terms.owner.name} "
+      + "{terms.is_production} {asked.is_denied} {asked.count} {asked.latest}"
   })
+}
+
+// Returns a line of these fields for each item of a list in a reply.
+fn lines_of(reply: Reply, list: Str, fields: [Str]) -> List<Text> {
+  List.filled_by(Size(reply.int_at("{list}.size")), i => {
+    fields.map(field => reply.json_at("{list}.{i}.{field}").replace(`"`, "")).join(" ")
+  })
+}
+
+fn Model.expect_same_shown(self) {
+  status = developer().get("/status")
+  expect @status() == lines_of(status, "approvals", [
+    "origin.process.pid", "profile", "origin.process.started", "client", "production",
+    "inheritable", "unlocked", "origin.request",
+  ])
+
+  expect status.json_at("helper_silent") == "{@is_helper_silent}"
+  expect status.int_at("waiting") == @asked.count(asked => asked.is_open and not asked.is_denied)
+  expect @requests() == lines_of(developer().get("/requests"), "items", [
+    "id", "terminal.process.pid", "terminal.process.started", "profile", "client", "production",
+    "denied", "count", "last.process.pid", "last.credential",
+  ])
 }
 
 // Two clients, and a chain of four processes that can each borrow, so that a few actions have much
@@ -365,11 +498,15 @@ const opening: List<Action> = [
   :set_secret(:prod, :aws),
   :set_secret(:globex, :aws),
   :tell([:spawn(1, 1, :latest(1), :src), :spawn(2, 1, :latest(1), :globex)]),
-  :tell([:spawn(3, 2, :latest(2), :prod), :spawn(4, 1, :latest(3), :src)]),
+  :tell([:spawn_terminal(3, 2, :latest(2), :prod), :spawn(4, 1, :latest(3), :src)]),
   :allow(:latest(1), :dev, true),
   :allow(:latest(1), :prod, true),
   :allow(:latest(2), :globex, false),
 ]
+
+// After the opening, this leaves four requests: 1 for dev, 2 for globex, 3 for prod, which is
+// denied, and 3 for dev, which its child 4 opened.
+const all_asking: List<Action> = [:revoke_all, :borrow_all, :deny(2)]
 
 fn compare(actions: List<Action>) {
   with_server(() => {
@@ -379,8 +516,7 @@ fn compare(actions: List<Action>) {
     // A history that ends in a lock would otherwise hide what it had done to the loans.
     for action in actions + [:borrow_all, :unlock, :borrow_all] {
       model.take_action(action)
-      expect status_shown() == model.status()
-      expect shown("helper_silent") == "{model.is_helper_silent}"
+      model.expect_same_shown()
     }
   })
 }
@@ -388,6 +524,11 @@ fn compare(actions: List<Action>) {
 test "the service agrees with a plain model" (actions: Actions) {
   set_time_limit(120s)
   compare(actions)
+}
+
+test "the service agrees with a plain model while terminals are asking" (actions: Actions) {
+  set_time_limit(120s)
+  compare(all_asking + actions)
 }
 
 // A run generates only so many histories, so each kind of change is also tried by itself.
@@ -417,6 +558,23 @@ test "the service agrees with the model after any one change" {
   )
 
   compare([change, :borrow_all, :allow(:latest(3), :dev, true), :rest, :rest])
+}
+
+test "the service agrees with the model after any one change to a request" {
+  set_time_limit(120s)
+  change: Action = each(
+    :accept(each(1, 2, 3)),
+    :deny(each(1, 2)),
+    :allow(:latest(each(1, 3, 4)), each(Which.dev, :prod), each(true, false)),
+    :tell([:spawn_terminal(each(3, 4), 2, :latest(3), :src)]),
+    :tell([:quit(each(Who.latest(3), :latest(4), :impostor(3)))]),
+    :set_profile(:prod, Terms { owner: :acme, is_production: each(true, false) }),
+    :set_folder(:acme, :prod),
+    :borrow_all,
+    :lock,
+  )
+
+  compare(all_asking + [:nap, change, :nap, :nap, :accept(1), :accept(2)])
 }
 
 // These take several steps that have to fit together, so generated histories seldom have them.
