@@ -419,3 +419,83 @@ test "at the limit, a request can be joined but not opened" {
     expect request_by(201) != first
   })
 }
+
+test "tools that ask at the same time share one request" {
+  with_tmux(() => {
+    (first, second, other) = simulate(
+      only: [],
+      () => tasks.all(() => request_by(42), () => request_by(43, "db"), () => request_by(51)),
+    )
+
+    expect first == second and first != other
+    expect listed().sorted() == ["40 acme-dev 2", "50 acme-dev 1"]
+  })
+}
+
+test "a loan and a denial that race with an approval leave no request behind" {
+  with_tmux(() => {
+    request = request_by(42)
+    (loan, given, denial) = simulate(
+      only: [],
+      () => tasks.all(
+        () => borrow(42),
+        () => approve_request(request),
+        () => deny_request(request),
+      ),
+    )
+
+    expect given.status() == 201 and denial.status() is 204 | 404
+    expect answer(loan) == "200 acme-dev secret" or loan.text_at("request") == request
+    expect listed() == [] and answer(borrow(42)) == "200 acme-dev secret"
+  })
+}
+
+test "an approval that races with a change to what was shown doesn't outlast it" {
+  change = each("reuse", "terms", "lock")
+  with_tmux(() => {
+    request = request_by(44)
+    (given, _) = simulate(
+      only: [],
+      () => tasks.all(
+        () => approve_request(request),
+        () => match change {
+          "reuse" => report([starts(id(40), id(30), terminal: true)])
+          "terms" => expect put_profile("acme-prod", "acme", production: false).status() == 200
+          else => lock_screen()
+        },
+      ),
+    )
+
+    if given.status() == 201 {
+      expect given.json_at("production") == "true"
+    } else {
+      expect answer(given)
+        == if change == "lock" { "409 screen_locked" } else { "404 unknown_request" }
+    }
+
+    expect approved() == []
+  })
+}
+
+// The profile and the process are saved and the request isn't, so they mustn't come apart.
+test "whatever fails during a change to what was shown, the request doesn't outlast it" {
+  set_time_limit(120s)
+  is_reuse = each(true, false)
+  with_tmux(() => {
+    request = request_by(42)
+    event = starts(id(40), id(30), program: "bash", terminal: true)
+    _ = simulate(() => if is_reuse {
+      client("helper").post("/processes/events", json.object().put("events", [event]).finish())
+    } else {
+      put_profile("acme-dev", "acme", production: true)
+    })
+
+    wait(10s)
+    report([])
+    is_changed = developer().get("/processes").contains("bash")
+      or developer().get("/profiles").json_at("items.0.production") == "true"
+    is_listed = listed() == ["40 acme-dev 1"]
+    expect not (is_changed and is_listed)
+    expect approve_request(request).status() == if is_listed { 201 } else { 404 }
+  })
+}
