@@ -83,7 +83,8 @@ fn give_approval(edit state: State, key: (Pid, Text), reason: Reason, now: Momen
     else panic("a request ends with its terminal")
 
   process = ProcessId { pid, started: terminal.started }
-  new = NewApproval { process, profile: Name(profile), inheritable: true, reason }
+  name = Name(profile)  // allow(slow-guard): it's at most 100 bytes.
+  new = NewApproval { process, profile: name, inheritable: true, reason }
   approvals.give(edit state, new, now, request.id)
 }
 
