@@ -68,6 +68,11 @@ fn next_position(state: State) -> Int {
 
 // Returns the key of the request that has this id.
 fn find(state: State, id: Str) -> (Pid, Text) {
+  claim if succeeds { state.requests.row(result) is some(found) and found.id == id }
+  claim if fails {
+    every key: (Pid, Text) { state.requests.row(key)?.id != Text(id) }
+  }
+
   for row in state.requests.all() {
     if row.value().id == id { return row.key() }
   }
@@ -97,6 +102,15 @@ fn mark_denied(edit state: State, key: (Pid, Text), now: Moment) {
 pub fn end_for_process(edit state: State, pid: Pid) { _ = state.requests.remove_range(:under(pid)) }
 
 pub fn end_for_profile(edit state: State, profile: Str) {
+  // That profile's requests end, and the others stay as they were.
+  claim every key: (Pid, Text) {
+    if key.1 == profile {
+      state.requests.row(key) is none
+    } else {
+      state.requests.row(key) == (old state).requests.row(key)
+    }
+  }
+
   for key in state.requests.all().keys() {
     if key.1 == profile { state.requests.remove(key) }
   }
@@ -105,6 +119,15 @@ pub fn end_for_profile(edit state: State, profile: Str) {
 // As with an approval, there's no telling how long one has waited if the clock has been set back to
 // before its time began.
 pub fn end_lapsed(edit state: State, now: Moment) {
+  // Only those that are out of time end.
+  claim every key: (Pid, Text) {
+    if (old state).requests.row(key) is some(was) and was.ends_at - 5m <= now < was.ends_at {
+      state.requests.row(key) == was
+    } else {
+      state.requests.row(key) is none
+    }
+  }
+
   for key in state.requests.all().keys() {
     ends_at = state.requests.read(key, request => request.ends_at) else continue
     if not (ends_at - lifetime <= now < ends_at) { state.requests.remove(key) }

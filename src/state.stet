@@ -187,10 +187,11 @@ pub State is saved_state.Stored {
       is_new
         or (old_process is some(was)
           and was.parent == process.parent
-          and was.started == process.started)
+          and was.started == process.started
+          and was.is_terminal == process.is_terminal)
     })
 
-    kept_same_origin = tx.keeps_rule("a process keeps its parent and its start time", same_origin)
+    kept_same_origin = tx.keeps_rule("a process keeps its parent, start time and mark", same_origin)
     proved require kept_same_origin
 
     by_helper = tx.user_id == "helper"
@@ -302,7 +303,82 @@ pub State is saved_state.Stored {
 
     kept_holder_runs = tx.keeps_rule("an approval is for a running process", holder_runs)
     proved require kept_holder_runs
+
+    request_rules(before, after, edit tx)
   }
+}
+
+// Between them, these keep an approval to what its request showed.
+fn request_rules(before: State, after: State, edit tx: Tx) {
+  State { profiles, processes, approvals, requests, .. } = after
+
+  ends_with_terminal = processes.all_changes(before.processes, (pid, old_process, new_process) => {
+    old_process is none
+      or old_process?.serial == new_process?.serial
+      or requests.count_under(pid) == 0
+  })
+
+  kept_ends_with_terminal = tx.keeps_rule("a request ends with its terminal", ends_with_terminal)
+  proved require kept_ends_with_terminal
+
+  ends_with_terms = profiles.all_changes(before.profiles, (name, old_profile, _) => {
+    old_profile is none or requests.all().keys().all(key => key.1 != name)
+  })
+
+  kept_ends_with_terms = tx.keeps_rule("a request ends with its profile's terms", ends_with_terms)
+  proved require kept_ends_with_terms
+
+  same_or_new = requests.all_changes(before.requests, (key, old_request, new_request) => {
+    request = new_request else return true
+    is_new = tx.user_id == "tool"
+      and request.opened_at == tx.now
+      and request.count == 1
+      and processes.get(key.0)?.serial == request.terminal
+    is_new
+      or (old_request is some(was)
+        and not was.is_denied
+        and tx.now < was.ends_at
+        and (was.id, was.terminal, was.opened_at)
+          == (request.id, request.terminal, request.opened_at))
+  })
+
+  kept_same_or_new =
+    tx.keeps_rule("a request keeps its terminal, and only a waiting one changes", same_or_new)
+  proved require kept_same_or_new
+
+  five_minutes = requests.all_changes(before.requests, (_, _, new_request) => {
+    request = new_request else return true
+    request.ends_at == tx.now + 5m
+      and tx.user_id == if request.is_denied { "developer" } else { "tool" }
+  })
+
+  kept_five_minutes = tx.keeps_rule(
+    "a tool's loan or the developer's denial gives a request five minutes",
+    five_minutes,
+  )
+  proved require kept_five_minutes
+
+  as_shown = approvals.all_changes(before.approvals, (key, old_approval, new_approval) => {
+    approval = new_approval else return true
+    approval.request is none
+      or (old_approval is some(was) and has_same_terms(was, approval))
+      or (before.requests.get(key) is some(request)
+        and request.id == approval.request
+        and request.terminal == approval.holder
+        and tx.now < request.ends_at
+        and before.profiles.get(key.1) == profiles.get(key.1))
+  })
+
+  kept_as_shown = tx.keeps_rule("an approval gives what its request showed", as_shown)
+  proved require kept_as_shown
+
+  is_answered = approvals.all_changes(before.approvals, (key, _, new_approval) => {
+    approval = new_approval else return true
+    not (is_given(approval, tx) and approval.is_inheritable and requests.has(key))
+  })
+
+  kept_is_answered = tx.keeps_rule("an inheritable approval ends its holder's request", is_answered)
+  proved require kept_is_answered
 }
 
 // Whether the developer gives this approval in this very change.

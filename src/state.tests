@@ -18,12 +18,14 @@ fn production(client: Name) -> Profile { Profile { client, is_production: true, 
 const reading = ClockReading { date: Moment.epoch(), since_boot: 0s }
 
 // Returns the name of the rule that this caller's change would break, or "" if there's none.
-// `is_first` makes it the first change since the service started.
+// `is_first` makes it the first change since the service started. `request` is one that the shell
+// has, for the profile globex.
 fn broken_by(
   change: fn(edit State),
   caller: Str = "developer",
   at: Duration = 0s,
   is_first: Bool = false,
+  request: ApprovalRequest? = none,
 ) -> Text {
   var before = State { last_serial: 1 }
   for client in ["acme", "globex"] { before.profiles.put(client, production(client)) }
@@ -32,6 +34,7 @@ fn broken_by(
   before.processes.put(1, shell)
   before.approvals.put((1, "acme"), approval)
   before.spell_mark.put(0, Spell { number: 1 })
+  if request is some(stored) { before.requests.put((1, "globex"), stored) }
   if not is_first { before.clock_mark.put(0, reading) }
 
   var after = copy before, tx = saved_state.fake_tx(caller, Moment.epoch() + at)
@@ -77,6 +80,7 @@ test "a running process changes only its folder, and only on the helper's word" 
   expect broken_by(state => state.processes.put(1, moved), "helper") == ""
   for changed in [
     Process { ..shell, started: 2 },
+    Process { ..shell, is_terminal: true },
     Process { ..shell, parent: Link { pid: 2, serial: 0 } },
   ] {
     expect broken_by(state => state.processes.put(1, changed), "helper")
@@ -165,6 +169,7 @@ test "a renewal changes nothing but the times" {
     Approval { ..fair, is_inheritable: true },
     Approval { ..fair, holder: 2 },
     Approval { ..fair, reason: "another" },
+    Approval { ..fair, request: "another" },
     Approval { ..fair, approved_at: fair.used_at },
     Approval { ..fair, approved_in: paths.normalize("/acme") },
   )
@@ -208,4 +213,84 @@ test "an approval can't wait for a process that's yet to start" {
   expect broken_by(state => state.approvals.put((2, "acme"), approval)).contains("running process")
   expect broken_by_saving(Approval { ..approval, holder: 2 }, "developer", 0s)
     .contains("running process")
+}
+
+fn waiting() -> ApprovalRequest {
+  folder = paths.normalize("/globex") else panic("it's absolute")
+  ApprovalRequest {
+    id: "first",
+    position: 0,
+    terminal: 1,
+    count: 1,
+    latest: RefusedLoan { pid: 1, started: 1, program: "zsh", folder, credential: "aws" },
+    is_denied: false,
+    opened_at: Moment.epoch(),
+    ends_at: Moment.epoch() + 5m,
+  }
+}
+
+test "a request outlasts neither its terminal nor its profile's terms" {
+  expect broken_by(state => {
+    state.approvals.clear()
+    state.processes.remove(1)
+  }, "helper", request: waiting()).contains("ends with its terminal")
+
+  ordinary = Profile { ..production("globex"), is_production: false }
+  expect broken_by(state => state.profiles.put("globex", ordinary), request: waiting())
+    .contains("its profile's terms")
+}
+
+test "a request is opened by a tool, for a running process" {
+  expect broken_by(state => state.requests.put((1, "globex"), waiting()), "tool") == ""
+  (pid, caller) = each((2, "tool"), (1, "developer"), (1, "helper"))
+  expect broken_by(state => state.requests.put((Pid(pid), "globex"), waiting()), caller)
+    .contains("keeps its terminal")
+}
+
+fn broken_by_editing(
+  was: ApprovalRequest,
+  saved: ApprovalRequest,
+  caller: Str,
+  at: Duration,
+) -> Text {
+  broken_by(state => state.requests.put((1, "globex"), saved), caller, at, request: was)
+}
+
+test "only a waiting request is joined or denied, and that gives it five minutes" {
+  joined = ApprovalRequest { ..waiting(), count: 2, ends_at: Moment.epoch() + 6m }
+  denied = ApprovalRequest { ..waiting(), is_denied: true, ends_at: joined.ends_at }
+  (fair, caller, other) = each((joined, "tool", "developer"), (denied, "developer", "tool"))
+  expect broken_by_editing(waiting(), fair, caller, 1m) == ""
+  expect broken_by_editing(waiting(), fair, other, 1m).contains("five minutes")
+  expect broken_by_editing(waiting(), fair, caller, 2m).contains("five minutes")
+
+  for was in [
+    ApprovalRequest { ..waiting(), is_denied: true },
+    ApprovalRequest { ..waiting(), ends_at: Moment.epoch() + 1m },
+    ApprovalRequest { ..waiting(), terminal: 0 },
+    ApprovalRequest { ..waiting(), id: "another" },
+  ] {
+    expect broken_by_editing(was, fair, caller, 1m).contains("only a waiting one")
+  }
+}
+
+test "an approval gives only what its request showed, and ends it" {
+  given = Approval { ..approval, is_inheritable: true, request: "first" }
+  for (request, profile, is_fair) in [
+    (waiting(), "globex", true),
+    (waiting(), "acme", false),
+    (ApprovalRequest { ..waiting(), id: "another" }, "globex", false),
+    (ApprovalRequest { ..waiting(), terminal: 0 }, "globex", false),
+    (ApprovalRequest { ..waiting(), ends_at: Moment.epoch() }, "globex", false),
+  ] {
+    broken = broken_by(state => {
+      state.requests.clear()
+      state.approvals.put((1, profile), given)
+    }, request: request)
+
+    expect if is_fair { broken == "" } else { broken.contains("what its request showed") }
+  }
+
+  expect broken_by(state => state.approvals.put((1, "globex"), given), request: waiting())
+    .contains("ends its holder's request")
 }
