@@ -49,6 +49,15 @@ pub fn give(edit state: State, new: NewApproval, now: Moment, request: Text? = n
       and state.approvals.differs_only_at((old state).approvals, (new.process.pid, new.profile))
   }
 
+  // It ends its holder's request for that profile if it's inheritable, and no other.
+  claim every key: (Pid, Text) {
+    if succeeds and new.inheritable and key.0 == new.process.pid and key.1 == new.profile {
+      state.requests.row(key) is none
+    } else {
+      state.requests.row(key) == (old state).requests.row(key)
+    }
+  }
+
   if state.is_locked { fail screen_is_locked() }
 
   profile = profiles.named(state, new.profile)

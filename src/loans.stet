@@ -122,6 +122,17 @@ fn attempt(tool: Tool, ask: Ask, opened: Opened?) -> Decision {
 
     claim if succeeds { (result is :lent(_)) == (idleness.renew called) }
 
+    // A request has no say in a loan that's granted, and comes only of a missing approval.
+    claim if succeeds {
+      (result is :to_open(_) | :lent(_)) == (lending.decide returned _)
+    }
+
+    claim before requests.open_or_join(_, asked, profile, _) {
+      asked == ask and any lending.decide failed refusal {
+        refusal is :approval_needed(needed) and needed == profile
+      }
+    }
+
     // It goes by the change's own time, once the approvals that time has ended are gone.
     claim before lending.decide(_, _, now) {
       idleness.catch_up(_, clock, spell, now) returned _ and now == (old tx).now

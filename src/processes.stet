@@ -73,10 +73,32 @@ pub fn lineage(state: State, first: Link) -> List<Link> {
   links
 }
 
-// Returns the nearest marked process in this one's lineage, or else this one.
+// Whether `other` is marked as a terminal, and is this process or one of its ancestors.
+spec fn is_marked_above(state: State, link: Link, other: Link) -> Bool {
+  descends(state, link, other) and state.processes.row(other.pid)?.is_terminal == true
+}
+
+// A process's terminal is the nearest of those, which is the youngest, or else itself.
+pub spec fn is_terminal_of(state: State, link: Link, terminal: Link) -> Bool {
+  if is_marked_above(state, link, terminal) {
+    every other: Link {
+      if is_marked_above(state, link, other) { other.serial <= terminal.serial }
+    }
+  } else {
+    terminal == link and every other: Link { not is_marked_above(state, link, other) }
+  }
+}
+
 pub fn terminal_of(state: State, first: Link) -> Link {
+  claim is_terminal_of(state, first, result)
+
   var next: Link? = first
   while next is some(link) and follow(state, link) is some(process) {
+    invariant every other: Link {
+      is_marked_above(state, first, other)
+        == (next is some(rest) and is_marked_above(state, rest, other))
+    }
+
     if process.is_terminal { return link }
     next = process.parent
   }
@@ -148,12 +170,14 @@ pub fn apply(edit state: State, event: Event) {
     }
   }
 
-  // Approvals end with the process that exits or loses its number, and the others are left alone.
+  // Approvals and requests end with the process that exits or loses its number, and the others are
+  // left alone.
   claim every key: (Pid, Text) {
     if key.0 == pid and (event is :start(_) or (event is :exit(_) and was_running)) {
-      state.approvals.row(key) is none
+      state.approvals.row(key) is none and state.requests.row(key) is none
     } else {
       state.approvals.row(key) == (old state).approvals.row(key)
+        and state.requests.row(key) == (old state).requests.row(key)
     }
   }
 
@@ -197,7 +221,10 @@ fn remove(edit state: State, pid: Pid) {
 // Ends every approval and request, and forgets as many processes as one change has time for.
 // Returns true once none is left.
 pub fn forget_some(edit state: State) -> Bool {
-  claim every key: (Pid, Text) { state.approvals.row(key) is none }
+  claim every key: (Pid, Text) {
+    state.approvals.row(key) is none and state.requests.row(key) is none
+  }
+
   claim if result {
     every pid: Pid { state.processes.row(pid) is none }
   }

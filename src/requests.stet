@@ -22,8 +22,41 @@ const lifetime = 5m
 // What came of a loan that had no approval. A case that has a value gives the request's id.
 pub type Outcome = waiting(Text) | denied(Text) | no_request
 
+// Whether a loan has had this outcome under this key, and changed no other request.
+spec fn is_recorded(
+  before: State,
+  after: State,
+  key: (Pid, Text),
+  ask: Ask,
+  outcome: Outcome,
+) -> Bool {
+  was = before.requests.row(key)
+  after.requests.differs_only_at(before.requests, key) and match outcome {
+    :no_request => was is none and before.requests.size() >= 100 and after.requests.row(key) is none
+    :denied(id) => was?.is_denied == true and was?.id == id and after.requests.row(key) == was
+    :waiting(id) => after.requests.row(key) is some(request)
+      and request.id == id
+      and not request.is_denied
+      and (request.latest.pid, request.latest.started) == (ask.process.pid, ask.process.started)
+      and (request.latest.folder, request.latest.credential) == (ask.folder, ask.credential)
+      and if was is some(joined) {
+        joined.id == id and not joined.is_denied and request.count == joined.count + 1
+      } else {
+        before.requests.size() < 100 and request.count == 1
+      }
+  }
+}
+
 // Opens a request for the terminal of a loan that had no approval, or joins the one that it has.
 pub fn open_or_join(edit state: State, ask: Ask, profile: Str, now: Moment) -> Outcome {
+  // Nothing that a loan goes by changes.
+  claim identical(state, State { ..old state, requests: state.requests })
+
+  claim (old state).processes.row(ask.process.pid) is some(process) and any it: Link {
+    processes.is_terminal_of(old state, Link { pid: ask.process.pid, serial: process.serial }, it)
+      and is_recorded(old state, state, (it.pid, Text(profile)), ask, result)
+  }
+
   asker = processes.find(state, ask.process) else panic("its loan has just been decided")
   terminal = processes.terminal_of(state, Link { pid: ask.process.pid, serial: asker.serial })
   latest = RefusedLoan {
@@ -82,6 +115,16 @@ fn find(state: State, id: Str) -> (Pid, Text) {
 
 // Gives a request's terminal an inheritable approval for its profile, which ends the request.
 fn give_approval(edit state: State, key: (Pid, Text), reason: Reason, now: Moment) -> Approval {
+  claim if succeeds {
+    (old state).requests.row(key) is some(asked)
+      and state.approvals.row(key) == result
+      and state.approvals.differs_only_at((old state).approvals, key)
+      and result.holder == asked.terminal
+      and result.request == asked.id
+      and result.is_inheritable
+      and result.reason == reason
+  }
+
   (pid, profile) = key
   request = state.requests.get(key) else panic("the caller has just found it")
   terminal = processes.follow(state, Link { pid, serial: request.terminal })
@@ -94,6 +137,12 @@ fn give_approval(edit state: State, key: (Pid, Text), reason: Reason, now: Momen
 }
 
 fn mark_denied(edit state: State, key: (Pid, Text), now: Moment) {
+  claim state.requests.row(key)?.is_denied == true
+  claim state.requests.differs_only_at((old state).requests, key)
+
+  // Nothing that a loan goes by changes.
+  claim identical(state, State { ..old state, requests: state.requests })
+
   was = state.requests.get(key) else panic("the caller has just found it")
   if was.is_denied { return }
   state.requests.put(key, ApprovalRequest { ..was, is_denied: true, ends_at: now + lifetime })
@@ -218,6 +267,11 @@ fn approve(developer: Developer, request: Request, id: Str, body: http.Later<Con
   clock = idleness.read_clock()
   spell = silence.current_spell()
   database.write(request, developer.caller, (state, tx) => {
+    // What's approved is the request that has this id.
+    claim before give_approval(_, approved, _, _) {
+      last find(_, id) returned found and found == approved
+    }
+
     callers.confirm(tx, "developer")
     idleness.catch_up(edit state, clock, spell, tx.now)
     if state.is_locked { fail approvals.screen_is_locked() }

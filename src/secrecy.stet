@@ -9,6 +9,7 @@ import ./lending { Ask }
 import ./pages { Wanted }
 import ./profiles
 import ./reports
+import ./requests
 import ./secrets { Sealed }
 import ./state { ClockReading, Spell, State }
 
@@ -69,6 +70,16 @@ pub fn processes_tell_nothing(edit state: State, swap: Swap, wanted: Wanted) -> 
   proof_only(identical(before, after))
 }
 
+pub fn requests_tell_nothing(edit state: State, swap: Swap, clock: ClockReading) -> ProofOnly<Bool>
+    fails nothing {
+  claim result
+
+  before = requests.list_at(state, clock)
+  replace_secret(edit state, swap)
+  after = requests.list_at(state, clock)
+  proof_only(identical(before, after))
+}
+
 // A loan is refused in the same way, or granted in the same way, unless it grants that very secret.
 pub fn other_loans_tell_nothing(
   edit state: State,
@@ -85,5 +96,20 @@ pub fn other_loans_tell_nothing(
     return proof_only(after is :replied(_))
   }
 
+  proof_only(identical(before, after))
+}
+
+// This one replaces the requests with any others, and not a secret.
+pub fn loans_ignore_requests(
+  edit state: State,
+  other: State,
+  ask: Ask,
+  now: Moment,
+) -> ProofOnly<Bool> fails nothing {
+  claim result
+
+  before = outcome(() => lending.decide(state, ask, now))
+  state.requests = copy other.requests
+  after = outcome(() => lending.decide(state, ask, now))
   proof_only(identical(before, after))
 }
