@@ -1,6 +1,6 @@
 # Laptop credential broker
 
-A local HTTP service that lends credentials to terminal sessions. The nearest configured folder chooses a client's profile, and a tool gets a secret from it only if you've approved that profile for the tool's process or one of its ancestors. Approvals end on idleness or when the service restarts, and production ones at screen lock or when the helper falls silent. [NOTES.md](NOTES.md) has the rules and the limits.
+A local HTTP service that lends credentials to terminal sessions. The nearest configured folder chooses a client's profile, and a tool gets a secret from it only if you've approved that profile for the tool's process or one of its ancestors. A loan that has no approval leaves a request, which you approve or deny with one call. Approvals end on idleness or when the service restarts, and production ones at screen lock or when the helper falls silent. [NOTES.md](NOTES.md) has the rules and the limits.
 
 It relies on a trusted helper to report processes and the screen. The helper isn't part of this project.
 
@@ -13,7 +13,7 @@ It relies on a trusted helper to report processes and the screen. The helper isn
 
 It listens on 127.0.0.1 alone, at `PORT` (8080), and saves its data in the folder `DATA` (data). Keep `SECRETS_KEY`, since the stored secrets can't be read without it. Keep the developer's and the helper's tokens out of your terminals' environment, or any tool there could approve itself.
 
-Once it prints `ready`, this sets up a client, plays the helper by hand, and borrows a credential. Run it within a minute, or the helper will count as silent:
+Once it prints `ready`, this sets up a client, plays the helper by hand, asks for a credential and answers the request. Run it within a minute, or the helper will count as silent:
 
     call() { curl -s -w '\n' -H "authorization: Bearer $1" -X "$2" "127.0.0.1:8080$3" ${4:+--json} ${4:+"$4"}; }
     call $DEVELOPER PUT /profiles/acme-prod '{"client":"acme","production":true,"idle_seconds":300}'
@@ -21,25 +21,32 @@ Once it prints `ready`, this sets up a client, plays the helper by hand, and bor
     call $DEVELOPER POST /folders '{"folder":"/work/acme","profile":"acme-prod"}'
 
     call $HELPER POST /processes/events '{"events":[
-      {"type":"start","process":{"pid":40,"started":100},"folder":"/work/acme","program":"zsh"},
-      {"type":"start","process":{"pid":41,"started":105},"parent":{"pid":40,"started":100},"folder":"/work/acme/api"}]}'
+      {"type":"start","process":{"pid":40,"started":100},"folder":"/work/acme","program":"zsh","terminal":true},
+      {"type":"start","process":{"pid":41,"started":105},"parent":{"pid":40,"started":100},"folder":"/work/acme/api","program":"aws"}]}'
 
     ASK='{"process":{"pid":41,"started":105},"folder":"/work/acme/api","credential":"aws"}'
-    call $TOOL POST /loans "$ASK"    # approval_needed
-    call $DEVELOPER POST /approvals '{"process":{"pid":40,"started":100},"profile":"acme-prod","inheritable":true,"reason":"hotfix"}'
+    first_request() { call $DEVELOPER GET /requests | sed 's/^{"items":\[{"id":"\([^"]*\)".*/\1/'; }
+    call $TOOL POST /loans "$ASK"    # approval_needed, with the id of its request
+    call $DEVELOPER GET /requests    # terminal 40 wants acme-prod, for aws
+    call $DEVELOPER POST /requests/$(first_request)/approve '{"reason":"hotfix"}'
     call $TOOL POST /loans "$ASK"    # the secret
     call $DEVELOPER GET /status      # what's unlocked, its origin, and when it ends
 
     call $HELPER POST /screen/lock
     call $HELPER POST /screen/unlock
-    call $TOOL POST /loans "$ASK"    # approval_needed again
+    call $TOOL POST /loans "$ASK"    # approval_needed again, with a new request
+    call $DEVELOPER POST /requests/$(first_request)/deny
+    call $TOOL POST /loans "$ASK"    # denied
 
 ## Routes
 
 | Caller | Route | Body, or what it does |
 |-|-|-|
 | tool | `POST /loans` | `process`, `folder`, `credential`. Returns `secret` and `approval` |
-| developer | `GET /status` | `screen_locked`, `helper_silent`, and each approval's `unlocked`, `origin` and `ends_at` |
+| developer | `GET /status` | `screen_locked`, `helper_silent`, the number of requests `waiting` that aren't denied, and each approval's `unlocked`, `origin` and `ends_at`. `origin.request` is null if it was given directly |
+| | `GET /requests` | All the requests as `items`, in the order they were opened |
+| | `POST /requests/:id/approve` | `{}`, or a `reason`. Gives its terminal an inheritable approval for its profile, with the reply and the refusals of `POST /approvals` |
+| | `POST /requests/:id/deny` | Its loans get `denied` for five minutes. Denying it again changes nothing, and you may still approve it |
 | | `POST /approvals` | `process`, `profile`, `inheritable`, and optionally `reason` |
 | | `DELETE /approvals/:pid/:profile`, `DELETE /approvals` | Revokes one, or all |
 | | `PUT /profiles/:name` | `client`, `production`, and optionally `idle_seconds` (900) |
@@ -48,7 +55,7 @@ Once it prints `ready`, this sets up a client, plays the helper by hand, and bor
 | | `DELETE /profiles/:name`, `/profiles/:profile/credentials/:name`, `/folders?folder=PATH` | Removes it |
 | | `GET /profiles`, `/profiles/:profile/credentials`, `/folders`, `/processes` | A page of `items`. Pass its `next` as `?from=` for more |
 | helper | `POST /processes/events` | Up to 1,000 `events`, in up to 8 MiB, each with a `type` and a `process`: `start` (with `parent`, `folder`, `program`, `terminal`), `move` (with `folder`) or `exit` |
-| | `DELETE /processes` | Forgets every process, and so every approval |
+| | `DELETE /processes` | Forgets every process, and so every approval and request |
 | | `POST /screen/lock`, `POST /screen/unlock` | Reports that event |
 | anyone | `GET /healthz` | |
 
@@ -63,8 +70,20 @@ An error has a code in `error`, and a `message`. A loan is refused with the firs
 | 404 | `no_profile` | No configured folder has that one inside it |
 | 409 | `folder_spelling` | The nearest folder is only configured in another case, or with its accents encoded differently |
 | 404 | `unknown_credential` | The folder's `profile` has none by that name |
-| 403 | `approval_needed` | Approve that `profile` for the process or an ancestor |
+| 403 | `denied` | It has no approval, and you've denied its terminal's `request` for that `profile` |
+| 403 | `approval_needed` | Approve that `request`, or that `profile` for the process or an ancestor. There's no `request` if there are 100 already, or it couldn't be stored |
 | 500 | `secret_unreadable` | It was stored under another `SECRETS_KEY`. Restart with that key, or store the secret again |
+
+**A request** is one terminal's, for one profile. A process's terminal is itself if the helper marked it, else its nearest marked ancestor, else itself. A loan that gets `approval_needed` opens a request, or joins the one that's there. Each has an `id`, `profile`, `client`, `production`, `denied`, `opened_at` and `ends_at`, its `terminal`'s `process` and `program`, the `count` of its loans, and the `last` one's `process`, `program`, `folder` and `credential`. It ends for good, and its id then gets 404 `unknown_request`:
+- five minutes after its last loan, or after its denial
+- when its terminal is given an inheritable approval for that profile, by either route
+- when its terminal exits, is forgotten or loses its number
+- when its profile is changed or removed
+- when the service starts, or the clock is set back by over a minute.
+
+**A tool can wait for your answer** by repeating its loan each second, until the reply is no longer `approval_needed`. It then has the secret, `denied` or another refusal.
+
+**A helper should mark each terminal's shell,** with `"terminal":true` in its `start`. That's the shell that a terminal window or tab, a tmux pane or an SSH session starts. Approving a request covers everything below its terminal, so don't mark the terminal program or tmux itself, which all the terminals share. Don't mark a subshell or a script either, or its request will end when it exits.
 
 **A helper** sends its reports in order, parents before children, and waits for each reply. It retries with the same `idempotency-key` header, and never uses a key for two reports. A lock mustn't wait behind a report of events that's being retried. One malformed event gets the whole report a 400, so leave out a `folder` or a `program` that isn't valid UTF-8. When it starts, or may have missed an event, it calls `DELETE /processes` and then reports every running process and the screen.
 
@@ -87,13 +106,22 @@ The proofs cover calls that return, and assume that the store and the other libr
 
 Which spellings count as alike, that decrypting gives back what was stored, and that the route doesn't refuse or fail where it could lend, are only tested. A granted loan can still fail, as on a full disk or under the wrong key.
 
+**Proved of a request:**
+- Whether a loan is granted, and with which secret, is the same whatever requests there are, and the route goes by that decision. The functions that open, join and deny a request change nothing but that request.
+- A loan opens or joins one only if it was refused for want of an approval. It's the one for that profile and the process's terminal, and it counts the loan and keeps its process, folder and credential. A denied one is left as it was, and a loan is turned away just when there are 100 others.
+- The approval that's given for an id is inheritable, and is for the very process and the profile of a request that has that id and hasn't reached its end. The function that gives it changes no other.
+- No change leaves a request once its terminal has gone or lost its number, its profile has been changed or removed, or its terminal has been given an inheritable approval for that profile. So the terms that are approved are those that it was opened under.
+- Only a tool opens or joins one, and only the developer denies one. Each sets its end to exactly five minutes from then, and none of them happens to one that's denied or has reached its end.
+
+Ids are random, and that none is used twice is only tested. So are what the list and the refusal show, the list's order, `waiting`, that approving and denying succeed when they should, that a restart or setting the clock back ends every request, and that a lock, a silence or revoking ends none.
+
 **Proved of the helper's silence:** it begins exactly 60 seconds after the last call that was counted, and lasts until the next. A change that's told of a silence, even one that's over, ends the production approvals and no others. That each of the helper's routes is counted just when it succeeds, that the other routes ask about silence afresh, that a sleep counts and the date doesn't, and that a loan is withheld if a silence begins while it's being saved, are only tested.
 
 **Proved of a path:** two absolute paths are the same folder exactly when they lead to the same names, after doubled slashes, `.` and `..`. One is refused only if it's relative, has a NUL or is too long. That the routes which configure and remove a folder normalize its path is only tested.
 
 **Proved of the functions that store an event, an approval or a folder:**
-- A start is stored with the start time and the folder that were reported, under the parent that it names if that one is running. A move changes only the folder, and an exit removes the process. No other process changes, or loses its approvals.
-- Each step of a reset leaves no approvals, and the last leaves no processes.
+- A start is stored with the start time, the folder and the mark that were reported, under the parent that it names if that one is running. A move changes only the folder, and an exit removes the process. No other process changes, or loses its approvals or requests.
+- Each step of a reset leaves no approvals or requests, and the last leaves no processes.
 - An approval is stored for the process and the profile that were asked for, and is inheritable only if that was asked. It's refused only at a lock, at the limit, for an unknown profile or process, or for production while the helper is silent.
 - A folder is refused exactly when its profile is unknown, or another client has it in any spelling.
 
@@ -107,14 +135,14 @@ That the routes pass on what they were sent, and a report's events in order, is 
 - Once a change has noticed a silence, no production approval from before it is left, and none is given or renewed until the helper is back.
 - An approval from before the service started is never renewed, and the first change that gives one leaves none of them. That relies on an unsaved table being empty at each start.
 - No folder is given to a client while another has it in another spelling.
-- Only the helper changes the processes or the lock, and a running process keeps its parent and its start time.
+- Only the helper changes the processes or the lock, and a running process keeps its parent, its start time and its mark.
 - A process that leaves the stored tree, or is replaced by another with its number, leaves no approvals behind.
 - A profile or a configured folder doesn't move to another client without first being removed. No credential or folder is saved without its profile, or left behind by it.
 
 These are about changes, so data that's already stored isn't checked again. Who the caller is gets checked on every call, and the proof shows that no change does the developer's, the helper's or a tool's part in these rules without that check.
 
-**Proved of secrecy:** replacing a secret makes no difference to the status, to the lists of profiles, folders and processes, to whether or why a loan isn't granted, or to the grant of another credential. That's proved of the functions that work those out, and says nothing of timing. The list of a profile's credentials, the other routes and the bytes that are sent are only tested, by running the service with two different secrets and comparing all that everyone but the borrower receives.
+**Proved of secrecy:** replacing a secret makes no difference to the status, to the lists of profiles, folders, processes and requests, to whether or why a loan isn't granted, or to the grant of another credential. That's proved of the functions that work those out, and says nothing of timing. The list of a profile's credentials, the other routes and the bytes that are sent are only tested, by running the service with two different secrets and comparing all that everyone but the borrower receives.
 
 **Checked as it runs:** each caller's token, and that a normalized path has no empty, `.` or `..` part.
 
-**Also only tested:** which caller may use each route, that the lock, reset, revoke and other routes do what they say, that a restart keeps all but the approvals, that the job removes idle ones, that setting the clock back ends them all, what the status shows, that secrets stay out of the log and the disk, races, and what survives a crash. src/model.tests compares the service with a plain model on generated histories of every route that writes, and test/largest.py runs the built program on a chain of 100,000 processes and a reset of 600,000. test/busy_helper.py sends it 110,000 reports.
+**Also only tested:** which caller may use each route, that the lock, reset, revoke and other routes do what they say, that a restart keeps all but the approvals and requests, that the job removes idle ones, that setting the clock back ends them all, what the status shows, that secrets stay out of the log and the disk, races, and what survives a crash. src/model.tests compares the service with a plain model on generated histories of every route that writes, and test/largest.py runs the built program on a chain of 100,000 processes, a full list of requests and a reset of 600,000. test/busy_helper.py sends it 110,000 reports.

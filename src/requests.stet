@@ -52,6 +52,7 @@ pub fn open_or_join(edit state: State, ask: Ask, profile: Str, now: Moment) -> O
   // Nothing that a loan goes by changes.
   claim identical(state, State { ..old state, requests: state.requests })
 
+  // It's recorded for this profile and the asker's terminal.
   claim (old state).processes.row(ask.process.pid) is some(process) and any it: Link {
     processes.is_terminal_of(old state, Link { pid: ask.process.pid, serial: process.serial }, it)
       and is_recorded(old state, state, (it.pid, Text(profile)), ask, result)
