@@ -16,6 +16,8 @@ None.
 10. No folder is given to a client while another has it in another spelling.
 11. Approving a request gives only the profile that it showed, on the terms that profile then had, to the very process that it showed as the terminal.
 12. A request, waiting or denied, never changes whether a secret is lent, or which one.
+13. An undo gives nothing that the revoke didn't take away.
+14. Until I undo its revoke, an approval lends nothing and isn't in the status.
 
 ## Other rules that a user would notice
 - A tool that has the tool token is believed about which process it is. That stops mistakes, but not a hostile program that names an approved process.
@@ -51,5 +53,9 @@ None.
 - Requests are kept in memory, so they're opened, joined and denied even on a full disk. But while an approval has ended and the disk can't record that, a loan or a denial fails with the disk's error. So does a denial that has an idempotency key to save.
 - A production loan that's withheld, because a silence began while it was being saved, is decided again, so it opens a request like any other.
 - In approving a request, a bad body gets its 400 after `screen_locked` and `unknown_request`.
+- A revoked approval ends just when it would have if it hadn't been revoked, and an undo doesn't bring it back after that. So rules 4, 5, 6, 8, 9 and 11 outrank an undo. Its idle time goes on while it's revoked, and an undo doesn't restart it.
+- An undo gets 200 and is used up even if all that the revoke removed has ended since, as after a restart. It never gets `helper_silent`, since a silence has ended the production approvals.
+- Only the approvals that would come back count towards an undo's `too_many`, and only they end a request, even a denied one.
+- `DELETE /approvals` counts as a revoke only if the status had an approval to show, so not if they had all just ended.
 - An idempotency key lasts ten minutes, and there's no limit on how many there are. A loan, a lock and a reset ignore it, and run every time.
 - A name is 1 to 100 ASCII letters, digits, dashes or underscores. A secret is 1 to 32,768 bytes of text, a reason up to 1,000, and a normalized path up to 4,096, with its last slash. An idle time is a second to a year. There may be 1,000 approvals at once, and 100 requests, counting those that are denied.
