@@ -42,6 +42,10 @@ fn end_lapsed(edit state: State, now: Moment) {
       state.approvals.remove(key)
     }
   }
+
+  for key in state.revoked.all().keys() {
+    if state.revoked.read(key, it => is_in_time(it, now)) == false { state.revoked.remove(key) }
+  }
 }
 
 // Clocks are often put right by a little, and `tx.now` stands still through a step of this size.
@@ -85,6 +89,7 @@ fn watch_clock(edit state: State, clock: ClockReading) {
 
   if has_lost_track(state, clock) {
     state.approvals.clear()
+    state.revoked.clear()
     state.requests.clear()
   } else if state.clock_mark.get(0) is some(mark) and gain(mark, clock) <= 0s {
     return

@@ -13,6 +13,7 @@ import ./loans
 import ./profiles
 import ./reports
 import ./requests
+import ./revokes
 import ./screen
 import ./secrecy
 import ./secrets
@@ -31,6 +32,7 @@ fn add_routes(edit router: http.Router<Text>) {
   folders.add_routes(edit router)
   reports.add_routes(edit router)
   approvals.add_routes(edit router)
+  revokes.add_routes(edit router)
   requests.add_routes(edit router)
   loans.add_routes(edit router)
   screen.add_routes(edit router)

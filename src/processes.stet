@@ -231,6 +231,7 @@ pub fn forget_some(edit state: State) -> Bool {
 
   batch = 5000
   state.approvals.clear()
+  state.revoked.clear()
   state.requests.clear()
   state.processes.remove_range(:all, limit: batch).size < batch
 }

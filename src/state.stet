@@ -79,6 +79,9 @@ pub type State {
   pub last_serial: Serial = 0,
   // By the holder's process number and the profile's name.
   pub approvals: store.Table<(Pid, Text), Approval> = store.Table(),
+  // Those that the latest revoke removed, and that haven't ended since. They aren't saved, so they
+  // end at a restart, and ending one needs no disk.
+  pub revoked: store.Table<(Pid, Text), Approval, store.Unsaved> = store.Table(),
   // By the terminal's process number and the profile's name. They aren't saved, so they end at a
   // restart, and a refusal needs no disk.
   pub requests: store.Table<(Pid, Text), ApprovalRequest, store.Unsaved> = store.Table(),
@@ -120,6 +123,7 @@ pub State is saved_state.Stored {
       processes,
       last_serial,
       approvals,
+      revoked: _,
       requests: _,
       is_locked,
       clock_mark,
@@ -304,8 +308,56 @@ pub State is saved_state.Stored {
     kept_holder_runs = tx.keeps_rule("an approval is for a running process", holder_runs)
     proved require kept_holder_runs
 
+    revoke_rules(before, after, edit tx)
     request_rules(before, after, edit tx)
   }
+}
+
+// Between them, these keep what's set aside to approvals that would still be there, had they not
+// been revoked.
+fn revoke_rules(before: State, after: State, edit tx: Tx) {
+  State { profiles, processes, approvals, revoked, .. } = after
+
+  as_it_was = revoked.all_changes(before.revoked, (key, _, new_approval) => {
+    new_approval is none
+      or (tx.user_id == "developer"
+        and before.approvals.get(key) == new_approval
+        and not approvals.has(key))
+  })
+
+  kept_as_it_was = tx.keeps_rule("only what the developer revokes is set aside", as_it_was)
+  proved require kept_as_it_was
+
+  ends_with_holder = processes.all_changes(before.processes, (pid, old_process, new_process) => {
+    old_process is none
+      or old_process?.serial == new_process?.serial
+      or revoked.count_under(pid) == 0
+  })
+
+  kept_ends_with_holder = tx.keeps_rule("a revoked approval ends with its holder", ends_with_holder)
+  proved require kept_ends_with_holder
+
+  ends_with_terms = profiles.all_changes(before.profiles, (name, old_profile, _) => {
+    old_profile is none or revoked.all().keys().all(key => key.1 != name)
+  })
+
+  kept_ends_with_terms =
+    tx.keeps_rule("a revoked approval ends with its profile's terms", ends_with_terms)
+  proved require kept_ends_with_terms
+
+  production_ends = (before.is_locked == after.is_locked and before.spell() == after.spell())
+    or revoked.all().keys().all(key => profiles.get(key.1)?.is_production != true)
+
+  kept_production_ends =
+    tx.keeps_rule("a revoked production approval ends at a lock or a silence", production_ends)
+  proved require kept_production_ends
+
+  none_from_before = before.clock_mark.has(0)
+    or revoked.all_changes(before.revoked, (_, _, new_approval) => new_approval is none)
+
+  kept_none_from_before =
+    tx.keeps_rule("no approval from before a restart is set aside", none_from_before)
+  proved require kept_none_from_before
 }
 
 // Between them, these keep an approval to what its request showed.

@@ -19,13 +19,14 @@ const reading = ClockReading { date: Moment.epoch(), since_boot: 0s }
 
 // Returns the name of the rule that this caller's change would break, or "" if there's none.
 // `is_first` makes it the first change since the service started. `request` is one that the shell
-// has, for the profile globex.
+// has, for the profile globex, and `revoked` is an approval for it that has been set aside.
 fn broken_by(
   change: fn(edit State),
   caller: Str = "developer",
   at: Duration = 0s,
   is_first: Bool = false,
   request: ApprovalRequest? = none,
+  revoked: Approval? = none,
 ) -> Text {
   var before = State { last_serial: 1 }
   for client in ["acme", "globex"] { before.profiles.put(client, production(client)) }
@@ -35,6 +36,7 @@ fn broken_by(
   before.approvals.put((1, "acme"), approval)
   before.spell_mark.put(0, Spell { number: 1 })
   if request is some(stored) { before.requests.put((1, "globex"), stored) }
+  if revoked is some(stored) { before.revoked.put((1, "globex"), stored) }
   if not is_first { before.clock_mark.put(0, reading) }
 
   var after = copy before, tx = saved_state.fake_tx(caller, Moment.epoch() + at)
@@ -293,4 +295,49 @@ test "an approval gives only what its request showed, and ends it" {
 
   expect broken_by(state => state.approvals.put((1, "globex"), given), request: waiting())
     .contains("ends its holder's request")
+}
+
+fn revoke_as(edit state: State, kept: Approval) {
+  state.approvals.remove((1, "acme"))
+  state.revoked.put((1, "acme"), kept)
+}
+
+test "only an approval that the developer revokes is set aside, and just as it was" {
+  expect broken_by(state => revoke_as(edit state, approval)) == ""
+  for broken in [
+    broken_by(state => revoke_as(edit state, approval), each("tool", "helper", "")),
+    broken_by(state => revoke_as(edit state, Approval { ..approval, is_inheritable: true })),
+    broken_by(state => revoke_as(edit state, renewed(1m))),
+    broken_by(state => state.revoked.put((1, "acme"), approval)),
+    broken_by(state => state.revoked.put((1, "globex"), approval)),
+  ] {
+    expect broken.contains("only what the developer revokes")
+  }
+
+  expect broken_by(state => revoke_as(edit state, approval), is_first: true)
+    .contains("from before a restart")
+}
+
+// The change also ends the approvals that aren't revoked, so it can break no rule about those.
+fn broken_while_revoked(change: fn(edit State)) -> Text {
+  broken_by(state => {
+    state.approvals.clear()
+    change(edit state)
+  }, "helper", revoked: approval)
+}
+
+test "a revoked approval outlasts nothing that would have ended it" {
+  expect broken_while_revoked(_ => {}) == ""
+  expect broken_while_revoked(state => state.processes.remove(1)).contains("with its holder")
+  expect broken_while_revoked(state => {
+    state.last_serial = 2
+    state.processes.put(1, Process { ..shell, serial: 2 })
+  }).contains("with its holder")
+
+  ordinary = Profile { ..production("globex"), is_production: false }
+  expect broken_while_revoked(state => state.profiles.put("globex", ordinary))
+    .contains("its profile's terms")
+  expect broken_while_revoked(state => state.is_locked = true).contains("a lock or a silence")
+  expect broken_while_revoked(state => state.spell_mark.put(0, Spell { number: each(2, 3) }))
+    .contains("a lock or a silence")
 }
