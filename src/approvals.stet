@@ -14,7 +14,7 @@ import ./silence
 import ./state { database, Approval, ClockReading, Name, Pid, Spell, State }
 
 // It keeps the status short, and lets one change end them all.
-const max_approvals = 1000
+pub const max_approvals = 1000
 
 pub type Reason = Text where it.size <= 1000
 
@@ -70,7 +70,7 @@ pub fn give(edit state: State, new: NewApproval, now: Moment, request: Text? = n
 
   if state.approvals.size() >= max_approvals
       and not state.approvals.has((new.process.pid, new.profile)) {
-    fail error.conflict("There are too many approvals. Revoke one first.", code: "too_many")
+    fail too_many()
   }
 
   approval = Approval {
@@ -91,6 +91,10 @@ pub fn give(edit state: State, new: NewApproval, now: Moment, request: Text? = n
 
 pub fn screen_is_locked() -> error.Error {
   error.conflict("The screen is locked.", code: "screen_locked")
+}
+
+pub fn too_many() -> error.Error {
+  error.conflict("There are too many approvals. Revoke one first.", code: "too_many")
 }
 
 pub fn end_for_process(edit state: State, pid: Pid) {

@@ -25,6 +25,7 @@ test "each route is for one kind of caller" {
       ("developer", "POST", "/approvals"),
       ("developer", "DELETE", "/approvals"),
       ("developer", "DELETE", "/approvals/1/acme-dev"),
+      ("developer", "POST", "/approvals/undo"),
       ("developer", "GET", "/requests"),
       ("developer", "POST", "/requests/1/approve"),
       ("developer", "POST", "/requests/1/deny"),

@@ -2,7 +2,7 @@ import tasks
 import server/scenarios { DiskFault, move_clock, set_disk_fault, start, wait }
 import ./scene {
   add_folder, answer, approve_request, approved, ask, client, deny_request, developer, exits, id,
-  lock_screen, moves, put_credential, put_profile, report, shown, starts, unlock_screen,
+  lock_screen, moves, pass, put_credential, put_profile, report, shown, starts, unlock_screen,
   with_clients,
 }
 
@@ -45,15 +45,6 @@ fn listed() -> List<Text> {
     pid = list.int_at("items.{i}.terminal.process.pid")
     "{pid} {list.text_at("items.{i}.profile")} {list.int_at("items.{i}.count")}"
   })
-}
-
-// Lets this much time pass, with a report from the helper every 15 seconds.
-fn pass(time: Duration) {
-  until = Clock.now() + time
-  while Clock.now() < until {
-    report([])
-    wait(min(until - Clock.now(), 15s))
-  }
 }
 
 test "a request shows who asked for what, even after the tools have exited" {

@@ -1,18 +1,21 @@
-// Revoking approvals. What the latest revoke removed is set aside, where it lends nothing, and
-// whatever would have ended an approval still ends it there.
+// Revoking approvals, and undoing that. What the latest revoke removed is set aside, where it lends
+// nothing, and whatever would have ended an approval still ends it there.
 import error
+import json { Json }
 import server/http { Request, Response }
 import server/verbs { Verbs }
-import ./approvals
+import ./approvals { ApprovalView }
 import ./callers { Developer }
 import ./idleness
+import ./processes
 import ./screen
 import ./silence
-import ./state { database, Name, Pid, State }
+import ./state { database, Link, Name, Pid, State }
 
 // Revokes the approvals that have these keys. Unless there are none, that's now the latest revoke.
 fn set_aside(edit state: State, keys: [(Pid, Text)]) {
   if keys.is_empty() { return }
+  state.can_undo = true
   state.revoked.clear()
   for key in keys {
     state.revoked.put(key, state.approvals.get(key) else panic("the caller has just found it"))
@@ -21,9 +24,34 @@ fn set_aside(edit state: State, keys: [(Pid, Text)]) {
   for key in keys { state.approvals.remove(key) }
 }
 
+// Undoes the latest revoke, and returns the keys of the approvals that came back.
+fn put_back(edit state: State) -> List<(Pid, Text)> {
+  if state.is_locked { fail approvals.screen_is_locked() }
+  if not state.can_undo {
+    fail error.new(404, "There's no revoke to undo.", code: "nothing_to_undo")
+  }
+
+  keys = state.revoked.all().keys().filter(key => not state.approvals.has(key))
+  if state.approvals.size() + keys.size > approvals.max_approvals { fail approvals.too_many() }
+
+  for key in keys {
+    approval = state.revoked.get(key) else panic("its key has just been listed")
+    _ = processes.follow(state, Link { pid: key.0, serial: approval.holder })
+      else panic("a revoked approval ends with its holder")
+
+    state.approvals.put(key, approval)
+    if approval.is_inheritable { state.requests.remove(key) }
+  }
+
+  state.revoked.clear()
+  state.can_undo = false
+  keys
+}
+
 pub fn add_routes(edit router: http.Router<Text>) {
   router.write("DELETE /approvals/:pid/:profile", revoke)
   router.write("DELETE /approvals", revoke_all)
+  router.write("POST /approvals/undo", undo)
 }
 
 fn revoke(developer: Developer, request: Request, pid: Pid, profile: Name) -> Response {
@@ -52,5 +80,24 @@ fn revoke_all(developer: Developer, request: Request) -> Response {
     if has_unsaved_lock { approvals.end_production(edit state) }
     set_aside(edit state, state.approvals.all().keys())
     http.empty(204)
+  })
+}
+
+data Undone is Json { restored: List<ApprovalView> }
+
+fn undo(developer: Developer, request: Request) -> Response {
+  if screen.has_unsaved_lock() { fail approvals.screen_is_locked() }
+  clock = idleness.read_clock()
+  spell = silence.current_spell()
+  database.write(request, developer.caller, (state, tx) => {
+    callers.confirm(tx, "developer")
+    idleness.catch_up(edit state, clock, spell, tx.now)
+    keys = put_back(edit state)
+    restored = keys.map(key => {
+      approval = state.approvals.get(key) else panic("it has just come back")
+      approvals.view(state, key.0, key.1, approval)
+    })
+
+    http.json_of(200, Undone { restored })
   })
 }

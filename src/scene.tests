@@ -1,6 +1,6 @@
 // What the scenes share. They run the real server on a simulated network, disk and clock.
 import json
-import server/scenarios { Reply, TestClient, as_user }
+import server/scenarios { Reply, TestClient, as_user, wait }
 import ./approvals { NewApproval }
 import ./main
 import ./processes { Event, Exit, Move, ProcessId, Start }
@@ -56,6 +56,15 @@ pub fn report(events: List<Event>) {
   expect client("helper").post("/processes/events", body).status() == 204
 }
 
+// Lets this much time pass, with a report from the helper every 15 seconds.
+pub fn pass(time: Duration) {
+  until = Clock.now() + time
+  while Clock.now() < until {
+    report([])
+    wait(min(until - Clock.now(), 15s))
+  }
+}
+
 pub fn approve(process: ProcessId, profile: Name, inheritable: Bool = true) -> Reply {
   new = NewApproval { process, profile, inheritable, reason: "ticket 12" }
   developer().post("/approvals", json.encode(new))
@@ -66,6 +75,8 @@ pub fn approve_request(request: Str, body: Str = "\{}") -> Reply {
 }
 
 pub fn deny_request(request: Str) -> Reply { developer().post("/requests/{request}/deny", "") }
+
+pub fn undo_revoke() -> Reply { developer().post("/approvals/undo", "") }
 
 // Returns each approval that the status shows, as its holder's number and its profile.
 pub fn approved() -> List<Text> {

@@ -82,6 +82,8 @@ pub type State {
   // Those that the latest revoke removed, and that haven't ended since. They aren't saved, so they
   // end at a restart, and ending one needs no disk.
   pub revoked: store.Table<(Pid, Text), Approval, store.Unsaved> = store.Table(),
+  // Whether there's a revoke that hasn't been undone, even if all that it removed has ended.
+  pub can_undo: Bool = false,
   // By the terminal's process number and the profile's name. They aren't saved, so they end at a
   // restart, and a refusal needs no disk.
   pub requests: store.Table<(Pid, Text), ApprovalRequest, store.Unsaved> = store.Table(),
@@ -124,6 +126,7 @@ pub State is saved_state.Stored {
       last_serial,
       approvals,
       revoked: _,
+      can_undo: _,
       requests: _,
       is_locked,
       clock_mark,
@@ -268,9 +271,11 @@ pub State is saved_state.Stored {
     proved require kept_ends_with_profile
 
     // So neither an unlock nor a loan can bring back one that was removed, or make one inheritable.
-    by_developer = approvals.all_changes(before.approvals, (_, old_approval, new_approval) => {
+    by_developer = approvals.all_changes(before.approvals, (key, old_approval, new_approval) => {
       approval = new_approval else return true
-      is_given(approval, tx) or (old_approval is some(was) and has_same_terms(was, approval))
+      is_given(approval, tx)
+        or is_restored(before, after, key, approval, tx)
+        or (old_approval is some(was) and has_same_terms(was, approval))
     })
 
     kept_by_developer =
@@ -278,9 +283,10 @@ pub State is saved_state.Stored {
     proved require kept_by_developer
 
     // This doesn't call `idleness.is_in_time`, or a mistake there would change the rule too.
-    renewed_in_time = approvals.all_changes(before.approvals, (_, old_approval, new_approval) => {
+    renewed_in_time = approvals.all_changes(before.approvals, (key, old_approval, new_approval) => {
       approval = new_approval else return true
       is_given(approval, tx)
+        or is_restored(before, after, key, approval, tx)
         or (tx.user_id == "tool"
           and old_approval is some(was)
           and was.used_at <= tx.now < was.ends_at)
@@ -292,6 +298,7 @@ pub State is saved_state.Stored {
 
     ends_when_idle = approvals.all_changes(before.approvals, (key, _, new_approval) => {
       approval = new_approval else return true
+      if is_restored(before, after, key, approval, tx) { return true }
       profile = profiles.get(key.1) else return false
       approval.used_at == tx.now and approval.ends_at == tx.now + profile.idle_time
     })
@@ -413,6 +420,7 @@ fn request_rules(before: State, after: State, edit tx: Tx) {
   as_shown = approvals.all_changes(before.approvals, (key, old_approval, new_approval) => {
     approval = new_approval else return true
     approval.request is none
+      or is_restored(before, after, key, approval, tx)
       or (old_approval is some(was) and has_same_terms(was, approval))
       or (before.requests.get(key) is some(request)
         and request.id == approval.request
@@ -426,7 +434,8 @@ fn request_rules(before: State, after: State, edit tx: Tx) {
 
   is_answered = approvals.all_changes(before.approvals, (key, _, new_approval) => {
     approval = new_approval else return true
-    not (is_given(approval, tx) and approval.is_inheritable and requests.has(key))
+    is_new = is_given(approval, tx) or is_restored(before, after, key, approval, tx)
+    not (is_new and approval.is_inheritable and requests.has(key))
   })
 
   kept_is_answered = tx.keeps_rule("an inheritable approval ends its holder's request", is_answered)
@@ -436,6 +445,15 @@ fn request_rules(before: State, after: State, edit tx: Tx) {
 // Whether the developer gives this approval in this very change.
 fn is_given(approval: Approval, tx: Tx) -> Bool {
   tx.user_id == "developer" and approval.approved_at == tx.now
+}
+
+// Whether the developer puts this approval back in this very change, just as it was revoked and
+// before its end. That uses the revoke up.
+fn is_restored(before: State, after: State, key: (Pid, Text), approval: Approval, tx: Tx) -> Bool {
+  tx.user_id == "developer"
+    and before.revoked.get(key) == approval
+    and approval.used_at <= tx.now < approval.ends_at
+    and not after.revoked.has(key)
 }
 
 // Whether the two differ only in when they were last used, and when they end.

@@ -341,3 +341,37 @@ test "a revoked approval outlasts nothing that would have ended it" {
   expect broken_while_revoked(state => state.spell_mark.put(0, Spell { number: each(2, 3) }))
     .contains("a lock or a silence")
 }
+
+fn broken_by_restoring(saved: Approval, caller: Str = "developer", at: Duration = 1m) -> Text {
+  broken_by(state => {
+    state.revoked.clear()
+    state.approvals.put((1, "globex"), saved)
+  }, caller, at, revoked: approval)
+}
+
+test "only the developer restores an approval, once, as it was and before its end" {
+  expect broken_by_restoring(approval, at: each(1m, 15m - 1ms)) == ""
+  for broken in [
+    broken_by_restoring(approval, each("tool", "helper", "")),
+    broken_by_restoring(approval, at: each(15m, -1ms)),
+    broken_by_restoring(Approval { ..approval, is_inheritable: true }),
+    broken_by_restoring(renewed(1m)),
+    broken_by(state => state.approvals.put((1, "globex"), approval), at: 1m),
+    broken_by(state => state.approvals.put((1, "globex"), approval), at: 1m, revoked: approval),
+  ] {
+    expect broken.contains("only the developer gives")
+  }
+}
+
+test "an inheritable approval that's restored ends its holder's request" {
+  inheritable = Approval { ..approval, is_inheritable: true, request: "earlier" }
+  expect broken_by(
+    state => {
+      state.revoked.clear()
+      state.approvals.put((1, "globex"), inheritable)
+    },
+    at: 1m,
+    request: waiting(),
+    revoked: inheritable,
+  ).contains("ends its holder's request")
+}
