@@ -1,10 +1,11 @@
 import json
 import time
-import server/scenarios { Reply }
+import server/scenarios { Reply, move_clock, power_loss, start, wait }
 import ./approvals { NewApproval }
 import ./scene {
-  answer, approve, approved, ask, client, developer, exits, id, lock_screen, pass, report, shown,
-  starts, undo_revoke, unlock_screen, with_clients,
+  answer, approve, approve_request, approved, ask, client, deny_request, developer, exits, id,
+  lock_screen, moves, pass, put_profile, report, shown, starts, undo_revoke, unlock_screen,
+  with_clients,
 }
 
 with scenarios
@@ -29,6 +30,7 @@ fn with_terminals(play: fn()) {
 }
 
 const all_three: List<Text> = ["40 acme-dev", "40 acme-prod", "50 acme-dev"]
+const only_dev: List<Text> = ["40 acme-dev", "50 acme-dev"]
 
 fn borrow(pid: Pid) -> Text {
   answer(ask(id(pid), if pid == 42 { "/work/acme/prod" } else { "/work/acme" }))
@@ -153,5 +155,157 @@ test "an undo that would leave over 1,000 approvals is refused, and can be tried
 
     report([exits(id(1000))])
     expect restored(undo_revoke()) == ["40 acme-dev"]
+  })
+}
+
+test "only the approvals that would come back count towards the limit" {
+  set_time_limit(120s)
+  with_terminals(() => {
+    revoke_every()
+    approve_others(998)
+    expect answer(undo_revoke()) == "409 too_many"
+    report([exits(id(50))])
+    expect approve(id(40), "acme-prod").status() == 201
+    expect restored(undo_revoke()) == ["40 acme-dev"] and shown("approvals.size") == "1000"
+  })
+}
+
+test "a revoked approval ends with its process, or its profile's terms, and no other does" {
+  with_terminals(() => {
+    revoke_every()
+    left = match each("exit", "reuse", "reset", "ordinary", "idle time", "removal", "no change") {
+      "exit" => {
+        report([exits(id(40))])
+        all_three[2..]
+      }
+      "reuse" => {
+        report([starts(id(40), terminal: true), starts(id(41), id(40))])
+        all_three[2..]
+      }
+      "reset" => {
+        expect client("helper").delete("/processes").status() == 204
+        report([starts(id(40), terminal: true), starts(id(50), terminal: true)])
+        all_three[3..]
+      }
+      "ordinary" => {
+        for production in [false, true] { _ = put_profile("acme-prod", "acme", production) }
+        only_dev[..]
+      }
+      "idle time" => {
+        body = `{"client":"acme","production":true,"idle_seconds":1000}`
+        _ = developer().put("/profiles/acme-prod", body)
+        only_dev[..]
+      }
+      "removal" => {
+        _ = developer().delete("/folders?folder=/work/acme/prod")
+        _ = developer().delete("/profiles/acme-prod")
+        _ = put_profile("acme-prod", "globex", production: true)
+        only_dev[..]
+      }
+      else => {
+        _ = put_profile("acme-prod", "acme", production: true)
+        report([exits(id(40, started: 2)), moves(id(50), "/tmp")])
+        all_three[..]
+      }
+    }
+
+    expect restored(undo_revoke()) == left and approved() == left
+  })
+}
+
+test "a revoked production approval ends at a lock, an unlock or a silence" {
+  with_terminals(() => {
+    revoke_every()
+    match each("lock", "unlock", "silent", "silence over") {
+      "lock" => {
+        lock_screen()
+        unlock_screen()
+      }
+      "unlock" => unlock_screen()
+      "silent" => wait(60s)
+      else => {
+        wait(60s)
+        report([])
+      }
+    }
+
+    expect restored(undo_revoke()) == only_dev
+    report([])
+    expect borrow(42) == "403 approval_needed" and borrow(41) == "200 acme-dev secret"
+  })
+}
+
+test "a revoked approval goes idle at the end that it had" {
+  with_terminals(() => {
+    pass(100s)
+    expect borrow(50) == "200 acme-dev secret"
+    revoke_every()
+    is_late = each(false, true)
+    move_clock(if is_late { 800s } else { 799s })
+    expect restored(undo_revoke()) == if is_late { all_three[2..] } else { all_three[..] }
+    move_clock(1s)
+    expect approved() == ["50 acme-dev"] and borrow(41) == "403 approval_needed"
+  })
+}
+
+test "nothing comes back after a restart, or from setting the clock back" {
+  with_terminals(() => {
+    pass(10m)
+    revoke_every()
+    match each("restart", "crash", "step back", "idle, then a small step back") {
+      "restart" => start([])
+      "crash" => {
+        power_loss()
+        start([])
+      }
+      "step back" => move_clock(-2m)
+      else => {
+        pass(310s)
+        move_clock(-40s)
+      }
+    }
+
+    expect restored(undo_revoke()) == [] and borrow(41) == "403 approval_needed"
+    expect answer(undo_revoke()) == "404 nothing_to_undo"
+  })
+}
+
+test "revoking approvals that have only just ended doesn't count" {
+  with_terminals(() => {
+    pass(100s)
+    expect borrow(50) == "200 acme-dev secret"
+    revoke_one(50, "acme-dev")
+    move_clock(800s)
+    revoke_every()
+    expect restored(undo_revoke()) == ["50 acme-dev"]
+  })
+}
+
+test "an approval that comes back keeps the request that it answered" {
+  with_terminals(() => {
+    revoke_every()
+    request = ask(id(41), "/work/acme").text_at("request")
+    expect approve_request(request).status() == 201
+    revoke_every()
+    expect borrow(41) == "403 approval_needed"
+    expect undo_revoke().text_at("restored.0.origin.request") == request
+  })
+}
+
+test "an undo ends a request only for an inheritable approval that comes back" {
+  with_terminals(() => {
+    report([starts(id(51), id(50)), starts(id(60), terminal: true), starts(id(61), id(60))])
+    expect approve(id(50), "acme-dev", inheritable: false).status() == 201
+    expect approve(id(60), "acme-dev").status() == 201
+    revoke_every()
+    for pid in [42, 51, 61] { expect borrow(Pid(pid)) == "403 approval_needed" }
+    expect deny_request(ask(id(41), "/work/acme").text_at("request")).status() == 204
+    expect approve(id(60), "acme-dev", inheritable: false).status() == 201
+    unlock_screen()
+
+    expect restored(undo_revoke()) == only_dev
+    requests = developer().get("/requests")
+    expect requests.int_at("items.size") == 3
+    for at, pid in [42, 51, 61] { expect requests.int_at("items.{at}.last.process.pid") == pid }
   })
 }
