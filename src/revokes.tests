@@ -1,6 +1,7 @@
 import json
+import tasks
 import time
-import server/scenarios { Reply, move_clock, power_loss, start, wait }
+import server/scenarios { DiskFault, Reply, move_clock, power_loss, set_disk_fault, start, wait }
 import ./approvals { NewApproval }
 import ./scene {
   answer, approve, approve_request, approved, ask, client, deny_request, developer, exits, id,
@@ -307,5 +308,134 @@ test "an undo ends a request only for an inheritable approval that comes back" {
     requests = developer().get("/requests")
     expect requests.int_at("items.size") == 3
     for at, pid in [42, 51, 61] { expect requests.int_at("items.{at}.last.process.pid") == pid }
+  })
+}
+
+test "a repeat of a revoke or an undo, under its key, changes nothing" {
+  with_terminals(() => {
+    revoker = developer().with_header("idempotency-key", "revoke")
+    undoer = developer().with_header("idempotency-key", "undo")
+    expect revoker.delete("/approvals").status() == 204
+    expect restored(undoer.post("/approvals/undo", "")) == all_three
+    revoke_one(50, "acme-dev")
+
+    expect revoker.delete("/approvals").status() == 204
+    expect restored(undoer.post("/approvals/undo", "")) == all_three
+    expect approved() == all_three[..2] and restored(undo_revoke()) == ["50 acme-dev"]
+  })
+}
+
+fn with_disk(fault: DiskFault, play: fn()) {
+  set_disk_fault(fault)
+  play()
+  set_disk_fault(:ok)
+  wait(10s)
+}
+
+test "a revoke or an undo that isn't saved leaves the latest revoke to be undone" {
+  (fault, status) = each((DiskFault.full, 507), (DiskFault.error, 503))
+  with_terminals(() => {
+    revoke_one(40, "acme-dev")
+    expect borrow(41) == "403 approval_needed"
+    with_disk(fault, () => {
+      reply = if each(true, false) { undo_revoke() } else { developer().delete("/approvals") }
+      expect reply.status() == status
+    })
+
+    expect approved() == all_three[1..] and shown("waiting") == "1"
+    expect restored(undo_revoke()) == ["40 acme-dev"] and shown("waiting") == "0"
+  })
+}
+
+test "a lock that couldn't be saved refuses an undo, and has ended production" {
+  with_terminals(() => {
+    is_all = each(true, false)
+    revoke_one(50, "acme-dev")
+    if is_all { revoke_every() } else { revoke_one(40, "acme-dev") }
+    with_disk(:full, () => expect client("helper").post("/screen/lock", "").status() == 507)
+    expect answer(undo_revoke()) == "409 screen_locked"
+
+    revoke_every()  // The lock has left nothing for it to remove.
+    unlock_screen()
+    expect restored(undo_revoke()) == ["40 acme-dev"]
+  })
+}
+
+test "a silence ends a revoked production approval, even while the disk fails" {
+  with_terminals(() => {
+    revoke_every()
+    wait(50s)
+    set_disk_fault(each(DiskFault.full, :error), optional: true)
+    wait(20s)
+    expect borrow(42) == "403 approval_needed"
+    set_disk_fault(:ok)
+    report([])
+    expect restored(undo_revoke()) == only_dev
+  })
+}
+
+test "of two undos at the same time, one restores everything" {
+  with_terminals(() => {
+    revoke_every()
+    (first, second, loan) = simulate(
+      only: [],
+      () => tasks.all(() => undo_revoke(), () => undo_revoke(), () => borrow(41)),
+    )
+
+    (won, lost) = if first.status() == 200 { (first, second) } else { (second, first) }
+    expect restored(won) == all_three and answer(lost) == "404 nothing_to_undo"
+    expect loan is "200 acme-dev secret" | "403 approval_needed"
+    expect approved() == all_three and shown("waiting") == "0"
+  })
+}
+
+test "an undo that races with what ends an approval doesn't keep it" {
+  change = each("reuse", "terms", "lock")
+  with_terminals(() => {
+    revoke_one(40, "acme-prod")
+    (undone, _) = simulate(
+      only: [],
+      () => tasks.all(
+        () => undo_revoke(),
+        () => match change {
+          "reuse" => report([starts(id(40), terminal: true)])
+          "terms" => expect put_profile("acme-prod", "acme", production: false).status() == 200
+          else => lock_screen()
+        },
+      ),
+    )
+
+    if undone.status() != 200 {
+      expect change == "lock" and answer(undone) == "409 screen_locked"
+      unlock_screen()
+      expect restored(undo_revoke()) == []
+    }
+
+    expect approved() == if change == "reuse" { all_three[2..] } else { only_dev[..] }
+  })
+}
+
+// The approvals are saved and the revoked ones aren't, so they mustn't come apart.
+test "whatever fails during a revoke or an undo, it's done whole or not at all" {
+  set_time_limit(120s)
+  is_undo = each(true, false)
+  with_terminals(() => {
+    revoke_one(40, "acme-prod")
+    revoke_one(50, "acme-dev")
+    since = scenarios.checkpoint()
+    reply = simulate(() => if is_undo { undo_revoke() } else { developer().delete("/approvals") })
+
+    wait(10s)
+    left = approved()
+    again = undo_revoke()
+    if since.output().contains("ready") {
+      expect left == [] and approved() == []
+    } else if left == ["40 acme-dev"] {
+      expect reply.end is not :status(200 | 204) and restored(again) == ["50 acme-dev"]
+    } else if is_undo {
+      expect left == only_dev and answer(again) == "404 nothing_to_undo"
+    } else {
+      expect left == [] and restored(again) == ["40 acme-dev"]
+    }
   })
 }

@@ -3,7 +3,7 @@ import server/scenarios { TestClient, anonymous, Reply }
 import server/two_worlds
 import ./scene {
   approve, approve_request, ask, client, client_as, developer, id, lock_screen, report, starts,
-  unlock_screen, with_clients,
+  undo_revoke, unlock_screen, with_clients,
 }
 
 import ./state { Pid }
@@ -69,6 +69,8 @@ test "only the tool that borrows a secret can tell what it is" {
 
     expect scene.outcome(ask(id(2), "/work/acme", by: stranger)) == "denied"
     expect approve_request(request).status() == 201
+    _ = developer().delete("/approvals/2/acme-dev")
+    expect undo_revoke().int_at("restored.size") == 1
     _ = developer().delete("/approvals/2/acme-dev")
 
     // Any tool may name shell 1, and the outsiders go on to try every route.
