@@ -57,5 +57,6 @@ None.
 - An undo gets 200 and is used up even if all that the revoke removed has ended since, as after a restart. It never gets `helper_silent`, since a silence has ended the production approvals.
 - Only the approvals that would come back count towards an undo's `too_many`, and only they end a request, even a denied one.
 - `DELETE /approvals` counts as a revoke only if the status had an approval to show, so not if they had all just ended.
+- If there's no room to keep what `DELETE /approvals` removes, as when memory is nearly full, it still revokes them all, and there's then nothing to undo.
 - An idempotency key lasts ten minutes, and there's no limit on how many there are. A loan, a lock and a reset ignore it, and run every time.
 - A name is 1 to 100 ASCII letters, digits, dashes or underscores. A secret is 1 to 32,768 bytes of text, a reason up to 1,000, and a normalized path up to 4,096, with its last slash. An idle time is a second to a year. There may be 1,000 approvals at once, and 100 requests, counting those that are denied.

@@ -43,8 +43,8 @@ fn end_lapsed(edit state: State, now: Moment) {
     }
   }
 
-  for key in state.revoked.all().keys() {
-    if state.revoked.read(key, it => is_in_time(it, now)) == false { state.revoked.remove(key) }
+  for (key, approval) in state.revoked.all().to_list() {
+    if not is_in_time(approval.value, now) { state.revoked.remove(key) }
   }
 }
 

@@ -18,10 +18,19 @@ fn set_aside(edit state: State, keys: [(Pid, Text)]) {
   state.can_undo = true
   state.revoked.clear()
   for key in keys {
-    state.revoked.put(key, state.approvals.get(key) else panic("the caller has just found it"))
+    approval = state.approvals.get(key) else panic("the caller has just found it")
+    state.revoked.put(key, Frozen.of(approval))
   }
 
   for key in keys { state.approvals.remove(key) }
+}
+
+// Revokes every approval, and keeps none for an undo.
+fn revoke_for_good(edit state: State) {
+  if state.approvals.size() == 0 { return }
+  state.can_undo = false
+  state.revoked.clear()
+  state.approvals.clear()
 }
 
 // Undoes the latest revoke, and returns the keys of the approvals that came back.
@@ -39,7 +48,7 @@ fn put_back(edit state: State) -> List<(Pid, Text)> {
     _ = processes.follow(state, Link { pid: key.0, serial: approval.holder })
       else panic("a revoked approval ends with its holder")
 
-    state.approvals.put(key, approval)
+    state.approvals.put(key, approval.value)
     if approval.is_inheritable { state.requests.remove(key) }
   }
 
@@ -80,7 +89,11 @@ fn revoke_all(developer: Developer, request: Request) -> Response {
     if has_unsaved_lock { approvals.end_production(edit state) }
     set_aside(edit state, state.approvals.all().keys())
     http.empty(204)
-  })
+  }) catch error.Error { status: 507, .. } {
+    // There may be room to remove them but not to keep them, and revoking matters more.
+    database.change(developer.caller, (state, _) => revoke_for_good(edit state))
+    http.empty(204)
+  }
 }
 
 data Undone is Json { restored: List<ApprovalView> }

@@ -80,8 +80,9 @@ pub type State {
   // By the holder's process number and the profile's name.
   pub approvals: store.Table<(Pid, Text), Approval> = store.Table(),
   // Those that the latest revoke removed, and that haven't ended since. They aren't saved, so they
-  // end at a restart, and ending one needs no disk.
-  pub revoked: store.Table<(Pid, Text), Approval, store.Unsaved> = store.Table(),
+  // end at a restart, and ending one needs no disk. `Frozen` makes them count as the store's
+  // memory, so a revoke that has no room for them gets an error that it can catch.
+  pub revoked: store.Table<(Pid, Text), Frozen<Approval>, store.Unsaved> = store.Table(),
   // Whether there's a revoke that hasn't been undone, even if all that it removed has ended.
   pub can_undo: Bool = false,
   // By the terminal's process number and the profile's name. They aren't saved, so they end at a
@@ -326,10 +327,10 @@ fn revoke_rules(before: State, after: State, edit tx: Tx) {
   State { profiles, processes, approvals, revoked, .. } = after
 
   as_it_was = revoked.all_changes(before.revoked, (key, _, new_approval) => {
-    new_approval is none
-      or (tx.user_id == "developer"
-        and before.approvals.get(key) == new_approval
-        and not approvals.has(key))
+    approval = new_approval else return true
+    tx.user_id == "developer"
+      and before.approvals.get(key) == approval.value
+      and not approvals.has(key)
   })
 
   kept_as_it_was = tx.keeps_rule("only what the developer revokes is set aside", as_it_was)
@@ -451,7 +452,7 @@ fn is_given(approval: Approval, tx: Tx) -> Bool {
 // before its end. That uses the revoke up.
 fn is_restored(before: State, after: State, key: (Pid, Text), approval: Approval, tx: Tx) -> Bool {
   tx.user_id == "developer"
-    and before.revoked.get(key) == approval
+    and before.revoked.get(key)?.value == approval
     and approval.used_at <= tx.now < approval.ends_at
     and not after.revoked.has(key)
 }

@@ -36,7 +36,7 @@ fn broken_by(
   before.approvals.put((1, "acme"), approval)
   before.spell_mark.put(0, Spell { number: 1 })
   if request is some(stored) { before.requests.put((1, "globex"), stored) }
-  if revoked is some(stored) { before.revoked.put((1, "globex"), stored) }
+  if revoked is some(stored) { before.revoked.put((1, "globex"), Frozen.of(stored)) }
   if not is_first { before.clock_mark.put(0, reading) }
 
   var after = copy before, tx = saved_state.fake_tx(caller, Moment.epoch() + at)
@@ -299,7 +299,7 @@ test "an approval gives only what its request showed, and ends it" {
 
 fn revoke_as(edit state: State, kept: Approval) {
   state.approvals.remove((1, "acme"))
-  state.revoked.put((1, "acme"), kept)
+  state.revoked.put((1, "acme"), Frozen.of(kept))
 }
 
 test "only an approval that the developer revokes is set aside, and just as it was" {
@@ -308,8 +308,8 @@ test "only an approval that the developer revokes is set aside, and just as it w
     broken_by(state => revoke_as(edit state, approval), each("tool", "helper", "")),
     broken_by(state => revoke_as(edit state, Approval { ..approval, is_inheritable: true })),
     broken_by(state => revoke_as(edit state, renewed(1m))),
-    broken_by(state => state.revoked.put((1, "acme"), approval)),
-    broken_by(state => state.revoked.put((1, "globex"), approval)),
+    broken_by(state => state.revoked.put((1, "acme"), Frozen.of(approval))),
+    broken_by(state => state.revoked.put((1, "globex"), Frozen.of(approval))),
   ] {
     expect broken.contains("only what the developer revokes")
   }
