@@ -81,7 +81,12 @@ try:
         call("helper", "POST /processes/events", {"events": []}, 204)
         approve(pid, "prod")
     approve(2, "prod", 409)
-    assert len(call("developer", "GET /status")["approvals"]) == 1000
+    fullest = call("developer", "GET /status")["approvals"]
+    assert len(fullest) == 1000
+    call("developer", "DELETE /approvals", status=204)
+    assert call("developer", "GET /status")["approvals"] == []
+    assert call("developer", "POST /approvals/undo")["restored"] == fullest
+    assert call("developer", "GET /status")["approvals"] == fullest
     assert len(call("developer", "GET /processes?limit=1000")["items"]) == 1000
     assert borrow(depth, deepest)["secret"] == secret
     assert borrow(depth, "/work", 409)["error"] == "folder_mismatch"
