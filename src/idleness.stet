@@ -5,6 +5,7 @@ import unix { Process }
 import server/http
 import server/rules
 import ./requests
+import ./revokes
 import ./silence
 import ./state { database, Approval, ClockReading, Pid, Spell, State }
 
@@ -41,10 +42,6 @@ fn end_lapsed(edit state: State, now: Moment) {
     if state.approvals.get(key) is some(approval) and not is_in_time(approval, now) {
       state.approvals.remove(key)
     }
-  }
-
-  for (key, approval) in state.revoked.all().to_list() {
-    if not is_in_time(approval.value, now) { state.revoked.remove(key) }
   }
 }
 
@@ -120,6 +117,7 @@ pub fn add_job(edit router: http.Router<Text>) {
       database.change(rules.no_caller(), (state, tx) => {
         tx.allow_when_full()
         catch_up(edit state, clock, spell, tx.now)
+        revokes.end_lapsed(edit state, tx.now)
       }) catch _ {}
 
       if tasks.sleep(1s) is not :woke { return }

@@ -33,6 +33,13 @@ fn revoke_for_good(edit state: State) {
   state.approvals.clear()
 }
 
+// This isn't part of `idleness.catch_up`, since a loan needn't walk the revoked approvals.
+pub fn end_lapsed(edit state: State, now: Moment) {
+  for (key, approval) in state.revoked.all().to_list() {
+    if not idleness.is_in_time(approval.value, now) { state.revoked.remove(key) }
+  }
+}
+
 // Undoes the latest revoke, and returns the keys of the approvals that came back.
 fn put_back(edit state: State) -> List<(Pid, Text)> {
   if state.is_locked { fail approvals.screen_is_locked() }
@@ -105,6 +112,7 @@ fn undo(developer: Developer, request: Request) -> Response {
   database.write(request, developer.caller, (state, tx) => {
     callers.confirm(tx, "developer")
     idleness.catch_up(edit state, clock, spell, tx.now)
+    end_lapsed(edit state, tx.now)
     keys = put_back(edit state)
     restored = keys.map(key => {
       approval = state.approvals.get(key) else panic("it has just come back")
