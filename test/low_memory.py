@@ -47,7 +47,17 @@ try:
     assert call("developer", "DELETE /approvals/0/dev")[0] == 204
     assert call("developer", "DELETE /approvals")[0] == 204
     assert call("developer", "GET /status")[1]["approvals"] == []
-    assert call("developer", "POST /approvals/undo")[1]["error"] == "nothing_to_undo"
+
+    # The memory in use wavers, so now and then the store does find room for them. Either way, it's
+    # never the earlier revoke that's undone.
+    exits = [{"type": "exit", "process": {"pid": pid, "started": 1}} for pid in range(1000, 1300)]
+    assert call("helper", "POST /processes/events", {"events": exits})[0] == 204
+    status, undone = call("developer", "POST /approvals/undo")
+    if status == 200:
+        assert [each["origin"]["process"]["pid"] for each in undone["restored"]] == [*range(1, 1000)]
+    else:
+        assert undone["error"] == "nothing_to_undo", undone
+    print("kept for an undo:", status == 200)
 finally:
     server.kill()
     server.wait()
