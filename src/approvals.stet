@@ -106,9 +106,10 @@ pub fn end_for_profile(edit state: State, profile: Str) {
   // That profile's approvals end, and the others stay as they were.
   claim every key: (Pid, Text) {
     if key.1 == profile {
-      state.approvals.row(key) is none
+      state.approvals.row(key) is none and state.revoked.row(key) is none
     } else {
       state.approvals.row(key) == (old state).approvals.row(key)
+        and state.revoked.row(key) == (old state).revoked.row(key)
     }
   }
 
@@ -122,6 +123,15 @@ pub fn end_for_profile(edit state: State, profile: Str) {
 }
 
 pub fn end_production(edit state: State) {
+  claim every pid: Pid, profile: Text {
+    if (old state).profiles.row(profile)?.is_production == true {
+      state.approvals.row((pid, profile)) is none and state.revoked.row((pid, profile)) is none
+    } else {
+      state.approvals.row((pid, profile)) == (old state).approvals.row((pid, profile))
+        and state.revoked.row((pid, profile)) == (old state).revoked.row((pid, profile))
+    }
+  }
+
   for key in state.approvals.all().keys() {
     if state.profiles.get(key.1)?.is_production == true { state.approvals.remove(key) }
   }

@@ -84,6 +84,14 @@ fn watch_clock(edit state: State, clock: ClockReading) {
       }
   }
 
+  claim every key: (Pid, Text) {
+    if (old state).clock_mark.row(0) is none or is_set_back(old state, clock) {
+      state.revoked.row(key) is none
+    } else {
+      state.revoked.row(key) == (old state).revoked.row(key)
+    }
+  }
+
   if has_lost_track(state, clock) {
     state.approvals.clear()
     state.revoked.clear()

@@ -14,6 +14,19 @@ import ./state { database, Link, Name, Pid, State }
 
 // Revokes the approvals that have these keys. Unless there are none, that's now the latest revoke.
 fn set_aside(edit state: State, keys: [(Pid, Text)]) {
+  claim if keys.is_empty() { identical(state, old state) } else { state.can_undo }
+
+  // Just those are removed, and they're all that's kept.
+  claim every key: (Pid, Text) {
+    if keys.has(key) {
+      state.approvals.row(key) is none
+        and state.revoked.row(key)?.value == (old state).approvals.row(key)
+    } else {
+      state.approvals.row(key) == (old state).approvals.row(key)
+        and (keys.is_empty() or state.revoked.row(key) is none)
+    }
+  }
+
   if keys.is_empty() { return }
   state.can_undo = true
   state.revoked.clear()
@@ -27,6 +40,8 @@ fn set_aside(edit state: State, keys: [(Pid, Text)]) {
 
 // Revokes every approval, and keeps none for an undo.
 fn revoke_for_good(edit state: State) {
+  claim state.approvals.size() == 0
+
   if state.approvals.size() == 0 { return }
   state.can_undo = false
   state.revoked.clear()
@@ -35,13 +50,64 @@ fn revoke_for_good(edit state: State) {
 
 // This isn't part of `idleness.catch_up`, since a loan needn't walk the revoked approvals.
 pub fn end_lapsed(edit state: State, now: Moment) {
+  // Only those that are out of time end.
+  claim every key: (Pid, Text) {
+    if (old state).revoked.row(key) is some(was) and was.used_at <= now < was.ends_at {
+      state.revoked.row(key) == was
+    } else {
+      state.revoked.row(key) is none
+    }
+  }
+
   for (key, approval) in state.revoked.all().to_list() {
     if not idleness.is_in_time(approval.value, now) { state.revoked.remove(key) }
   }
 }
 
+// Whether an undo should bring back the approval that has this key.
+spec fn comes_back(state: State, key: (Pid, Text)) -> Bool {
+  state.revoked.row(key) is not none and state.approvals.row(key) is none
+}
+
 // Undoes the latest revoke, and returns the keys of the approvals that came back.
 fn put_back(edit state: State) -> List<(Pid, Text)> {
+  claim if (old state).is_locked or not (old state).can_undo { fails }
+  claim if fails { identical(state, old state) }
+
+  // Otherwise it's only refused near the limit.
+  claim if fails and not state.is_locked and state.can_undo {
+    state.approvals.size() + state.revoked.size() > 1000
+  }
+
+  // Each comes back as it was, unless there's a newer one. No other approval changes.
+  claim every key: (Pid, Text) {
+    if succeeds {
+      result.has(key) == comes_back(old state, key)
+        and state.approvals.row(key)
+          == if comes_back(old state, key) {
+            (old state).revoked.row(key)?.value
+          } else {
+            (old state).approvals.row(key)
+          }
+    }
+  }
+
+  // Just the inheritable ones that come back end a request.
+  claim every key: (Pid, Text) {
+    if succeeds
+        and comes_back(old state, key)
+        and state.approvals.row(key)?.is_inheritable == true {
+      state.requests.row(key) is none
+    } else {
+      state.requests.row(key) == (old state).requests.row(key)
+    }
+  }
+
+  // Nothing is left for a second undo.
+  claim if succeeds { not state.can_undo and state.revoked.size() == 0 }
+
+  claim if succeeds { state.approvals.size() <= 1000 }
+
   if state.is_locked { fail approvals.screen_is_locked() }
   if not state.can_undo {
     fail error.new(404, "There's no revoke to undo.", code: "nothing_to_undo")
@@ -50,7 +116,16 @@ fn put_back(edit state: State) -> List<(Pid, Text)> {
   keys = state.revoked.all().keys().filter(key => not state.approvals.has(key))
   if state.approvals.size() + keys.size > approvals.max_approvals { fail approvals.too_many() }
 
-  for key in keys {
+  for done, key in keys {
+    invariant every other: (Pid, Text) {
+      state.approvals.row(other)
+        == if keys[..done].has(other) {
+          state.revoked.row(other)?.value
+        } else {
+          (old state).approvals.row(other)
+        }
+    }
+
     approval = state.revoked.get(key) else panic("its key has just been listed")
     _ = processes.follow(state, Link { pid: key.0, serial: approval.holder })
       else panic("a revoked approval ends with its holder")

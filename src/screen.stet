@@ -15,9 +15,10 @@ pub fn set_locked(edit state: State, is_locked: Bool) {
   // Production approvals end. The others stay as they were, and none comes back.
   claim every pid: Pid, profile: Text {
     if (old state).profiles.row(profile)?.is_production == true {
-      state.approvals.row((pid, profile)) is none
+      state.approvals.row((pid, profile)) is none and state.revoked.row((pid, profile)) is none
     } else {
       state.approvals.row((pid, profile)) == (old state).approvals.row((pid, profile))
+        and state.revoked.row((pid, profile)) == (old state).revoked.row((pid, profile))
     }
   }
 

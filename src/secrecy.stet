@@ -113,3 +113,21 @@ pub fn loans_ignore_requests(
   after = outcome(() => lending.decide(state, ask, now))
   proof_only(identical(before, after))
 }
+
+// This one replaces the revoked approvals with any others.
+pub fn revoked_approvals_do_nothing(
+  edit state: State,
+  other: State,
+  ask: Ask,
+  clock: ClockReading,
+  spell: Spell,
+) -> ProofOnly<Bool> fails nothing {
+  claim result
+
+  loan_before = outcome(() => lending.decide(state, ask, clock.date))
+  status_before = approvals.status_at(state, clock, spell)
+  state.revoked = copy other.revoked
+  loan_after = outcome(() => lending.decide(state, ask, clock.date))
+  status_after = approvals.status_at(state, clock, spell)
+  proof_only(identical(loan_before, loan_after) and identical(status_before, status_after))
+}

@@ -56,9 +56,10 @@ pub fn catch_up(edit state: State, spell: Spell) {
   claim every pid: Pid, profile: Text {
     if (old state).profiles.row(profile)?.is_production == true
         and (state.spell().is_silent() or state.spell() != (old state).spell()) {
-      state.approvals.row((pid, profile)) is none
+      state.approvals.row((pid, profile)) is none and state.revoked.row((pid, profile)) is none
     } else {
       state.approvals.row((pid, profile)) == (old state).approvals.row((pid, profile))
+        and state.revoked.row((pid, profile)) == (old state).revoked.row((pid, profile))
     }
   }
 
