@@ -49,6 +49,7 @@ Once it prints `ready`, this sets up a client, plays the helper by hand, asks fo
 | | `POST /requests/:id/deny` | Its loans get `denied` for five minutes. Denying it again changes nothing, and you may still approve it |
 | | `POST /approvals` | `process`, `profile`, `inheritable`, and optionally `reason` |
 | | `DELETE /approvals/:pid/:profile`, `DELETE /approvals` | Revokes one, or all |
+| | `POST /approvals/undo` | Puts back what your latest revoke removed, and returns those approvals as `restored` |
 | | `PUT /profiles/:name` | `client`, `production`, and optionally `idle_seconds` (900) |
 | | `PUT /profiles/:profile/credentials/:name` | `secret` |
 | | `POST /folders` | `folder`, `profile`. Gets 409 `other_client` if another client has that folder, even in another case or with its accents encoded differently |
@@ -80,6 +81,8 @@ An error has a code in `error`, and a `message`. A loan is refused with the firs
 - when its terminal exits, is forgotten or loses its number
 - when its profile is changed or removed
 - when the service starts, or the clock is set back by over a minute.
+
+**An undo** takes back your latest revoke that removed something, once. Each approval comes back with the `inheritable`, `origin` and `ends_at` that it had, and an inheritable one ends its holder's request for that profile. One doesn't come back if its process has a newer approval for that profile, or if it would have ended meanwhile, as by idleness, its process's exit, a change to its profile or a restart, or for production a lock or a silence. So `restored` may be empty. An undo is refused with 409 `screen_locked`, 404 `nothing_to_undo`, or 409 `too_many` if it would leave over 1,000 approvals, in that order, and you can then try again.
 
 **A tool can wait for your answer** by repeating its loan each second, until the reply is no longer `approval_needed`. It then has the secret, `denied` or another refusal.
 
@@ -115,6 +118,16 @@ Which spellings count as alike, that decrypting gives back what was stored, and 
 
 Ids are random, and that none is used twice is only tested. So are what the list and the refusal show, the list's order, `waiting`, that approving and denying succeed when they should, that a restart or setting the clock back ends every request, and that a lock, a silence or revoking ends none.
 
+**Proved of a revoke and its undo:**
+- A loan's decision and the status are the same whatever revoked approvals there are.
+- Only the developer's change keeps an approval for an undo, and only one that it removes, just as it was. None from before a restart is kept. The function that does so keeps nothing of an earlier revoke, and changes nothing if it has nothing to remove.
+- No change leaves a revoked approval once its process has gone or lost its number, or its profile has been changed or removed. None leaves a production one at a lock or an unlock, or once it has noticed a silence.
+- Only the developer brings one back, just as it was kept, before its end and once.
+- The function that undoes brings back each one that's kept, unless there's a newer one, and changes no other approval. It ends the requests of just the inheritable ones that come back, and never leaves over 1,000 approvals.
+- That function refuses at a lock or with no revoke to undo, and otherwise only if the approvals and the revoked ones together are over 1,000. A refusal changes nothing.
+
+Which approvals each route revokes, what `restored` shows and its order, which error a refusal gets, that `too_many` counts only those that would come back, that a lock which couldn't be saved refuses an undo, that a restart or setting the clock back ends the revoked approvals, and that nothing else ends one early, are only tested.
+
 **Proved of the helper's silence:** it begins exactly 60 seconds after the last call that was counted, and lasts until the next. A change that's told of a silence, even one that's over, ends the production approvals and no others. That each of the helper's routes is counted just when it succeeds, that the other routes ask about silence afresh, that a sleep counts and the date doesn't, and that a loan is withheld if a silence begins while it's being saved, are only tested.
 
 **Proved of a path:** two absolute paths are the same folder exactly when they lead to the same names, after doubled slashes, `.` and `..`. One is refused only if it's relative, has a NUL or is too long. That the routes which configure and remove a folder normalize its path is only tested.
@@ -145,4 +158,4 @@ These are about changes, so data that's already stored isn't checked again. Who 
 
 **Checked as it runs:** each caller's token, and that a normalized path has no empty, `.` or `..` part.
 
-**Also only tested:** which caller may use each route, that the lock, reset, revoke and other routes do what they say, that a restart keeps all but the approvals and requests, that the job removes idle ones, that setting the clock back ends them all, what the status shows, that secrets stay out of the log and the disk, races, and what survives a crash. src/model.tests compares the service with a plain model on generated histories of every route that writes, and test/largest.py runs the built program on a chain of 100,000 processes, a full list of requests and a reset of 600,000. test/busy_helper.py sends it 110,000 reports.
+**Also only tested:** which caller may use each route, that the lock, reset, revoke and other routes do what they say, that a restart keeps all but the approvals and requests, that the job removes idle ones, that setting the clock back ends them all, what the status shows, that secrets stay out of the log and the disk, races, and what survives a crash. src/model.tests compares the service with a plain model on generated histories of every route that writes, and test/largest.py runs the built program on a chain of 100,000 processes, an undo of 1,000 approvals, a full list of requests and a reset of 600,000. test/busy_helper.py sends it 110,000 reports, and test/low_memory.py revokes 1,000 approvals when its memory is full.
