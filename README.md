@@ -96,66 +96,77 @@ An error has a code in `error`, and a `message`. A loan is refused with the firs
 
 ## What's proved, and what's tested
 
-The proofs cover calls that return, and assume that the store and the other libraries work as documented. None shows that the helper, a tool or the clock tells the truth.
+The proofs cover calls that return, and assume that the store and the other libraries work as documented. None shows that the helper, a tool or the clock tells the truth. [REVIEWS.md](REVIEWS.md) has the known bugs.
 
-**Proved of a loan,** for any stored data and any request:
-- Nothing is granted while the stored screen is locked. The route first asks whether there's a lock that couldn't be saved, and a lock or an unlock settles only those that were heard before it began to save. Counting them is only tested.
-- A secret that's granted is the one by that name in the profile of the nearest configured folder to where the helper saw the process. It's never from further out than a folder that's configured in another spelling.
-- It's granted only under an approval for that profile that hasn't reached its end time, and that's held by the process itself, or is inheritable and held by a running ancestor. The nearest such approval is used, and is the one that's renewed.
+Most proofs are about the code that decides, or about what may be saved. So these are **only tested**, in every group below:
+- that a route passes on what it was sent, and sends the right reply or error code, unless a rule says that's proved
+- that a route succeeds when it should. Even a granted loan can fail, as on a full disk or under the wrong key
+- which caller may use each route, though the token is checked on every call
+- which folder names count as spellings of one another
+- that the service keeps track of a lock that it couldn't save. Below, "locked" means a saved lock
+- that setting the clock back ends every approval and request, and what a restart keeps and ends, except as stated below.
+
+**Proved of a loan,** whatever is stored and whatever is asked:
+- Nothing is lent while the screen is locked. A loan also checks first for a lock that couldn't be saved, and an unlock clears only the unsaved locks that came before it.
+- The secret is the one by that name in the profile of the nearest configured folder to where the helper saw the process. The search never goes past a folder that's configured in another spelling.
+- It needs an approval for that profile that hasn't reached its end. The process has to hold it, or inherit it from a running ancestor. The nearest such approval is used, and is the one that's renewed.
 - An approval that was given to an earlier process with the same number is never used.
-- If the screen is unlocked, the helper saw the process there and a configured folder decides for it, the loan is granted unless the credential or the approval is missing. The refusal then says which.
+- If the screen is unlocked, the helper saw the process there and the folder has a profile, the decision is to lend, unless the credential or the approval is missing.
 - The route decides on the process, folder and name that it was sent, decrypts only what was granted, and replies with that. No other code decrypts a secret.
-- No idle time restarts until the secret has been decrypted, and no other code restarts one.
+- A loan restarts an idle time only once its secret has been decrypted.
 
-Which spellings count as alike, that decrypting gives back what was stored, and that the route doesn't refuse or fail where it could lend, are only tested. A granted loan can still fail, as on a full disk or under the wrong key.
+That decrypting gives back what was stored is only tested.
+
+**Proved of an approval:**
+- Only the developer gives one, or changes anything in one but its times. It's always for a running process.
+- It's stored for the process and the profile that were asked for, and is inheritable only if that was asked. It's refused only at a lock, at the limit, for an unknown profile or process, or for production while the helper is silent.
+- Only a tool renews one, and never one that has reached its end. Giving or renewing it sets its end to exactly its profile's idle time from then.
+- It ends when its process exits, is forgotten or loses its number.
+- It ends when its profile is changed or removed, so making a profile non-production can't carry one through a lock.
+- A lock or an unlock ends every production approval, and no approval is given or renewed while the screen is locked.
+- One from before the service started is never renewed, and they're all gone by the time that a new one is given.
+
+**Proved of the helper's silence:**
+- It begins exactly 60 seconds after the last call that was counted, and lasts until the next.
+- Once a silence is noticed, even one that's over, the production approvals end and the others stay. No production approval is given or renewed until the helper is back.
+
+That each of the helper's calls is counted just when it succeeds, that the other routes notice a silence at once, that a sleep counts and the date doesn't, and that a loan is withheld if a silence begins while it's being saved, are only tested.
 
 **Proved of a request:**
-- Whether a loan is granted, and with which secret, is the same whatever requests there are, and the route goes by that decision. The functions that open, join and deny a request change nothing but that request.
-- A loan opens or joins one only if it was refused for want of an approval. It's the one for that profile and the process's terminal, and it counts the loan and keeps its process, folder and credential. A denied one is left as it was, and a loan is turned away just when there are 100 others.
-- The approval that's given for an id is inheritable, and is for the very process and the profile of a request that has that id and hasn't reached its end. The function that gives it changes no other.
-- No change leaves a request once its terminal has gone or lost its number, its profile has been changed or removed, or its terminal has been given an inheritable approval for that profile. So the terms that are approved are those that it was opened under.
-- Only a tool opens or joins one, and only the developer denies one. Each sets its end to exactly five minutes from then, and none of them happens to one that's denied or has reached its end.
+- Requests make no difference to whether a secret is lent, or which one. Opening, joining or denying one changes nothing else.
+- A loan opens or joins one only if it was refused for want of an approval. The request is for that profile and the process's terminal, and it counts the loan and keeps its process, folder and credential. A denied one is left as it was.
+- Such a loan gets no request only if there are 100 others.
+- Approving a request gives an inheritable approval to the very process, and for the profile, of the request that has that id. That request hasn't reached its end, and no other approval is given or replaced.
+- A request ends when its terminal exits, is forgotten or loses its number, when its profile is changed or removed, or when its terminal is given an inheritable approval for that profile. So you approve the terms that it was opened under.
+- Only a tool opens or joins one, and only the developer denies one. Each sets its end to exactly five minutes from then. One that's denied or has reached its end is never joined or extended.
 
-Ids are random, and that none is used twice is only tested. So are what the list and the refusal show, the list's order, `waiting`, that approving and denying succeed when they should, that a restart or setting the clock back ends every request, and that a lock, a silence or revoking ends none.
+That no id is used twice, that a denial goes to the request with that id, the list's order, `waiting`, and that a lock, a silence or revoking ends no request, are only tested.
 
 **Proved of a revoke and its undo:**
-- A loan's decision and the status are the same whatever revoked approvals there are.
-- Only the developer's change keeps an approval for an undo, and only one that it removes, just as it was. None from before a restart is kept. The function that does so keeps nothing of an earlier revoke, and changes nothing if it has nothing to remove.
-- No change leaves a revoked approval once its process has gone or lost its number, or its profile has been changed or removed. None leaves a production one at a lock or an unlock, or once it has noticed a silence.
-- Only the developer brings one back, just as it was kept, before its end and once.
-- The function that undoes brings back each one that's kept, unless there's a newer one, and changes no other approval. It ends the requests of just the inheritable ones that come back, and never leaves over 1,000 approvals.
-- That function refuses at a lock or with no revoke to undo, and otherwise only if the approvals and the revoked ones together are over 1,000. A refusal changes nothing.
+- What's kept for an undo makes no difference to a loan or to the status.
+- Only an approval that the developer removes is kept, and just as it was. None from before a restart is kept. Keeping one revoke's approvals drops those of the one before.
+- A kept approval ends with its process, or when its profile is changed or removed. A production one also ends at a lock, an unlock or a silence that has been noticed.
+- Only the developer brings one back, just as it was, before its end and once.
+- An undo brings back each one that's still kept, unless there's a newer one, and gives or replaces no other. It ends the requests of just the inheritable ones that come back, and never leaves over 1,000 approvals.
+- An undo is refused at a lock, or with no revoke to undo. Otherwise the decision is to refuse only if the approvals and the kept ones together are over 1,000. A refusal puts nothing back.
 
-Which approvals each route revokes, what `restored` shows and its order, which error a refusal gets, that `too_many` counts only those that would come back, that a lock which couldn't be saved refuses an undo, that a restart or setting the clock back ends the revoked approvals, and that nothing else ends one early, are only tested.
+Which approvals each route revokes is only tested, so it isn't proved that the one you named stops lending. Nor is it proved that a revoke which removed nothing doesn't count, or that one with no room to be kept leaves no earlier one to undo. Those are tested, as are that `too_many` counts only the approvals that would come back, and that nothing else ends a kept one early.
 
-**Proved of the helper's silence:** it begins exactly 60 seconds after the last call that was counted, and lasts until the next. A change that's told of a silence, even one that's over, ends the production approvals and no others. That each of the helper's routes is counted just when it succeeds, that the other routes ask about silence afresh, that a sleep counts and the date doesn't, and that a loan is withheld if a silence begins while it's being saved, are only tested.
+**Proved of folders and profiles:**
+- Two absolute paths are the same folder exactly when they lead to the same names, after doubled slashes, `.` and `..`. A path is refused only if it's relative, has a NUL or is too long. That configuring or removing a folder normalizes its path is only tested.
+- A folder is refused exactly when its profile is unknown, or another client has it in any spelling.
+- A profile or a configured folder doesn't move to another client without first being removed.
+- No credential or folder is saved without its profile, or left behind by it.
 
-**Proved of a path:** two absolute paths are the same folder exactly when they lead to the same names, after doubled slashes, `.` and `..`. One is refused only if it's relative, has a NUL or is too long. That the routes which configure and remove a folder normalize its path is only tested.
-
-**Proved of the functions that store an event, an approval or a folder:**
+**Proved of processes:**
+- Only the helper changes the processes or the lock, and a running process keeps its parent, its start time and its mark.
 - A start is stored with the start time, the folder and the mark that were reported, under the parent that it names if that one is running. A move changes only the folder, and an exit removes the process. No other process changes, or loses its approvals or requests.
 - Each step of a reset leaves no approvals or requests, and the last leaves no processes.
-- An approval is stored for the process and the profile that were asked for, and is inheritable only if that was asked. It's refused only at a lock, at the limit, for an unknown profile or process, or for production while the helper is silent.
-- A folder is refused exactly when its profile is unknown, or another client has it in any spelling.
 
-That the routes pass on what they were sent, and a report's events in order, is only tested.
+That a report's events are applied in order is only tested.
 
-**Proved of every change to the stored data,** and checked again as it's saved:
-- Only the developer gives an approval, or changes anything in one but its times. It's always for a running process.
-- Only a tool renews an approval, and never one that has ended. Whenever one is given or renewed, its end is set to exactly its profile's idle time from then.
-- A profile that's changed or removed leaves no approvals, so making it non-production can't carry one through a lock.
-- A change that locks or unlocks the screen leaves no production approval, and no approval is given or renewed while it's locked.
-- Once a change has noticed a silence, no production approval from before it is left, and none is given or renewed until the helper is back.
-- An approval from before the service started is never renewed, and the first change that gives one leaves none of them. That relies on an unsaved table being empty at each start.
-- No folder is given to a client while another has it in another spelling.
-- Only the helper changes the processes or the lock, and a running process keeps its parent, its start time and its mark.
-- A process that leaves the stored tree, or is replaced by another with its number, leaves no approvals behind.
-- A profile or a configured folder doesn't move to another client without first being removed. No credential or folder is saved without its profile, or left behind by it.
+The rules on who may change what, and on what may be saved, are checked again at each save. Data that's already stored isn't checked again. A normalized path is checked on every call for an empty, `.` or `..` part.
 
-These are about changes, so data that's already stored isn't checked again. Who the caller is gets checked on every call, and the proof shows that no change does the developer's, the helper's or a tool's part in these rules without that check.
+**Proved of secrecy:** replacing a secret makes no difference to the status, to the lists of profiles, folders, processes and requests, to whether or why a loan isn't granted, or to the grant of another credential. That says nothing of timing. The list of a profile's credentials, the other routes and the bytes that are sent are only tested, by running the service with two different secrets and comparing all that everyone but the borrower receives.
 
-**Proved of secrecy:** replacing a secret makes no difference to the status, to the lists of profiles, folders, processes and requests, to whether or why a loan isn't granted, or to the grant of another credential. That's proved of the functions that work those out, and says nothing of timing. The list of a profile's credentials, the other routes and the bytes that are sent are only tested, by running the service with two different secrets and comparing all that everyone but the borrower receives.
-
-**Checked as it runs:** each caller's token, and that a normalized path has no empty, `.` or `..` part.
-
-**Also only tested:** which caller may use each route, that the lock, reset, revoke and other routes do what they say, that a restart keeps all but the approvals and requests, that the job removes idle ones, that setting the clock back ends them all, what the status shows, that secrets stay out of the log and the disk, races, and what survives a crash. src/model.tests compares the service with a plain model on generated histories of every route that writes, and test/largest.py runs the built program on a chain of 100,000 processes, an undo of 1,000 approvals, a full list of requests and a reset of 600,000. test/busy_helper.py sends it 110,000 reports, and test/low_memory.py revokes 1,000 approvals when its memory is full.
+**Also only tested:** that the lock, reset, revoke and other routes do what they say, that idle approvals are cleared away, what the status and the lists show, that secrets stay out of the log and the disk, races, and what survives a crash. src/model.tests compares the service with a plain model on generated histories of every route that writes, and test/largest.py runs the built program on a chain of 100,000 processes, an undo of 1,000 approvals, a full list of requests and a reset of 600,000. test/busy_helper.py sends it 110,000 reports, and test/low_memory.py revokes 1,000 approvals when its memory is full.
