@@ -1,8 +1,8 @@
 import tasks
-import server/scenarios { DiskFault, checkpoint, power_loss, set_disk_fault, start, wait }
+import server/scenarios { DiskFault, Reply, checkpoint, power_loss, set_disk_fault, start, wait }
 import ./scene {
-  answer, approve, approved, ask, ask_for_dev, client, client_as, developer, id, lock_screen,
-  outcome, report, run_in, shown, starts, unlock_screen, with_clients, with_terminal,
+  answer, approve, approved, ask, ask_for_dev, ask_for_production, client, client_as, developer, id,
+  lock_screen, outcome, report, run_in, shown, starts, unlock_screen, with_clients, with_terminal,
 }
 
 with scenarios
@@ -196,4 +196,39 @@ test "a slow unlock doesn't settle a lock that came after it" {
   locks.hear()
   locks.settle(before_unlock)
   expect locks.has_unsaved()
+}
+
+// Each save takes five seconds, and a lock arrives one second into the loan's. `then` is how the
+// disk behaves for the saves after that one. Returns the loan's answer and the lock's status.
+fn lock_during(loan: concurrent fn() -> Reply, then: DiskFault) -> (Text, Int) {
+  set_disk_fault(:slow(5s))
+  (lent, locked) = tasks.all(loan, () => {
+    _ = tasks.sleep(1s)
+    set_disk_fault(then)
+    client("helper").post("/screen/lock", "")
+  })
+
+  set_disk_fault(:ok)
+  wait(10s)
+  (answer(lent), locked.status())
+}
+
+test "a loan that's being saved when a lock arrives is refused, even if the lock isn't saved" {
+  (disk, lock_status) = each((DiskFault.slow(5s), 204), (DiskFault.full, 507))
+  is_production = each(true, false)
+  with_terminal(() => {
+    expect lock_during(() => if is_production { ask_for_production() } else { ask_for_dev() }, disk)
+      == ("409 screen_locked", lock_status)
+
+    unlock_screen()
+    expect answer(ask_for_dev()) == "200 acme-dev secret"
+    expect answer(ask_for_production()) == "403 approval_needed"
+  })
+}
+
+test "a slow disk alone withholds no loan" {
+  with_terminal(() => {
+    set_disk_fault(:slow(5s))
+    expect answer(ask_for_production()) == "200 acme-prod secret"
+  })
 }
