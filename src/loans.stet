@@ -1,6 +1,7 @@
 // The tools' route, which is the only one that gives out a secret.
 import json { Json }
 import server/http { Response }
+import server/saved_state
 import server/verbs { Verbs }
 import ./approvals { ApprovalView }
 import ./callers { Tool }
@@ -52,6 +53,8 @@ fn lend(tool: Tool, new: NewLoan) -> Response {
   claim before http.json_of<Loan>(_, loan) {
     last secrets.open returned opened and opened == loan.secret
   }
+
+  claim before http.json_of<Loan>(_, _) { last attempt returned :lent(_) }
 
   claim if succeeds {
     after attempt(_, _, _) returned :lent(_) {
@@ -106,6 +109,16 @@ fn attempt(tool: Tool, ask: Ask, opened: Opened?) -> Decision {
 
   // Nothing is decided while a lock is yet to be saved.
   claim before lending.decide(_, _, _) { screen.has_unsaved_lock returned false }
+
+  // Nothing is lent if a lock was heard between that check and the end of the loan's save.
+  claim before screen.has_unsaved_lock() { screen.Locks.latest returned _ }
+  claim if succeeds and result is :lent(_) {
+    every screen.Locks.latest returned heard {
+      after saved_state.Database.change returned _ {
+        any screen.Locks.latest returned again { again == heard }
+      }
+    }
+  }
 
   if screen.has_unsaved_lock() { return :refused(:screen_locked) }
 

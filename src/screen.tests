@@ -1,8 +1,9 @@
 import tasks
 import server/scenarios { DiskFault, Reply, checkpoint, power_loss, set_disk_fault, start, wait }
 import ./scene {
-  answer, approve, approved, ask, ask_for_dev, ask_for_production, client, client_as, developer, id,
-  lock_screen, outcome, report, run_in, shown, starts, unlock_screen, with_clients, with_terminal,
+  answer, approve, approved, ask, ask_for_dev, ask_for_production, client, client_as, deploy,
+  developer, id, lock_screen, outcome, report, run_in, shell, shown, starts, unlock_screen,
+  with_clients, with_terminal,
 }
 
 with scenarios
@@ -231,4 +232,50 @@ test "a slow disk alone withholds no loan" {
     set_disk_fault(:slow(5s))
     expect answer(ask_for_production()) == "200 acme-prod secret"
   })
+}
+
+type Act = borrow_dev | borrow_production | lock | unlock | fill_disk
+type Second = Int where 0 <= it <= 5
+type Acts = List<(Act, Second)> where it.size <= 6
+data Done { act: Act, sent: Moment, answered: Moment, is_lent: Bool }
+
+fn perform(act: Act, user: Str) -> Bool {
+  (tool, helper) = (client_as(user, "tool"), client_as(user, "helper"))
+  match act {
+    :borrow_dev => return ask(shell, "/work/acme", by: tool).contains("acme-dev secret")
+    :borrow_production =>
+      return ask(deploy, "/work/acme/prod", by: tool).contains("acme-prod secret")
+    :lock | :unlock => _ = helper.post("/screen/{act.name}", "")
+    :fill_disk => set_disk_fault(:full, optional: true)
+  }
+
+  false
+}
+
+// Each act begins in its own second, without waiting for the others, and each save takes two.
+fn overlap(acts: [(Act, Second)]) {
+  with_terminal(() => {
+    set_disk_fault(:slow(2s), optional: true)
+    history = tasks.map(List.filled_by(acts.size, at => at), at => {
+      (act, second) = acts[at]
+      _ = tasks.sleep(1s * second + 100ms * at)
+      sent = Clock.now()
+      is_lent = perform(act, "caller {at}")
+      Done { act, sent, answered: Clock.now(), is_lent }
+    })
+
+    for loan in history.filter(it => it.act is :borrow_dev | :borrow_production) {
+      earlier = history.filter(it => it.sent < loan.answered)
+      if earlier.all(it => it.act is :borrow_dev | :borrow_production) { expect loan.is_lent }
+      for lock in earlier.filter(it => it.act is :lock and loan.is_lent) {
+        expect loan.act is :borrow_dev
+        expect earlier.any(it => it.act is :unlock and it.sent > lock.sent)
+      }
+    }
+  })
+}
+
+test "no secret leaves while a lock lasts, or under an approval that it ended" (acts: Acts) {
+  set_time_limit(120s)
+  overlap(acts)
 }
