@@ -8,7 +8,7 @@ None.
 2. A folder is the same folder however its path is written.
 3. Nothing is lent unless I approved that profile for the process that asks, or gave one of its ancestors an inheritable approval.
 4. A reused process number never inherits the earlier process's approvals.
-5. Nothing is lent from a lock until an unlock that came after it. Production approvals end at the lock, and don't return on unlock.
+5. Nothing is lent from a lock until an unlock that came after it, not even a loan that was being saved when the lock arrived. Production approvals end at the lock, and don't return on unlock.
 6. An approval that has gone idle is over.
 7. A secret leaves only in a loan. It's never in a list, in the log or readable on disk.
 8. No production secret is lent while the helper is silent, or under an approval from before a silence.
@@ -25,7 +25,8 @@ None.
 - Symbolic links aren't followed. If you configure a link to Globex's folder, and the real one is inside Acme's, a tool there gets Acme's credentials.
 - A lock pauses an approval that isn't for production. It works again at unlock, unless it has gone idle meanwhile.
 - Idle means that nothing was borrowed under the approval. The keyboard doesn't count, and steady use can keep one going for any time.
-- Taking back means no more loans. A tool can't be made to forget a secret that it was given, and a loan that was granted just before a lock is still sent once it's saved.
+- Taking back means no more loans. A tool can't be made to forget a secret that it was given.
+- A loan that's still being saved when a lock arrives is decided again, whatever its profile. So it gets `screen_locked` while that lock lasts, even if the lock or the loan can't be saved. Its approval's idle time may have restarted.
 - Ancestry runs only through running processes. When one exits, those below it stop inheriting from those above it.
 - Every reported start is a new process, even if it repeats a number and a start time.
 - A reset that fails partway may have forgotten only some processes. If it forgot any, every approval and every request has ended.

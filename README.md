@@ -108,6 +108,7 @@ Most proofs are about the code that decides, or about what may be saved. So thes
 
 **Proved of a loan,** whatever is stored and whatever is asked:
 - Nothing is lent while the screen is locked. A loan also checks first for a lock that couldn't be saved, and an unlock clears only the unsaved locks that came before it.
+- No secret is sent if a lock, saved or not, was heard between that check and the end of the loan's save. That the loan is then refused with `screen_locked` is only tested.
 - The secret is the one by that name in the profile of the nearest configured folder to where the helper saw the process. The search never goes past a folder that's configured in another spelling.
 - It needs an approval for that profile that hasn't reached its end. The process has to hold it, or inherit it from a running ancestor. The nearest such approval is used, and is the one that's renewed.
 - An approval that was given to an earlier process with the same number is never used.

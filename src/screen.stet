@@ -30,6 +30,11 @@ pub fn set_locked(edit state: State, is_locked: Bool) {
 // reads `State.is_locked` for a caller asks this too.
 pub fn has_unsaved_lock() -> Bool { Locks.has_unsaved() }
 
+// How many locks have been heard, saved or not.
+pub fn lock_count() -> Int { Locks.latest() }
+
+pub fn is_locked() -> Bool { has_unsaved_lock() or database.state().is_locked }
+
 pub shared port Locks = LockCounts { hear, latest, settle, has_unsaved }
 
 // Locks are numbered, so that a slow unlock can't settle one that came after it.

@@ -200,7 +200,7 @@ test "a slow unlock doesn't settle a lock that came after it" {
 }
 
 // Each save takes five seconds, and a lock arrives one second into the loan's. `then` is how the
-// disk behaves for the saves after that one. Returns the loan's answer and the lock's status.
+// disk behaves from that moment. Returns the loan's answer and the lock's status.
 fn lock_during(loan: concurrent fn() -> Reply, then: DiskFault) -> (Text, Int) {
   set_disk_fault(:slow(5s))
   (lent, locked) = tasks.all(loan, () => {
@@ -224,6 +224,12 @@ test "a loan that's being saved when a lock arrives is refused, even if the lock
     unlock_screen()
     expect answer(ask_for_dev()) == "200 acme-dev secret"
     expect answer(ask_for_production()) == "403 approval_needed"
+  })
+}
+
+test "a loan whose own save fails after a lock has arrived is refused for the lock" {
+  with_terminal(() => {
+    expect lock_during(() => ask_for_dev(), :error) == ("409 screen_locked", 503)
   })
 }
 
