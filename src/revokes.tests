@@ -347,16 +347,41 @@ test "a revoke or an undo that isn't saved leaves the latest revoke to be undone
   })
 }
 
+fn lock_on_full_disk() {
+  with_disk(:full, () => expect client("helper").post("/screen/lock", "").status() == 507)
+}
+
 test "a lock that couldn't be saved refuses an undo, and has ended production" {
   with_terminals(() => {
     is_all = each(true, false)
     revoke_one(50, "acme-dev")
     if is_all { revoke_every() } else { revoke_one(40, "acme-dev") }
-    with_disk(:full, () => expect client("helper").post("/screen/lock", "").status() == 507)
+    lock_on_full_disk()
     expect answer(undo_revoke()) == "409 screen_locked"
 
     revoke_every()  // The lock has left nothing for it to remove.
     unlock_screen()
+    expect restored(undo_revoke()) == ["40 acme-dev"]
+  })
+}
+
+test "revoking an approval that an unsaved lock has ended gets 404, and doesn't count" {
+  with_terminals(() => {
+    revoke_one(40, "acme-dev")
+    lock_on_full_disk()
+    expect answer(developer().delete("/approvals/40/acme-prod")) == "404 not_found"
+    unlock_screen()
+    expect restored(undo_revoke()) == ["40 acme-dev"]
+    expect borrow(40) == "200 acme-dev secret" and borrow(42) == "403 approval_needed"
+  })
+}
+
+test "revoking an approval that an unsaved lock has only paused counts" {
+  with_terminals(() => {
+    lock_on_full_disk()
+    revoke_one(40, "acme-dev")
+    unlock_screen()
+    expect borrow(40) == "403 approval_needed"
     expect restored(undo_revoke()) == ["40 acme-dev"]
   })
 }
