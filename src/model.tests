@@ -2,7 +2,9 @@
 // NOTES.md and README.md, and calls none of the service's code. It keeps every process that ever
 // ran and every request that was ever opened, and knows each by its position in its list.
 import json
-import server/scenarios { Reply, kill, move_clock, power_loss, send_sigterm, start, wait }
+import server/scenarios {
+  Reply, kill, move_clock, power_loss, send_sigterm, set_disk_fault, start, wait,
+}
 import ./processes { Event, ProcessId }
 import ./scene {
   add_folder, approve, approve_request, ask, client, deny_request, developer, exits, id,
@@ -79,6 +81,7 @@ type Action =
   | borrow(Who, Place, Credential)
   | borrow_all
   | lock
+  | lock_on_full_disk
   | unlock
   | nap
   | rest
@@ -122,6 +125,7 @@ data Model {
   allowed: List<Allowed> = [],
   asked: List<Asked> = [],
   is_locked: Bool = false,
+  is_lock_saved: Bool = false,
   is_helper_silent: Bool = true,
   has_revoke: Bool = false,
 }
@@ -153,6 +157,12 @@ fn Model.end_requests(edit self, ends: fn(Asked) -> Bool) {
 fn Model.end_all(edit self) {
   @allowed.clear()
   @end_requests(_ => true)
+}
+
+fn Model.start_again(edit self) {
+  @is_helper_silent = true
+  @is_locked = @is_lock_saved
+  @end_all()
 }
 
 fn Model.pass(edit self, time: Duration) {
@@ -427,11 +437,21 @@ fn Model.take_action(edit self, action: Action) {
     :lock => {
       lock_screen()
       @is_locked = true
+      @is_lock_saved = true
+      @end_production()
+    }
+    :lock_on_full_disk => {
+      if @is_lock_saved { return @take_action(:lock) }  // There'd be nothing to save.
+      set_disk_fault(:full)
+      expect client("helper").post("/screen/lock", "").status() == 507
+      set_disk_fault(:ok)
+      @is_locked = true
       @end_production()
     }
     :unlock => {
       unlock_screen()
       @is_locked = false
+      @is_lock_saved = false
       @end_production()
     }
     :nap | :rest => {
@@ -454,14 +474,12 @@ fn Model.take_action(edit self, action: Action) {
       }
 
       start([])
-      @is_helper_silent = true
-      @end_all()
+      @start_again()
     }
     :swap_key => {
       @key = if @key == "k" { "x" } else { "k" }
       start(["SECRETS_KEY={@key.repeat(32)}"])
-      @is_helper_silent = true
-      @end_all()
+      @start_again()
     }
   }
 
@@ -634,6 +652,14 @@ test "the service agrees with the model after any one change before an undo" {
   )
 
   compare(all_asking + [change, :undo, :rest, :undo])
+}
+
+test "the service agrees with the model on any revoke, whatever has just ended" {
+  set_time_limit(120s)
+  ending: Action = each(:lock, :lock_on_full_disk, :unlock, :pause, :tell([:quit(:latest(1))]))
+  revoke: Action = each(:revoke(1, each(Which.dev, :prod)), :revoke_all)
+  earlier: List<Action> = each([:revoke(2, :globex)], [:revoke(2, :globex), :revoke(1, :dev)])
+  compare(earlier + [ending, revoke, :unlock, :undo])
 }
 
 // These take several steps that have to fit together, so generated histories seldom have them.
