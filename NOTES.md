@@ -18,6 +18,7 @@ None.
 12. A request, waiting or denied, never changes whether a secret is lent, or which one.
 13. An undo gives nothing that the revoke didn't take away.
 14. Until I undo its revoke, an approval lends nothing and isn't in the status.
+15. A revoke that removes nothing from the status leaves the undo as it was.
 
 ## Other rules that a user would notice
 - A tool that has the tool token is believed about which process it is. That stops mistakes, but not a hostile program that names an approved process.
@@ -57,7 +58,7 @@ None.
 - A revoked approval ends just when it would have if it hadn't been revoked, and an undo doesn't bring it back after that. So rules 4, 5, 6, 8, 9 and 11 outrank an undo. Its idle time goes on while it's revoked, and an undo doesn't restart it.
 - An undo gets 200 and is used up even if all that the revoke removed has ended since, as after a restart. It never gets `helper_silent`, since a silence has ended the production approvals.
 - Only the approvals that would come back count towards an undo's `too_many`, and only they end a request, even a denied one.
-- `DELETE /approvals` counts as a revoke only if the status had an approval to show, so not if they had all just ended.
+- Revoking an approval that has ended gets 404, even if it was ended by a lock that couldn't be saved. One that a lock has only paused can be revoked. `DELETE /approvals` gets 204 even if there's none.
 - If there's no room to keep what `DELETE /approvals` removes, as when memory is nearly full, it still revokes them all, and there's then nothing to undo.
 - An idempotency key lasts ten minutes, and there's no limit on how many there are. A loan, a lock and a reset ignore it, and run every time.
 - A name is 1 to 100 ASCII letters, digits, dashes or underscores. A secret is 1 to 32,768 bytes of text, a reason up to 1,000, and a normalized path up to 4,096, with its last slash. An idle time is a second to a year. There may be 1,000 approvals at once, and 100 requests, counting those that are denied.

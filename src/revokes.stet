@@ -3,6 +3,7 @@
 import error
 import json { Json }
 import server/http { Request, Response }
+import server/saved_state { Tx }
 import server/verbs { Verbs }
 import ./approvals { ApprovalView }
 import ./callers { Developer }
@@ -10,7 +11,7 @@ import ./idleness
 import ./processes
 import ./screen
 import ./silence
-import ./state { database, Link, Name, Pid, State }
+import ./state { database, ClockReading, Link, Name, Pid, Spell, State }
 
 // Revokes the approvals that have these keys. Unless there are none, that's now the latest revoke.
 fn set_aside(edit state: State, keys: [(Pid, Text)]) {
@@ -41,6 +42,7 @@ fn set_aside(edit state: State, keys: [(Pid, Text)]) {
 // Revokes every approval, and keeps none for an undo.
 fn revoke_for_good(edit state: State) {
   claim state.approvals.size() == 0
+  claim if (old state).approvals.size() == 0 { identical(state, old state) }
 
   if state.approvals.size() == 0 { return }
   state.can_undo = false
@@ -145,13 +147,31 @@ pub fn add_routes(edit router: http.Router<Text>) {
   router.write("POST /approvals/undo", undo)
 }
 
+// These may have ended approvals that are still stored. A change can't read them, so take them just
+// before.
+data Readings { clock: ClockReading, spell: Spell, has_unsaved_lock: Bool }
+
+fn take_readings() -> Readings {
+  Readings {
+    clock: idleness.read_clock(),
+    spell: silence.current_spell(),
+    has_unsaved_lock: screen.has_unsaved_lock(),
+  }
+}
+
+// Every revoke's change begins with this. It leaves just the approvals that the status shows, so
+// that one which has already ended can't make it count as a revoke.
+fn begin_revoke(edit state: State, edit tx: Tx, readings: Readings) {
+  callers.confirm(tx, "developer")
+  tx.allow_when_full()
+  idleness.catch_up(edit state, readings.clock, readings.spell, tx.now)
+  if readings.has_unsaved_lock { approvals.end_production(edit state) }
+}
+
 fn revoke(developer: Developer, request: Request, pid: Pid, profile: Name) -> Response {
-  clock = idleness.read_clock()
-  spell = silence.current_spell()
+  readings = take_readings()
   database.write(request, developer.caller, (state, tx) => {
-    callers.confirm(tx, "developer")
-    tx.allow_when_full()
-    idleness.catch_up(edit state, clock, spell, tx.now)
+    begin_revoke(edit state, edit tx, readings)
     if not state.approvals.has((pid, profile)) { fail error.not_found() }
     set_aside(edit state, [(pid, Text(profile))])
     http.empty(204)
@@ -159,21 +179,18 @@ fn revoke(developer: Developer, request: Request, pid: Pid, profile: Name) -> Re
 }
 
 fn revoke_all(developer: Developer, request: Request) -> Response {
-  clock = idleness.read_clock()
-  spell = silence.current_spell()
-  has_unsaved_lock = screen.has_unsaved_lock()
+  readings = take_readings()
   database.write(request, developer.caller, (state, tx) => {
-    callers.confirm(tx, "developer")
-    tx.allow_when_full()
-
-    // Those that have already ended mustn't make this count as a revoke.
-    idleness.catch_up(edit state, clock, spell, tx.now)
-    if has_unsaved_lock { approvals.end_production(edit state) }
+    begin_revoke(edit state, edit tx, readings)
     set_aside(edit state, state.approvals.all().keys())
     http.empty(204)
   }) catch error.Error { status: 507, .. } {
     // There may be room to remove them but not to keep them, and revoking matters more.
-    database.change(developer.caller, (state, _) => revoke_for_good(edit state))
+    database.change(developer.caller, (state, tx) => {
+      begin_revoke(edit state, edit tx, readings)
+      revoke_for_good(edit state)
+    })
+
     http.empty(204)
   }
 }
