@@ -1,18 +1,21 @@
 #!/usr/bin/env python3
 """Revokes the largest approvals once the store has no room to keep them for an undo."""
-import http.client, itertools, json, os, secrets, subprocess
+import contextlib, http.client, itertools, json, os, secrets, subprocess, tempfile
 
-tokens = {name: secrets.token_hex(16) for name in ("developer", "helper")}
+tokens = {name: secrets.token_hex(16) for name in ("developer", "helper", "tool")}
 env = dict(
     os.environ,
     TOKENS=",".join(f"{name}:{token}" for name, token in tokens.items()),
     SECRETS_KEY=secrets.token_hex(32),
     STET_MEMORY="200M",
 )
+longest = "/" + "f" * 4094
 
 
-def call(caller, route, body=None):
+def call(caller, route, body=None, key=None):
     headers = {"authorization": f"Bearer {tokens[caller]}", "content-type": "application/json"}
+    if key:
+        headers["idempotency-key"] = key
     connection = http.client.HTTPConnection("127.0.0.1", int(os.environ["PORT"]), timeout=60)
     connection.request(*route.split(" "), None if body is None else json.dumps(body), headers)
     reply = connection.getresponse()
@@ -21,43 +24,91 @@ def call(caller, route, body=None):
     return reply.status, json.loads(text) if text else None
 
 
-def start(pid, **fields):
-    event = {"type": "start", "process": {"pid": pid, "started": 1}, **fields}
-    return call("helper", "POST /processes/events", {"events": [event]})[0]
+def process(pid):
+    return {"pid": pid, "started": 1}
 
 
-server = subprocess.Popen(
-    [os.environ["PROGRAM"]], env=env, stdout=subprocess.PIPE, stderr=open("log", "a")
-)
-try:
-    assert server.stdout.readline().startswith(b"ready"), open("log").read()
-    call("developer", "PUT /profiles/dev", {"client": "acme", "production": False})
-    for pid in range(1000):
-        assert start(pid, folder="/" + "f" * 4094) == 204
-        new = {"process": {"pid": pid, "started": 1}, "profile": "dev", "inheritable": True}
-        assert call("developer", "POST /approvals", dict(new, reason="r" * 1000))[0] == 201
+def report(kind, pids, **fields):
+    events = [{"type": kind, "process": process(pid), **fields} for pid in pids]
+    return call("helper", "POST /processes/events", {"events": events})[0]
 
-    # Large reports fill most of the memory, and small ones the rest.
-    pids = itertools.count(1000)
-    for size in (200_000, 2000):
-        while (status := start(next(pids), program="p" * size)) == 204:
+
+def approve(pid):
+    new = {"process": process(pid), "profile": "dev", "inheritable": True, "reason": "r" * 1000}
+    assert call("developer", "POST /approvals", new)[0] == 201
+
+
+def borrow(pid):
+    asked = {"process": process(pid), "folder": longest, "credential": "aws"}
+    status, reply = call("tool", "POST /loans", asked)
+    return reply["secret" if status == 200 else "error"]
+
+
+def revoke_all(key=None):
+    assert call("developer", "DELETE /approvals", key=key)[0] == 204
+
+
+fillers = itertools.count(1000)
+
+
+def fill_memory():
+    """Large reports fill most of it, and small ones the rest."""
+    for count in (40, 1):
+        while (status := report("start", itertools.islice(fillers, count), folder=longest)) == 204:
             pass
     assert status == 507
 
+
+def free_memory():
+    for first in range(1000, next(fillers), 1000):
+        assert report("exit", range(first, first + 1000)) == 204
+
+
+@contextlib.contextmanager
+def with_approvals():
+    """Runs a new service, in which processes 0 to 999 each have the largest approval."""
+    own_env = dict(env, DATA=os.path.join(tempfile.mkdtemp(dir="."), "data"))
+    server = subprocess.Popen(
+        [os.environ["PROGRAM"]], env=own_env, stdout=subprocess.PIPE, stderr=open("log", "a")
+    )
+    try:
+        assert server.stdout.readline().startswith(b"ready"), open("log").read()
+        call("developer", "PUT /profiles/dev", {"client": "acme", "production": False})
+        call("developer", "PUT /profiles/dev/credentials/aws", {"secret": "lent"})
+        call("developer", "POST /folders", {"folder": "/", "profile": "dev"})
+        for pid in range(1000):
+            assert report("start", [pid], folder=longest) == 204
+            approve(pid)
+        yield
+    finally:
+        server.kill()
+        server.wait()
+
+
+with with_approvals():
+    fill_memory()
     assert call("developer", "DELETE /approvals/0/dev")[0] == 204
-    assert call("developer", "DELETE /approvals")[0] == 204
+    revoke_all()
     assert call("developer", "GET /status")[1]["approvals"] == []
 
     # The memory in use wavers, so now and then the store does find room for them. Either way, it's
     # never the earlier revoke that's undone.
-    exits = [{"type": "exit", "process": {"pid": pid, "started": 1}} for pid in range(1000, 1300)]
-    assert call("helper", "POST /processes/events", {"events": exits})[0] == 204
+    free_memory()
     status, undone = call("developer", "POST /approvals/undo")
     if status == 200:
         assert [each["origin"]["process"]["pid"] for each in undone["restored"]] == [*range(1, 1000)]
     else:
         assert undone["error"] == "nothing_to_undo", undone
     print("kept for an undo:", status == 200)
-finally:
-    server.kill()
-    server.wait()
+
+# A repeat under its key leaves a newer approval alone.
+with with_approvals():
+    fill_memory()
+    revoke_all("b")
+    assert call("developer", "GET /status")[1]["approvals"] == []
+    free_memory()
+    approve(40)
+    revoke_all("b")
+    assert borrow(40) == "lent"
+    revoke_all("c")
+    assert borrow(40) == "approval_needed"
