@@ -112,3 +112,35 @@ with with_approvals():
     assert borrow(40) == "lent"
     revoke_all("c")
     assert borrow(40) == "approval_needed"
+
+# Whichever call succeeds on full memory has used its key up, so its repeat can't run again.
+with with_approvals():
+    assert report("start", [900_000], folder=longest) == 204
+    assert borrow(900_000) == "approval_needed"
+    request = call("developer", "GET /requests")[1]["items"][0]["id"]
+    given = {"process": process(0), "profile": "dev", "inheritable": True}
+    for caller, route, body in [
+        ("developer", "PUT /profiles/dev", {"client": "acme", "production": False}),
+        ("developer", "PUT /profiles/dev/credentials/aws", {"secret": "new"}),
+        ("developer", "POST /folders", {"folder": "/", "profile": "dev"}),
+        ("developer", f"POST /requests/{request}/deny", None),
+        ("developer", "DELETE /approvals/0/dev", None),
+        ("developer", "POST /approvals/undo", None),
+        ("developer", "DELETE /approvals", None),
+        ("developer", f"POST /requests/{request}/approve", {}),
+        ("developer", "POST /approvals", given),
+        ("developer", "DELETE /profiles/dev/credentials/aws", None),
+        ("developer", "DELETE /folders?folder=/", None),
+        ("developer", "DELETE /profiles/dev", None),
+        ("helper", "POST /processes/events", {"events": [{"type": "exit", "process": process(0)}]}),
+        ("helper", "POST /screen/unlock", None),
+    ]:
+        fill_memory()
+        key = secrets.token_hex(8)
+        status, reply = call(caller, route, body, key)
+        if status == 507 and not route.startswith("DELETE /approvals"):
+            continue
+        assert status < 300, (route, reply)
+        other = "DELETE /profiles/other" if caller == "developer" else "POST /processes/events"
+        _, reused = call(caller, other, None if caller == "developer" else {"events": []}, key)
+        assert reused["error"] == "key_reused", (route, reused)
