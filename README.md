@@ -84,6 +84,8 @@ An error has a code in `error`, and a `message`. A loan is refused with the firs
 
 **An undo** takes back your latest revoke that removed something, once. Each approval comes back with the `inheritable`, `origin` and `ends_at` that it had, and an inheritable one ends its holder's request for that profile. One doesn't come back if its process has a newer approval for that profile, or if it would have ended meanwhile, as by idleness, its process's exit, a change to its profile or a restart, or for production a lock or a silence. So `restored` may be empty. An undo is refused with 409 `screen_locked`, 404 `nothing_to_undo`, or 409 `too_many` if it would leave over 1,000 approvals, in that order, and you can then try again.
 
+**A revoke still works when memory is full.** If there's no room to keep what `DELETE /approvals` removes, there's nothing to undo, but a repeat under its `idempotency-key` still changes nothing. If there's no room even for that key, it revokes without saving the key, so a repeat revokes again, and takes any approval that you've given since.
+
 **A tool can wait for your answer** by repeating its loan each second, until the reply is no longer `approval_needed`. It then has the secret, `denied` or another refusal.
 
 **A helper should mark each terminal's shell,** with `"terminal":true` in its `start`. That's the shell that a terminal window or tab, a tmux pane or an SSH session starts. Approving a request covers everything below its terminal, so don't mark the terminal program or tmux itself, which all the terminals share. Don't mark a subshell or a script either, or its request will end when it exits.

@@ -185,7 +185,18 @@ fn revoke_all(developer: Developer, request: Request) -> Response {
     set_aside(edit state, state.approvals.all().keys())
     http.empty(204)
   }) catch error.Error { status: 507, .. } {
-    // There may be room to remove them but not to keep them, and revoking matters more.
+    revoke_without_undo(developer, request, readings)
+  }
+}
+
+// There may be room to remove the approvals but not to keep them, and revoking matters more. It
+// matters more than the idempotency key too, so that's given up last.
+fn revoke_without_undo(developer: Developer, request: Request, readings: Readings) -> Response {
+  database.write(request, developer.caller, (state, tx) => {
+    begin_revoke(edit state, edit tx, readings)
+    revoke_for_good(edit state)
+    http.empty(204)
+  }) catch error.Error { status: 507, .. } {
     database.change(developer.caller, (state, tx) => {
       begin_revoke(edit state, edit tx, readings)
       revoke_for_good(edit state)

@@ -387,11 +387,23 @@ test "revoking an approval that an unsaved lock has only paused counts" {
 }
 
 // A revoke that gets 507 is tried in other ways, and the disk may recover in time for any of them.
+fn revoke_until_disk_recovers(path: Str) -> Reply {
+  full_for = 1ms * each(0..6)
+  (reply, _) = tasks.all(
+    () => developer().with_header("idempotency-key", "k").delete(path),
+    () => {
+      _ = tasks.sleep(full_for)
+      set_disk_fault(:ok)
+    },
+  )
+
+  reply
+}
+
 test "a revoke that removes nothing from the status leaves the undo, whenever the disk recovers" {
   set_time_limit(120s)
   path = each("/approvals", "/approvals/40/acme-prod")
   is_lock = each(true, false)
-  full_for = 1ms * each(0..6)
   with_terminals(() => {
     revoke_one(50, "acme-dev")
     revoke_one(40, "acme-dev")
@@ -399,16 +411,17 @@ test "a revoke that removes nothing from the status leaves the undo, whenever th
     if is_lock { _ = client("helper").post("/screen/lock", "") } else { wait(60s) }
     expect approved() == []
 
-    _ = tasks.all(
-      () => developer().with_header("idempotency-key", "k").delete(path),
-      () => {
-        _ = tasks.sleep(full_for)
-        set_disk_fault(:ok)
-      },
-    )
-
+    _ = revoke_until_disk_recovers(path)
     unlock_screen()
     expect restored(undo_revoke()) == ["40 acme-dev"]
+  })
+}
+
+test "a revoke that gets 204 has revoked everything, whenever the disk recovers" {
+  with_terminals(() => {
+    set_disk_fault(:full, optional: true)
+    status = revoke_until_disk_recovers("/approvals").status()
+    expect (status, approved()) == if status == 204 { (204, []) } else { (507, all_three) }
   })
 }
 

@@ -1,6 +1,6 @@
 #!/usr/bin/env python3
 """Revokes the largest approvals once the store has no room to keep them for an undo."""
-import contextlib, http.client, itertools, json, os, secrets, subprocess, tempfile
+import contextlib, http.client, itertools, json, os, secrets, socket, subprocess, tempfile, time
 
 tokens = {name: secrets.token_hex(16) for name in ("developer", "helper", "tool")}
 env = dict(
@@ -144,3 +144,17 @@ with with_approvals():
         other = "DELETE /profiles/other" if caller == "developer" else "POST /processes/events"
         _, reused = call(caller, other, None if caller == "developer" else {"events": []}, key)
         assert reused["error"] == "key_reused", (route, reused)
+
+# With no room even for its key, it still revokes. The store refuses a new key once the caller has
+# 1,000 and the memory is past full, which these unfinished requests see to.
+with with_approvals(), contextlib.ExitStack() as held:
+    for number in range(1000):
+        revoke_all(f"earlier {number}")
+    approve(40)
+    fill_memory()
+    for _ in range(400):
+        connection = socket.create_connection(("127.0.0.1", int(os.environ["PORT"])), 60)
+        held.enter_context(connection).sendall(b"GET /status HTTP/1.1\r\nx: " + b"x" * 30_000)
+    time.sleep(0.5)  # for the service to read them
+    revoke_all("no room")
+    assert call("developer", "GET /status")[1]["approvals"] == []
