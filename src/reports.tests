@@ -36,6 +36,17 @@ test "a process that moves to an unreadable folder doesn't keep its last one" {
   })
 }
 
+test "only the first 1,000 bytes of a program are kept, less a character that the cut splits" {
+  with_server(() => {
+    programs = ["p".repeat(1000), "p".repeat(1001), "p".repeat(999) + "é"]
+    report(List.filled_by(3, at => starts(id(Pid(at)), program: programs[at])))
+    listed = developer().get("/processes")
+    for at, size in [1000, 1000, 999] {
+      expect listed.text_at("items.{at}.program") == "p".repeat(size)
+    }
+  })
+}
+
 test "a reset forgets every process, even if it repeats an earlier one's key" {
   with_server(() => {
     for _ in 0..2 {

@@ -130,6 +130,24 @@ try:
     assert call("developer", "GET /processes")["items"] == []
     assert call("developer", "GET /requests")["items"] == []
     assert call("developer", "GET /status")["approvals"] == []
+
+    # Each of these programs takes a whole report.
+    start_chain([1], "/work")
+    for profile in ("dev", "prod"):
+        approve(1, profile)
+    for pid in range(100, 140):
+        event = {"type": "start", "process": process(pid), "folder": "/work"}
+        event["program"] = "p" * 8_000_000
+        call("helper", "POST /processes/events", {"events": [event]}, 204)
+        borrow(pid, "/work", 403)
+    listed = call("developer", "GET /requests")["items"]
+    programs = [each[part]["program"] for each in listed for part in ("terminal", "last")]
+    assert programs == ["p" * 1000] * 80
+    for pid in range(100, 140):
+        approve(pid, "dev")
+    assert len(call("developer", "GET /status")["approvals"]) == 42
+    call("developer", "DELETE /approvals", status=204)
+    assert len(call("developer", "POST /approvals/undo")["restored"]) == 42
 finally:
     server.kill()
     server.wait()
