@@ -202,6 +202,16 @@ pub State is saved_state.Stored {
     kept_same_origin = tx.keeps_rule("a process keeps its parent, start time and mark", same_origin)
     proved require kept_same_origin
 
+    // The status, the requests and an undo show programs, and have no pages. A longer one that's
+    // already stored may stay.
+    short_program = processes.all_changes(before.processes, (_, old_process, new_process) => {
+      process = new_process else return true
+      process.program.size <= 1000 or old_process?.program == process.program
+    })
+
+    kept_short_program = tx.keeps_rule("a new program has at most 1,000 bytes", short_program)
+    proved require kept_short_program
+
     by_helper = tx.user_id == "helper"
       or (before.is_locked == is_locked
         and processes.all_changes(before.processes, (_, _, _) => false))

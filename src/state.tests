@@ -94,6 +94,16 @@ test "a running process changes only its folder, and only on the helper's word" 
   expect broken_by(state => state.is_locked = true, caller).contains("only the helper")
 }
 
+test "no change stores a program of over 1,000 bytes" {
+  size = each(1000, 1001)
+  broken = broken_by(state => {
+    state.last_serial = 2
+    state.processes.put(2, Process { ..shell, serial: 2, program: "p".repeat(size) })
+  }, "helper")
+
+  expect if size == 1000 { broken == "" } else { broken.contains("at most 1,000 bytes") }
+}
+
 test "a lock can't be got round" {
   expect broken_by(state => state.is_locked = true, "helper").contains("outlasts a lock")
   expect broken_by(state => {

@@ -47,8 +47,8 @@ def start_chain(pids, folder):
     call("helper", "POST /processes/events", {"events": events}, 204)
 
 
-def approve(pid, profile, status=201):
-    body = {"process": process(pid), "profile": profile, "inheritable": True, "reason": "r" * 1000}
+def approve(pid, profile, status=201, reason="r" * 1000):
+    body = {"process": process(pid), "profile": profile, "inheritable": True, "reason": reason}
     call("developer", "POST /approvals", body, status)
 
 
@@ -148,6 +148,24 @@ try:
     assert len(call("developer", "GET /status")["approvals"]) == 42
     call("developer", "DELETE /approvals", status=204)
     assert len(call("developer", "POST /approvals/undo")["restored"]) == 42
+
+    # The longest replies of all: every list is full, and each text is too long or at its limit, in
+    # bytes that take six in JSON.
+    call("helper", "DELETE /processes", status=204)
+    widest = "/work/" + "\x01" * 4089
+    wide = {"type": "start", "folder": widest, "program": "\x01" * 100_000}
+    for first in range(1, 1101, 10):
+        events = [dict(wide, process=process(pid)) for pid in range(first, first + 10)]
+        call("helper", "POST /processes/events", {"events": events}, 204)
+    for pid in range(1, 1001):
+        approve(pid, "dev", reason="\x01" * 1000)
+    for pid in range(1001, 1101):
+        borrow(pid, widest, 403)
+    assert len(call("developer", "GET /requests")["items"]) == 100
+    fullest = call("developer", "GET /status")["approvals"]
+    assert len(fullest) == 1000
+    call("developer", "DELETE /approvals", status=204)
+    assert call("developer", "POST /approvals/undo")["restored"] == fullest
 finally:
     server.kill()
     server.wait()
