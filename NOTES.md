@@ -19,6 +19,7 @@ None.
 13. An undo gives nothing that the revoke didn't take away.
 14. Until I undo its revoke, an approval lends nothing and isn't in the status.
 15. A revoke that removes nothing from the status leaves the undo as it was.
+16. Nothing that the helper reports can make the status, the requests or an undo too large to answer.
 
 ## Other rules that a user would notice
 - A tool that has the tool token is believed about which process it is. That stops mistakes, but not a hostile program that names an approved process.
@@ -33,6 +34,8 @@ None.
 - A reset that fails partway may have forgotten only some processes. If it forgot any, every approval and every request has ended.
 - An event about a process that isn't running is ignored. A start whose parent isn't running has no ancestors.
 - A process whose reported folder is missing, relative or too long has no folder, and can borrow nothing.
+- A `program` of over 1,000 bytes that an earlier release stored stays as it is until its process is gone, and rule 16 doesn't cover it.
+- There's no limit on the number of processes. If they fill the service's memory, a long status may get 503, and an undo 507, until some have exited or been reset.
 - An approval covers all of one profile's credentials, and may be given wherever its holder is. It only works in that profile's folders.
 - Approving the same process and profile again replaces the earlier approval.
 - A loan uses the nearest approval that allows it, and restarts the idle time of that one alone. A refusal restarts nothing, and neither does a secret that can't be decrypted.

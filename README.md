@@ -62,6 +62,8 @@ Once it prints `ready`, this sets up a client, plays the helper by hand, asks fo
 
 A process is its `pid` and its start time, `started`. That's an integer in any unit that the helper and the tools share, such as field 22 of Linux's /proc/PID/stat. That one starts again at each boot, so the helper's reset matters (see below).
 
+Only the first 1,000 bytes of a reported `program` are kept, less any character that the cut would split.
+
 An error has a code in `error`, and a `message`. A loan is refused with the first of these that applies:
 
 | Status | `error` | Meaning |
@@ -164,9 +166,10 @@ Which approvals each route revokes is only tested, so it isn't proved that the o
 **Proved of processes:**
 - Only the helper changes the processes or the lock, and a running process keeps its parent, its start time and its mark.
 - A start is stored with the start time, the folder and the mark that were reported, under the parent that it names if that one is running. A move changes only the folder, and an exit removes the process. No other process changes, or loses its approvals or requests.
+- No program of over 1,000 bytes is newly stored, and a start keeps as much of its program as fits.
 - Each step of a reset leaves no approvals or requests, and the last leaves no processes.
 
-That a report's events are applied in order is only tested.
+That a report's events are applied in order, and that the longest status, requests and undo can be answered, are only tested.
 
 The rules on who may change what, and on what may be saved, are checked again at each save. Data that's already stored isn't checked again. A normalized path is checked on every call for an empty, `.` or `..` part.
 

@@ -143,11 +143,11 @@ pub fn apply(edit state: State, event: Event) {
   spec pid = subject(event).pid
   spec was_running = is_running(old state, subject(event))
 
-  // A start is stored as it was reported.
+  // A start is stored as it was reported, but for the end of a long program.
   claim if event is :start(start) {
     state.processes.row(pid) is some(process)
       and process.started == start.process.started
-      and process.program == start.program
+      and process.program == start.program.first_bytes(1000)
       and process.is_terminal == start.terminal
       and is_at(process.folder, start.folder)
       and is_parent(old state, process.parent, start)
@@ -192,6 +192,8 @@ pub fn apply(edit state: State, event: Event) {
 
 fn folder_of(path: Text?) -> paths.Folder? { paths.normalize(try path) }
 
+const max_program_bytes = 1000
+
 // Every start is a new process, even if the exit of the last one with its number was never
 // reported, and even if the two have the same start time.
 fn add(edit state: State, start: Start) {
@@ -207,7 +209,7 @@ fn add(edit state: State, start: Start) {
     started: start.process.started,
     parent,
     folder: folder_of(start.folder),
-    program: start.program,
+    program: start.program.first_bytes(max_program_bytes),
     is_terminal: start.terminal,
   })
 }
