@@ -1,5 +1,5 @@
-import server/scenarios { checkpoint, count_writes_containing }
-import ./scene { developer, put_credential, put_profile, with_server }
+import server/scenarios { checkpoint, count_writes_containing, stored_rows }
+import ./scene { answer, client, developer, put_credential, put_profile, with_clients, with_server }
 
 with scenarios
 
@@ -36,5 +36,36 @@ test "a secret is neither logged nor written to disk as it is" {
     expect count_writes_containing("deploy-key") > 0
     expect count_writes_containing("hunter2") == 0
     expect since.places_reached("hunter2").is_empty()
+  })
+}
+
+test "a PUT whose own name isn't allowed is told what a name may be, and stores nothing" {
+  (path, body) = each(
+    ("/profiles/acme-dev/credentials/github.com", `{"secret":"s"}`),
+    ("/profiles/acme-dev/credentials/{"a".repeat(101)}", `{"secret":"s"}`),
+    ("/profiles/nope/credentials/github.com", `{"secret":"s"}`),
+    ("/profiles/acme.dev", `{"client":"acme","production":false}`),
+  )
+
+  with_clients(() => {
+    before = stored_rows("profiles") + stored_rows("credentials")
+    refusal = developer().put(path, body)
+    expect answer(refusal) == "400 bad_request" and refusal.text_at("field") == "name"
+    expect refusal.text_at("message").contains("1 to 100 letters, digits, dashes or underscores")
+    expect answer(client("tool").put(path, body)) == "403 forbidden"
+    expect stored_rows("profiles") + stored_rows("credentials") == before
+  })
+}
+
+test "any other name in a path that isn't allowed is missing" {
+  with_clients(() => {
+    expect put_credential("acme-dev", "github-com", "s").status() == 204
+    for reply in [
+      developer().delete("/profiles/acme-dev/credentials/github.com"),
+      developer().delete("/profiles/acme.dev"),
+      put_credential("acme.dev", "aws", each("s", "")),
+    ] {
+      expect answer(reply) == "404 not_found"
+    }
   })
 }

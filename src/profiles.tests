@@ -15,7 +15,7 @@ test "a profile stays with its client, even after a crash" {
 
 test "a profile needs a plain name, and has to say whether it's for production" {
   with_server(() => {
-    expect put_profile("a%20b", "acme").status() == 404
+    expect put_profile("a%20b", "acme").status() == 400
     expect put_profile("acme-dev", "").status() == 400
     expect developer().put("/profiles/acme-dev", `{"client":"acme"}`).status() == 400
   })
