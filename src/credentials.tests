@@ -69,3 +69,39 @@ test "any other name in a path that isn't allowed is missing" {
     }
   })
 }
+
+type Letter = Char where it is 'a' | 'Z' | '7' | '-' | '_' | '.' | ' ' | '/' | '%' | '@' | 'é'
+
+fn compare_with_body(name: Str) {
+  with_clients(() => {
+    in_body = put_profile("new", name)
+    in_path = name.percent_encode()
+    if in_body.status() == 200 {
+      expect put_profile(in_path, "acme").status() == 200
+      expect put_credential(in_path, in_path, "s").status() == 204
+      return
+    }
+
+    // Its own name comes first, even if the profile or the body is bad too.
+    for reply in [
+      put_profile(in_path, "acme"),
+      put_profile(in_path, ""),
+      put_credential("acme-dev", in_path, "s"),
+      put_credential("acme-dev", in_path, ""),
+      put_credential("nope", in_path, "s"),
+      put_credential("acme.dev", in_path, "s"),
+    ] {
+      expect reply.status() == 400 and reply.body == in_body.body.replace("client", "name")
+    }
+  })
+}
+
+// It begins with a letter, since "." and ".." can't be part of a path.
+test "a PUT's own name is allowed or refused just as one in a body is" (rest: List<Letter>) {
+  set_time_limit(120s)
+  compare_with_body("x" + rest.map(letter => "{letter}").join(""))
+}
+
+test "a PUT's own name may have 100 letters, and no slash" {
+  compare_with_body(each("x".repeat(100), "x".repeat(101), "prod/aws"))
+}
