@@ -64,4 +64,5 @@ None.
 - Revoking an approval that has ended gets 404, even if it was ended by a lock that couldn't be saved. One that a lock has only paused can be revoked. `DELETE /approvals` gets 204 even if there's none.
 - If there's no room to keep what `DELETE /approvals` removes, as when memory is nearly full, it still revokes them all, and there's then nothing to undo. That takes some memory to find out, so with a `STET_MEMORY` under 100M that's full, revoking 1,000 of the largest approvals may get 507 or 503.
 - An idempotency key lasts ten minutes, and there's no limit on how many there are. A loan, a lock and a reset ignore it, and run every time.
+- A PUT's own name is checked before its profile and its body. But a path that the server won't read is refused before even the token is checked, and without `field`. So a name gets 400 `odd_path` if it has a control byte, or it or a part between its slashes is `.` or `..`, and 400 `bad_http` if it isn't UTF-8.
 - A name is 1 to 100 ASCII letters, digits, dashes or underscores. A secret is 1 to 32,768 bytes of text, a reason up to 1,000, and a normalized path up to 4,096, with its last slash. An idle time is a second to a year. There may be 1,000 approvals at once, and 100 requests, counting those that are denied.

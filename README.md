@@ -62,6 +62,8 @@ Once it prints `ready`, this sets up a client, plays the helper by hand, asks fo
 
 A process is its `pid` and its start time, `started`. That's an integer in any unit that the helper and the tools share, such as field 22 of Linux's /proc/PID/stat. That one starts again at each boot, so the helper's reset matters (see below).
 
+A name is 1 to 100 letters, digits, dashes or underscores. A PUT of a profile or a credential under any other gets 400 `bad_request`, with `field` "name". Elsewhere in a path, such a name gets 404.
+
 Only the first 1,000 bytes of a reported `program` are kept, less any character that the cut would split.
 
 An error has a code in `error`, and a `message`. A loan is refused with the first of these that applies:

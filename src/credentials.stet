@@ -1,7 +1,7 @@
 // The developer's routes for the credentials in a profile. None of them shows a secret.
 import error
 import json { Json }
-import server/http { Request, Response }
+import server/http { Later, Request, Response, WithSlashes }
 import server/verbs { Verbs }
 import ./callers { Developer }
 import ./pages { Page, Wanted }
@@ -16,7 +16,7 @@ pub fn add_routes(edit router: http.Router<Text>) {
   // `sensitive` keeps a hash of the secret out of the store. JSON may take six bytes for each of
   // the secret's.
   router.with(http.Options { sensitive: true, max_body: 8 * max_secret_bytes }, group => {
-    group.write("PUT /profiles/:profile/credentials/:name", put)
+    group.write("PUT /profiles/:profile/credentials/:name*", put)
   })
 }
 
@@ -35,14 +35,16 @@ data NewCredential is Json { secret: Secret }
 fn put(
   developer: Developer,
   request: Request,
-  profile: Name,
-  name: Name,
-  new: NewCredential,
+  profile: Later<Name>,
+  name: WithSlashes,
+  body: Later<NewCredential>,
 ) -> Response {
-  sealed = secrets.seal(profile, name, new.secret)
+  own_name = profiles.read_name(name)
+  profile_name = profile.read()
+  sealed = secrets.seal(profile_name, own_name, body.read().secret)
   database.write(request, developer.caller, (state, _) => {
-    _ = profiles.named(state, profile)
-    state.credentials.put((profile, name), sealed)
+    _ = profiles.named(state, profile_name)
+    state.credentials.put((profile_name, own_name), sealed)
     http.empty(204)
   })
 }

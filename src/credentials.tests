@@ -71,6 +71,7 @@ test "any other name in a path that isn't allowed is missing" {
 }
 
 type Letter = Char where it is 'a' | 'Z' | '7' | '-' | '_' | '.' | ' ' | '/' | '%' | '@' | 'é'
+type Letters = List<Letter> where not it.is_empty()
 
 fn compare_with_body(name: Str) {
   with_clients(() => {
@@ -91,17 +92,20 @@ fn compare_with_body(name: Str) {
       put_credential("nope", in_path, "s"),
       put_credential("acme.dev", in_path, "s"),
     ] {
-      expect reply.status() == 400 and reply.body == in_body.body.replace("client", "name")
+      if name.split('/').any(part => part is "." | "..") {
+        expect answer(reply) == "400 odd_path"  // The server library refuses it before any route.
+      } else {
+        expect reply.status() == 400 and reply.body == in_body.body.replace("client", "name")
+      }
     }
   })
 }
 
-// It begins with a letter, since "." and ".." can't be part of a path.
-test "a PUT's own name is allowed or refused just as one in a body is" (rest: List<Letter>) {
+test "a PUT's own name is allowed or refused just as one in a body is" (letters: Letters) {
   set_time_limit(120s)
-  compare_with_body("x" + rest.map(letter => "{letter}").join(""))
+  compare_with_body(letters.map(letter => "{letter}").join(""))
 }
 
 test "a PUT's own name may have 100 letters, and no slash" {
-  compare_with_body(each("x".repeat(100), "x".repeat(101), "prod/aws"))
+  compare_with_body(each("x".repeat(100), "x".repeat(101), "prod/aws", "x/.", ".."))
 }

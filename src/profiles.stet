@@ -1,7 +1,7 @@
 // The developer's routes for profiles.
 import error
 import json { Json }
-import server/http { Request, Response }
+import server/http { Later, Request, Response, WithSlashes }
 import server/verbs { Verbs }
 import ./approvals
 import ./callers { Developer }
@@ -14,9 +14,19 @@ pub fn named(state: State, name: Str) -> Profile {
     else fail error.new(404, "There's no such profile.", code: "unknown_profile")
 }
 
+// Reads the name that a PUT gives to a profile or a credential. A path's own `Name` would get 404
+// if it didn't fit. Read the other inputs later, so that this refusal comes first.
+pub fn read_name(sent: WithSlashes) -> Name {
+  error.check_field(
+    "name",
+    Name.of(sent.text),
+    "must be 1 to 100 letters, digits, dashes or underscores",
+  )
+}
+
 pub fn add_routes(edit router: http.Router<Text>) {
   router.read("GET /profiles", list)
-  router.write("PUT /profiles/:name", put)
+  router.write("PUT /profiles/:name*", put)
   router.write("DELETE /profiles/:name", remove)
 }
 
@@ -43,7 +53,14 @@ pub fn page(state: State, wanted: Wanted) -> Page<ProfileView> {
   )
 }
 
-fn put(developer: Developer, request: Request, name: Name, new: NewProfile) -> Response {
+fn put(
+  developer: Developer,
+  request: Request,
+  name: WithSlashes,
+  body: Later<NewProfile>,
+) -> Response {
+  own_name = read_name(name)
+  new = body.read()
   profile = Profile {
     client: new.client,
     is_production: new.production,
@@ -51,17 +68,17 @@ fn put(developer: Developer, request: Request, name: Name, new: NewProfile) -> R
   }
 
   database.write(request, developer.caller, (state, _) => {
-    if state.profiles.get(name) is some(earlier) and earlier != profile {
+    if state.profiles.get(own_name) is some(earlier) and earlier != profile {
       if earlier.client != profile.client {
         fail error.conflict("That profile belongs to another client.", code: "other_client")
       }
 
-      approvals.end_for_profile(edit state, name)  // They were given on other terms.
-      requests.end_for_profile(edit state, name)
+      approvals.end_for_profile(edit state, own_name)  // They were given on other terms.
+      requests.end_for_profile(edit state, own_name)
     }
 
-    state.profiles.put(name, profile)
-    http.json_of(200, view(name, profile))
+    state.profiles.put(own_name, profile)
+    http.json_of(200, view(own_name, profile))
   })
 }
 
