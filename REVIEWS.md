@@ -1,5 +1,7 @@
 # Reviews
 
+Both bugs below have since been fixed, as have the first review's question 8 and the second's question 4. The owner decided that the other questions stand as built, and NOTES.md or README.md gives each as a limit.
+
 ## 2027-01-07, of commit 4961528
 
 I found two small bugs. Both are in revoking, both need a full disk or full memory, and neither lends a secret.

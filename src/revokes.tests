@@ -311,6 +311,14 @@ test "an undo ends a request only for an inheritable approval that comes back" {
   })
 }
 
+test "revoking everything, or forgetting every process, ignores a query and a body" {
+  (caller, path) = each(("developer", "/approvals"), ("helper", "/processes"))
+  with_terminals(() => {
+    expect client(caller).call("DELETE", "{path}?pid=50", `{"pid":50}`).status() == 204
+    expect approved() == []
+  })
+}
+
 test "a repeat of a revoke or an undo, under its key, changes nothing" {
   with_terminals(() => {
     revoker = developer().with_header("idempotency-key", "revoke")
