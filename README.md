@@ -62,7 +62,7 @@ Once it prints `ready`, this sets up a client, plays the helper by hand, asks fo
 
 A process is its `pid` and its start time, `started`. That's an integer in any unit that the helper and the tools share, such as field 22 of Linux's /proc/PID/stat. That one starts again at each boot, so the helper's reset matters (see below).
 
-A name is 1 to 100 letters, digits, dashes or underscores. A PUT of a profile or a credential under any other gets 400 `bad_request`, with `field` "name". Elsewhere in a path, such a name gets 404.
+A name is 1 to 100 ASCII letters, digits, dashes or underscores. A PUT of a profile or a credential under any other gets 400 `bad_request`, with `field` "name". Elsewhere in a path, such a name gets 404.
 
 Only the first 1,000 bytes of a reported `program` are kept, less any character that the cut would split.
 
@@ -79,7 +79,9 @@ An error has a code in `error`, and a `message`. A loan is refused with the firs
 | 403 | `approval_needed` | Approve that `request`, or that `profile` for the process or an ancestor. There's no `request` if there are 100 already, or it couldn't be stored |
 | 500 | `secret_unreadable` | It was stored under another `SECRETS_KEY`. Restart with that key, or store the secret again |
 
-**A request** is one terminal's, for one profile. A process's terminal is itself if the helper marked it, else its nearest marked ancestor, else itself. A loan that gets `approval_needed` opens a request, or joins the one that's there. Each has an `id`, `profile`, `client`, `production`, `denied`, `opened_at` and `ends_at`, its `terminal`'s `process` and `program`, the `count` of its loans, and the `last` one's `process`, `program`, `folder` and `credential`. It ends for good, and its id then gets 404 `unknown_request`:
+**An approval** is refused with 409 `screen_locked`, 404 `unknown_profile`, 404 `unknown_process`, 409 `helper_silent`, or 409 `too_many` if it would make over 1,000, in that order.
+
+**A request** is one terminal's, for one profile. A process's terminal is itself if the helper marked it, else its nearest marked ancestor, else itself. A loan that gets `approval_needed` opens a request, or joins the one that's there. Each has an `id`, `profile`, `client`, `production`, `denied`, `opened_at` and `ends_at`, its `terminal`'s `process` and `program`, the `count` of its loans, and the `last` one's `process`, `program`, `folder` and `credential`. It ends for good, and its id then gets 404 `unknown_request`, in just these cases:
 - five minutes after its last loan, or after its denial
 - when its terminal is given an inheritable approval for that profile, by either route
 - when its terminal exits, is forgotten or loses its number
@@ -88,15 +90,13 @@ An error has a code in `error`, and a `message`. A loan is refused with the firs
 
 **An undo** takes back your latest revoke that removed something, once. Each approval comes back with the `inheritable`, `origin` and `ends_at` that it had, and an inheritable one ends its holder's request for that profile. One doesn't come back if its process has a newer approval for that profile, or if it would have ended meanwhile, as by idleness, its process's exit, a change to its profile or a restart, or for production a lock or a silence. So `restored` may be empty. An undo is refused with 409 `screen_locked`, 404 `nothing_to_undo`, or 409 `too_many` if it would leave over 1,000 approvals, in that order, and you can then try again.
 
-**A revoke still works when memory is full.** If there's no room to keep what `DELETE /approvals` removes, there's nothing to undo, but a repeat under its `idempotency-key` still changes nothing. If there's no room even for that key, it revokes without saving the key, so a repeat revokes again, and takes any approval that you've given since.
-
 **A tool can wait for your answer** by repeating its loan each second, until the reply is no longer `approval_needed`. It then has the secret, `denied` or another refusal.
 
 **A helper should mark each terminal's shell,** with `"terminal":true` in its `start`. That's the shell that a terminal window or tab, a tmux pane or an SSH session starts. Approving a request covers everything below its terminal, so don't mark the terminal program or tmux itself, which all the terminals share. Don't mark a subshell or a script either, or its request will end when it exits.
 
 **A helper** sends its reports in order, parents before children, and waits for each reply. It retries with the same `idempotency-key` header, and never uses a key for two reports. A lock mustn't wait behind a report of events that's being retried. One malformed event gets the whole report a 400, so leave out a `folder` or a `program` that isn't valid UTF-8. When it starts, or may have missed an event, it calls `DELETE /processes` and then reports every running process and the screen.
 
-**A helper should send a report every 15 seconds,** with `{"events":[]}` if it has nothing to say. It's *silent* from the service's start until a call on one of its routes succeeds, and again 60 seconds after the last that did. Silence ends every production approval for good, and approving a production profile meanwhile gets 409 `helper_silent`. Other approvals are given and used as usual.
+**A helper should send a report every 15 seconds,** with `{"events":[]}` if it has nothing to say. It's *silent* from the service's start until a call on one of its routes succeeds, and again 60 seconds after the last that did. A repeat of an idempotency key counts, and a call that gets any error doesn't. Silence ends every production approval for good, and approving a production profile meanwhile gets 409 `helper_silent`. Other approvals are given and used as usual.
 
 **Symbolic links aren't followed,** since the service never looks at your folders. Configure, report and ask with real paths, as `pwd -P` prints them.
 
