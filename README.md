@@ -102,7 +102,7 @@ An error has a code in `error`, and a `message`. A loan is refused with the firs
 
 ## What's proved, and what's tested
 
-The proofs cover calls that return, and assume that the store and the other libraries work as documented. None shows that the helper, a tool or the clock tells the truth. [REVIEWS.md](REVIEWS.md) has what reviewers tried and found.
+The proofs cover calls that return, and assume that the store and the other libraries work as documented. None shows that the helper, a tool or the clock tells the truth.
 
 Most proofs are about the code that decides, or about what may be saved. So these are **only tested**, in every group below:
 - that a route passes on what it was sent, and sends the right reply or error code, unless a rule says that's proved
