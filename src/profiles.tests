@@ -45,3 +45,13 @@ test "a profile is removed after its folders, and its credentials go with it" {
     expect developer().get("/profiles/dev/credentials").int_at("items.size") == 0
   })
 }
+
+test "an idle time is a second to a year" {
+  with_server(() => {
+    for (seconds, status) in [(0, 400), (1, 200), (31_536_000, 200), (31_536_001, 400)] {
+      terms = json.object().put("client", "acme").put("production", false)
+      body = terms.put("idle_seconds", seconds).finish()
+      expect developer().put("/profiles/acme-dev", body).status() == status
+    }
+  })
+}

@@ -1,5 +1,8 @@
 import server/scenarios { kill, start }
-import ./scene { client, developer, exits, id, moves, report, starts, with_server }
+import ./scene {
+  answer, ask_for_production, client, deploy, developer, exits, id, moves, report, shell, starts,
+  with_server, with_terminal,
+}
 
 with scenarios
 
@@ -56,4 +59,33 @@ test "a reset forgets every process, even if it repeats an earlier one's key" {
       expect developer().get("/processes").int_at("items.size") == 0
     }
   })
+}
+
+test "a report that's too long or has a malformed event is refused whole" {
+  with_terminal(() => {
+    exit = json.encode(exits(shell))
+    exec = exit.replace("exit", "exec")
+    for events in [List.filled(1001, exit).join(","), "{exit},{exec}"] {
+      expect client("helper").post("/processes/events", "\{\"events\":[{events}]}").status() == 400
+    }
+
+    expect answer(ask_for_production()) == "200 acme-prod secret"
+    expect parent_of_deploy() == "40"
+  })
+}
+
+test "a process shows no parent once that has exited, even if it starts again" {
+  with_terminal(() => {
+    report(List.filled(1000, exits(shell)))
+    expect parent_of_deploy() == "null"
+    report([starts(shell)])
+    expect parent_of_deploy() == "null"
+  })
+}
+
+fn parent_of_deploy() -> Text {
+  listed = developer().get("/processes")
+  last = listed.int_at("items.size") - 1
+  expect listed.int_at("items.{last}.pid") == deploy.pid
+  listed.json_at("items.{last}.parent")
 }

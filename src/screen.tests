@@ -1,9 +1,11 @@
 import tasks
-import server/scenarios { DiskFault, Reply, checkpoint, power_loss, set_disk_fault, start, wait }
+import server/scenarios {
+  DiskFault, Reply, checkpoint, move_clock, power_loss, set_disk_fault, start, wait,
+}
 import ./scene {
-  answer, approve, approved, ask, ask_for_dev, ask_for_production, client, client_as, deploy,
-  developer, id, lock_screen, outcome, report, run_in, shell, shown, starts, unlock_screen,
-  with_clients, with_terminal,
+  answer, approve, approve_request, approved, ask, ask_for_dev, ask_for_production, client,
+  client_as, deny_request, deploy, developer, id, lock_screen, outcome, report, run_in, shell,
+  shown, starts, unlock_screen, with_clients, with_terminal,
 }
 
 with scenarios
@@ -88,6 +90,46 @@ test "a lock counts even if the disk was full when it came" {
     set_disk_fault(:ok)
     wait(10s)
     expect run_in("/work/acme/prod") == "screen_locked"
+  })
+}
+
+test "a lock that couldn't be saved stops a request's approval, but not its denial" {
+  with_terminal(() => {
+    report([starts(id(50))])
+    request = ask(id(50), "/work/acme").text_at("request")
+    set_disk_fault(:full)
+    expect client("helper").post("/screen/lock", "").status() == 507
+    set_disk_fault(:ok)
+    wait(10s)
+    expect answer(approve_request(request)) == "409 screen_locked"
+    expect deny_request(request).status() == 204
+
+    unlock_screen()
+    expect answer(ask(id(50), "/work/acme")) == "403 denied"
+    expect answer(ask_for_dev()) == "200 acme-dev secret"
+    expect answer(ask_for_production()) == "403 approval_needed"
+  })
+}
+
+test "a denial needs no disk, even when a lock that couldn't be saved has ended an approval" {
+  with_terminal(() => {
+    request = ask(id(1), "/work/acme").text_at("request")
+    set_disk_fault(:full)
+    expect client("helper").post("/screen/lock", "").status() == 507
+    expect deny_request(request).status() == 204
+  })
+}
+
+test "a lock that couldn't be saved refuses even the repeat of an approval" {
+  with_terminal(() => {
+    repeater = developer().with_header("idempotency-key", "same")
+    body = `{"process":{"pid":1,"started":1},"profile":"acme-dev","inheritable":true}`
+    expect repeater.post("/approvals", body).status() == 201
+    set_disk_fault(:full)
+    expect client("helper").post("/screen/lock", "").status() == 507
+    set_disk_fault(:ok)
+    wait(10s)
+    expect answer(repeater.post("/approvals", body)) == "409 screen_locked"
   })
 }
 
@@ -230,6 +272,15 @@ test "a loan that's being saved when a lock arrives is refused, even if the lock
 test "a loan whose own save fails after a lock has arrived is refused for the lock" {
   with_terminal(() => {
     expect lock_during(() => ask_for_dev(), :error) == ("409 screen_locked", 503)
+  })
+}
+
+test "a loan that fails under a lock from before it arrived gets the disk's error" {
+  with_terminal(() => {
+    lock_screen()
+    set_disk_fault(:full)
+    move_clock(15m)  // There's now an idle approval to remove.
+    expect ask_for_dev().status() == 507
   })
 }
 
