@@ -7,7 +7,7 @@ import ./state { Profile }
 with scenarios
 
 // Shell 1 has approvals for both profiles, and shell 2 for one.
-fn with_approvals(play: fn()) {
+fn with_two_shells_and_no_folders(play: fn()) {
   with_server(() => {
     _ = put_profile("dev", "acme")
     _ = put_profile("prod", "acme", production: true)
@@ -20,7 +20,7 @@ fn with_approvals(play: fn()) {
 }
 
 test "the status says where an approval came from" {
-  with_approvals(() => {
+  with_two_shells_and_no_folders(() => {
     report([moves(id(1), "/tmp")])
     status = developer().get("/status")
     expect status.text_at("approvals.1.client") == "acme"
@@ -36,14 +36,14 @@ test "the status says where an approval came from" {
 }
 
 test "an approval needs a running process and a profile" {
-  with_approvals(() => {
+  with_two_shells_and_no_folders(() => {
     expect approve(each(id(3), id(1, started: 2)), "dev").text_at("error") == "unknown_process"
     expect approve(id(1), "other").text_at("error") == "unknown_profile"
   })
 }
 
 test "approvals end when their process exits, or its number is used again" {
-  with_approvals(() => {
+  with_two_shells_and_no_folders(() => {
     report([each(exits(id(1)), starts(id(1, started: 2)), starts(id(1)))])
     expect approved() == ["2 dev"]
     _ = client("helper").delete("/processes")
@@ -52,7 +52,7 @@ test "approvals end when their process exits, or its number is used again" {
 }
 
 test "approvals end when their profile is changed or removed" {
-  with_approvals(() => {
+  with_two_shells_and_no_folders(() => {
     _ = put_profile("dev", "acme")
     expect approved() == ["1 dev", "1 prod", "2 dev"]
     _ = put_profile("dev", "acme", production: true)
@@ -63,7 +63,7 @@ test "approvals end when their profile is changed or removed" {
 }
 
 test "the developer revokes one approval, or all" {
-  with_approvals(() => {
+  with_two_shells_and_no_folders(() => {
     expect developer().delete("/approvals/1/dev").status() == 204
     expect developer().delete("/approvals/1/dev").status() == 404
     expect approved() == ["1 prod", "2 dev"]

@@ -8,7 +8,8 @@ import ./scene {
 
 with scenarios, Process = FakeProcess.new()
 
-fn with_approval(play: fn()) {
+// Shell 1 is approved for acme-dev, which neither a lock nor a silence ends.
+fn with_only_dev_approved(play: fn()) {
   with_clients(() => {
     _ = approve(id(1), "acme-dev")
     play()
@@ -34,7 +35,7 @@ test "an approval's last moment is just before its end" {
 }
 
 test "each loan puts the end off, and a refusal doesn't" {
-  with_approval(() => {
+  with_only_dev_approved(() => {
     for _ in 0..3 {
       move_clock(14m)
       expect borrow() == "acme-dev secret"
@@ -59,7 +60,7 @@ test "the status says when an approval ends, by its profile's idle time" {
 }
 
 test "a loan renews only the nearest approval that allows it" {
-  with_approval(() => {
+  with_only_dev_approved(() => {
     report([starts(id(2), id(1))])
     _ = approve(id(2), "acme-dev")
     move_clock(10m)
@@ -70,7 +71,7 @@ test "a loan renews only the nearest approval that allows it" {
 }
 
 test "idle time goes on while the screen is locked" {
-  with_approval(() => {
+  with_only_dev_approved(() => {
     lock_screen()
     move_clock(20m)
     unlock_screen()
@@ -79,7 +80,7 @@ test "idle time goes on while the screen is locked" {
 }
 
 test "setting the clock back doesn't revive an approval" {
-  with_approval(() => {
+  with_only_dev_approved(() => {
     wait(16m)
     expect stored_rows("approvals").is_empty()
     move_clock(-10m)
@@ -88,7 +89,7 @@ test "setting the clock back doesn't revive an approval" {
 }
 
 test "setting the clock back doesn't lengthen an approval" {
-  with_approval(() => {
+  with_only_dev_approved(() => {
     move_clock(-1h)
     expect borrow() == "approval_needed"
     report([starts(id(2))])
@@ -99,7 +100,7 @@ test "setting the clock back doesn't lengthen an approval" {
 
 // This doesn't leave the job time to remove it.
 test "an approval that a loan has found idle stays over, even if the clock then goes back" {
-  with_approval(() => {
+  with_only_dev_approved(() => {
     move_clock(16m)
     expect borrow() == "approval_needed"
     move_clock(-10m)
@@ -108,7 +109,7 @@ test "an approval that a loan has found idle stays over, even if the clock then 
 }
 
 test "setting the clock back part of the way doesn't lengthen an approval" {
-  with_approval(() => {
+  with_only_dev_approved(() => {
     wait(14m)
     move_clock(-13m)
     wait(13m)
@@ -117,7 +118,7 @@ test "setting the clock back part of the way doesn't lengthen an approval" {
 }
 
 test "an approval doesn't come back when the clock catches up with it" {
-  with_approval(() => {
+  with_only_dev_approved(() => {
     move_clock(-1h)
     wait(65m)
     expect borrow() == "approval_needed"
@@ -125,21 +126,21 @@ test "an approval doesn't come back when the clock catches up with it" {
 }
 
 test "the status doesn't show an approval that setting the clock back has ended" {
-  with_approval(() => {
+  with_only_dev_approved(() => {
     move_clock(-1h)
     expect approved() == []
   })
 }
 
 test "an approval that has just gone idle isn't there to revoke" {
-  with_approval(() => {
+  with_only_dev_approved(() => {
     move_clock(16m)
     expect developer().delete("/approvals/1/acme-dev").status() == 404
   })
 }
 
 test "a small step back ends nothing, until such steps add up to over a minute" {
-  with_approval(() => {
+  with_only_dev_approved(() => {
     move_clock(-40s)
     wait(1m)
     expect approved() == ["1 acme-dev"] and borrow() == "acme-dev secret"
@@ -149,7 +150,7 @@ test "a small step back ends nothing, until such steps add up to over a minute" 
 }
 
 test "a step back that meets a full disk still ends approvals" {
-  with_approval(() => {
+  with_only_dev_approved(() => {
     wait(10m)
     set_disk_fault(:full)
     move_clock(-5m)
@@ -162,7 +163,7 @@ test "a step back that meets a full disk still ends approvals" {
 }
 
 test "a refusal that ends nothing needs no room on the disk" {
-  with_approval(() => {
+  with_only_dev_approved(() => {
     set_disk_fault(:full, optional: true)
     expect outcome(ask(id(1), "/work/acme", "npm")) == "unknown_credential"
   })
@@ -186,7 +187,7 @@ type Steps = List<Step> where it.size <= 12
 
 // This keeps the true time, which the service is never told.
 fn follow(steps: [Step]) {
-  with_approval(() => {
+  with_only_dev_approved(() => {
     var idle = 0s, set_back = 0s, leeway = 0s, has_restarted = false
     for step in steps + [:loan] {
       idle += step.passes

@@ -3,7 +3,7 @@ import server/scenarios { checkpoint, count_writes_containing, kill, set_disk_fa
 import ./scene {
   add_folder, answer, approve, approve_request, approved, ask, ask_for_dev, ask_for_production,
   client, developer, exits, id, lock_screen, moves, outcome, put_credential, put_profile, report,
-  run_in, shell, shown, starts, undo_revoke, with_clients, with_terminal,
+  run_in, shell, shown, starts, undo_revoke, with_clients, with_shell_and_deploy,
 }
 
 with scenarios
@@ -118,7 +118,7 @@ test "a secret outlasts a crash, but doesn't open under another key" {
 }
 
 test "a loan whose secret can't be decrypted says so, and restarts no idle time" {
-  with_terminal(() => {
+  with_shell_and_deploy(() => {
     start(["SECRETS_KEY={"x".repeat(32)}"])
     expect answer(ask_for_dev()) == "403 approval_needed"
     _ = approve(shell, "acme-dev")
@@ -137,7 +137,7 @@ test "a loan whose secret can't be decrypted says so, and restarts no idle time"
 }
 
 test "every other refusal comes before a secret that can't be decrypted" {
-  with_terminal(() => {
+  with_shell_and_deploy(() => {
     start(["SECRETS_KEY={"x".repeat(32)}"])
     _ = approve(shell, "acme-dev")
     expect outcome(ask_for_production()) == "approval_needed"
@@ -149,7 +149,7 @@ test "every other refusal comes before a secret that can't be decrypted" {
 }
 
 test "a loan that races with its secret being stored again renews only if it's lent" {
-  with_terminal(() => {
+  with_shell_and_deploy(() => {
     is_readable = each(true, false)
     if not is_readable { start(["SECRETS_KEY={"x".repeat(32)}"]) }
     _ = approve(shell, "acme-dev")
@@ -195,7 +195,7 @@ test "loans that race with the end of their approval don't bring it back" {
 }
 
 test "a loan and an approval are refused in the same words, for an unknown process or a lock" {
-  with_terminal(() => {
+  with_shell_and_deploy(() => {
     unknown = `{"error":"unknown_process","message":"The helper hasn't reported that process."}`
     for (reply, status) in [(ask(id(7), "/work/acme"), 409), (approve(id(7), "acme-dev"), 404)] {
       expect reply.status() == status and reply.body == unknown
@@ -215,7 +215,7 @@ test "a loan and an approval are refused in the same words, for an unknown proce
 }
 
 test "a full disk lends nothing, but a secret that can't be decrypted still says so" {
-  with_terminal(() => {
+  with_shell_and_deploy(() => {
     start(["SECRETS_KEY={"x".repeat(32)}"])
     _ = put_credential("acme-dev", "db", "db secret")
     _ = approve(shell, "acme-dev")
@@ -233,7 +233,7 @@ test "a full disk lends nothing, but a secret that can't be decrypted still says
 }
 
 test "a terminal that's started from an approved shell inherits its approvals" {
-  with_terminal(() => {
+  with_shell_and_deploy(() => {
     report([starts(id(50), shell, terminal: true), starts(id(51), id(50), "/work/acme/prod")])
     loan = ask(id(51), "/work/acme/prod")
     expect answer(loan) == "200 acme-prod secret"

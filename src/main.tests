@@ -3,7 +3,7 @@
 import server/scenarios { anonymous, kill, power_loss, set_disk_fault, start, wait }
 import ./scene {
   answer, approve, approved, ask_for_dev, client, developer, report, shell, shown, with_clients,
-  with_terminal,
+  with_shell_and_deploy,
 }
 
 with scenarios
@@ -46,7 +46,7 @@ test "each route is for one kind of caller" {
 }
 
 test "a restart ends every approval, and the helper is silent until it calls" {
-  with_terminal(() => {
+  with_shell_and_deploy(() => {
     if each(true, false) { kill() }
     start([])
     expect answer(ask_for_dev()) == "403 approval_needed"
@@ -67,7 +67,7 @@ fn stored_lists() -> List<Text> {
 
 test "whatever fails during a restart, the approvals are gone and the rest is kept" {
   set_time_limit(120s)
-  with_terminal(() => {
+  with_shell_and_deploy(() => {
     before = stored_lists()
     if each(true, false) { power_loss() }
     simulate(() => start([]))
@@ -77,7 +77,7 @@ test "whatever fails during a restart, the approvals are gone and the rest is ke
 }
 
 test "a restart ends every approval, even if the disk is full and then fails" {
-  with_terminal(() => {
+  with_shell_and_deploy(() => {
     kill()
     set_disk_fault(:full)
     start([])

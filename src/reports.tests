@@ -1,7 +1,7 @@
 import server/scenarios { kill, start }
 import ./scene {
   answer, ask_for_production, client, deploy, developer, exits, id, moves, report, shell, starts,
-  with_server, with_terminal,
+  with_server, with_shell_and_deploy,
 }
 
 with scenarios
@@ -62,7 +62,7 @@ test "a reset forgets every process, even if it repeats an earlier one's key" {
 }
 
 test "a report that's too long or has a malformed event is refused whole" {
-  with_terminal(() => {
+  with_shell_and_deploy(() => {
     exit = json.encode(exits(shell))
     exec = exit.replace("exit", "exec")
     for events in [List.filled(1001, exit).join(","), "{exit},{exec}"] {
@@ -75,7 +75,7 @@ test "a report that's too long or has a malformed event is refused whole" {
 }
 
 test "a process shows no parent once that has exited, even if it starts again" {
-  with_terminal(() => {
+  with_shell_and_deploy(() => {
     report(List.filled(1000, exits(shell)))
     expect parent_of_deploy() == "null"
     report([starts(shell)])

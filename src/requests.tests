@@ -8,7 +8,7 @@ import ./scene {
 
 with scenarios
 
-// The scene of the ticket's cases. tmux has two terminals, 40 and 50, and nothing is approved.
+// tmux has two terminals, 40 and 50, and nothing is approved.
 fn with_tmux(play: fn()) {
   with_clients(() => {
     _ = put_credential("acme-dev", "db", "acme-dev db secret")

@@ -11,9 +11,8 @@ import ./scene {
 
 with scenarios
 
-// The scene of the ticket's cases. Terminal 40 is approved for both of Acme's profiles, and
-// terminal 50 for acme-dev.
-fn with_terminals(play: fn()) {
+// Terminal 40 is approved for both of Acme's profiles, and terminal 50 for acme-dev.
+fn with_two_approved_terminals(play: fn()) {
   with_clients(() => {
     report([
       starts(id(40), terminal: true),
@@ -56,7 +55,7 @@ fn moment(reply: Reply, field: Str) -> Moment {
 }
 
 test "an undo puts an approval back as it was, and it's then like any other" {
-  with_terminals(() => {
+  with_two_approved_terminals(() => {
     before = developer().get("/status")
     given_at = moment(before, "approvals.0.origin.at")
     pass(100s)
@@ -79,7 +78,7 @@ test "an undo puts an approval back as it was, and it's then like any other" {
 }
 
 test "an undo restores all that was revoked, and ends the requests that came of it" {
-  with_terminals(() => {
+  with_two_approved_terminals(() => {
     for _ in 0..2 { revoke_every() }
     expect approved() == []
     for pid in [41, 42, 50] { expect borrow(Pid(pid)) == "403 approval_needed" }
@@ -93,7 +92,7 @@ test "an undo restores all that was revoked, and ends the requests that came of 
 }
 
 test "only the latest revoke that removed something is undone" {
-  with_terminals(() => {
+  with_two_approved_terminals(() => {
     revoke_one(40, "acme-dev")
     revoke_one(50, "acme-dev")
     expect developer().delete("/approvals/50/acme-prod").status() == 404
@@ -104,7 +103,7 @@ test "only the latest revoke that removed something is undone" {
 }
 
 test "a newer approval stays, and the older doesn't come back" {
-  with_terminals(() => {
+  with_two_approved_terminals(() => {
     revoke_every()
     expect approve(id(50), "acme-dev", inheritable: false).status() == 201
     expect restored(undo_revoke()) == ["40 acme-dev", "40 acme-prod"]
@@ -118,7 +117,7 @@ test "a newer approval stays, and the older doesn't come back" {
 }
 
 test "an undo needs a revoke, the developer's token and an unlocked screen" {
-  with_terminals(() => {
+  with_two_approved_terminals(() => {
     expect answer(undo_revoke()) == "404 nothing_to_undo"
     revoke_one(40, "acme-dev")
     for caller in ["tool", "helper"] {
@@ -146,7 +145,7 @@ fn approve_others(count: Size) {
 
 test "an undo that would leave over 1,000 approvals is refused, and can be tried again" {
   set_time_limit(120s)
-  with_terminals(() => {
+  with_two_approved_terminals(() => {
     revoke_one(40, "acme-dev")
     approve_others(998)
     before = developer().get("/status")
@@ -161,7 +160,7 @@ test "an undo that would leave over 1,000 approvals is refused, and can be tried
 
 test "only the approvals that would come back count towards the limit" {
   set_time_limit(120s)
-  with_terminals(() => {
+  with_two_approved_terminals(() => {
     revoke_every()
     approve_others(998)
     expect answer(undo_revoke()) == "409 too_many"
@@ -172,7 +171,7 @@ test "only the approvals that would come back count towards the limit" {
 }
 
 test "a revoked approval ends with its process, or its profile's terms, and no other does" {
-  with_terminals(() => {
+  with_two_approved_terminals(() => {
     revoke_every()
     left = match each("exit", "reuse", "reset", "ordinary", "idle time", "removal", "no change") {
       "exit" => {
@@ -215,7 +214,7 @@ test "a revoked approval ends with its process, or its profile's terms, and no o
 }
 
 test "a revoked production approval ends at a lock, an unlock or a silence" {
-  with_terminals(() => {
+  with_two_approved_terminals(() => {
     revoke_every()
     match each("lock", "unlock", "silent", "silence over") {
       "lock" => {
@@ -237,7 +236,7 @@ test "a revoked production approval ends at a lock, an unlock or a silence" {
 }
 
 test "a revoked approval goes idle at the end that it had" {
-  with_terminals(() => {
+  with_two_approved_terminals(() => {
     pass(100s)
     expect borrow(50) == "200 acme-dev secret"
     revoke_every()
@@ -250,7 +249,7 @@ test "a revoked approval goes idle at the end that it had" {
 }
 
 test "nothing comes back after a restart, or from setting the clock back" {
-  with_terminals(() => {
+  with_two_approved_terminals(() => {
     pass(10m)
     revoke_every()
     match each("restart", "crash", "step back", "idle, then a small step back") {
@@ -272,7 +271,7 @@ test "nothing comes back after a restart, or from setting the clock back" {
 }
 
 test "revoking approvals that have only just ended doesn't count" {
-  with_terminals(() => {
+  with_two_approved_terminals(() => {
     pass(100s)
     expect borrow(50) == "200 acme-dev secret"
     revoke_one(50, "acme-dev")
@@ -283,7 +282,7 @@ test "revoking approvals that have only just ended doesn't count" {
 }
 
 test "an approval that comes back keeps the request that it answered" {
-  with_terminals(() => {
+  with_two_approved_terminals(() => {
     revoke_every()
     request = ask(id(41), "/work/acme").text_at("request")
     expect approve_request(request).status() == 201
@@ -294,7 +293,7 @@ test "an approval that comes back keeps the request that it answered" {
 }
 
 test "an undo ends a request only for an inheritable approval that comes back" {
-  with_terminals(() => {
+  with_two_approved_terminals(() => {
     report([starts(id(51), id(50)), starts(id(60), terminal: true), starts(id(61), id(60))])
     expect approve(id(50), "acme-dev", inheritable: false).status() == 201
     expect approve(id(60), "acme-dev").status() == 201
@@ -313,14 +312,14 @@ test "an undo ends a request only for an inheritable approval that comes back" {
 
 test "revoking everything, or forgetting every process, ignores a query and a body" {
   (caller, path) = each(("developer", "/approvals"), ("helper", "/processes"))
-  with_terminals(() => {
+  with_two_approved_terminals(() => {
     expect client(caller).call("DELETE", "{path}?pid=50", `{"pid":50}`).status() == 204
     expect approved() == []
   })
 }
 
 test "a repeat of a revoke or an undo, under its key, changes nothing" {
-  with_terminals(() => {
+  with_two_approved_terminals(() => {
     revoker = developer().with_header("idempotency-key", "revoke")
     undoer = developer().with_header("idempotency-key", "undo")
     expect revoker.delete("/approvals").status() == 204
@@ -342,7 +341,7 @@ fn with_disk(fault: DiskFault, play: fn()) {
 
 test "a revoke or an undo that isn't saved leaves the latest revoke to be undone" {
   (fault, status) = each((DiskFault.full, 507), (DiskFault.error, 503))
-  with_terminals(() => {
+  with_two_approved_terminals(() => {
     revoke_one(40, "acme-dev")
     expect borrow(41) == "403 approval_needed"
     with_disk(fault, () => {
@@ -360,7 +359,7 @@ fn lock_on_full_disk() {
 }
 
 test "a lock that couldn't be saved refuses an undo, and has ended production" {
-  with_terminals(() => {
+  with_two_approved_terminals(() => {
     is_all = each(true, false)
     revoke_one(50, "acme-dev")
     if is_all { revoke_every() } else { revoke_one(40, "acme-dev") }
@@ -374,7 +373,7 @@ test "a lock that couldn't be saved refuses an undo, and has ended production" {
 }
 
 test "revoking an approval that an unsaved lock has ended gets 404, and doesn't count" {
-  with_terminals(() => {
+  with_two_approved_terminals(() => {
     revoke_one(40, "acme-dev")
     lock_on_full_disk()
     expect answer(developer().delete("/approvals/40/acme-prod")) == "404 not_found"
@@ -385,7 +384,7 @@ test "revoking an approval that an unsaved lock has ended gets 404, and doesn't 
 }
 
 test "revoking an approval that an unsaved lock has only paused counts" {
-  with_terminals(() => {
+  with_two_approved_terminals(() => {
     lock_on_full_disk()
     revoke_one(40, "acme-dev")
     unlock_screen()
@@ -412,7 +411,7 @@ test "a revoke that removes nothing from the status leaves the undo, whenever th
   set_time_limit(120s)
   path = each("/approvals", "/approvals/40/acme-prod")
   is_lock = each(true, false)
-  with_terminals(() => {
+  with_two_approved_terminals(() => {
     revoke_one(50, "acme-dev")
     revoke_one(40, "acme-dev")
     set_disk_fault(:full)
@@ -426,7 +425,7 @@ test "a revoke that removes nothing from the status leaves the undo, whenever th
 }
 
 test "a revoke that gets 204 has revoked everything, whenever the disk recovers" {
-  with_terminals(() => {
+  with_two_approved_terminals(() => {
     set_disk_fault(:full, optional: true)
     status = revoke_until_disk_recovers("/approvals").status()
     expect (status, approved()) == if status == 204 { (204, []) } else { (507, all_three) }
@@ -434,7 +433,7 @@ test "a revoke that gets 204 has revoked everything, whenever the disk recovers"
 }
 
 test "a silence ends a revoked production approval, even while the disk fails" {
-  with_terminals(() => {
+  with_two_approved_terminals(() => {
     revoke_every()
     wait(50s)
     set_disk_fault(each(DiskFault.full, :error), optional: true)
@@ -447,7 +446,7 @@ test "a silence ends a revoked production approval, even while the disk fails" {
 }
 
 test "of two undos at the same time, one restores everything" {
-  with_terminals(() => {
+  with_two_approved_terminals(() => {
     revoke_every()
     (first, second, loan) = simulate(
       only: [],
@@ -463,7 +462,7 @@ test "of two undos at the same time, one restores everything" {
 
 test "an undo that races with what ends an approval doesn't keep it" {
   change = each("reuse", "terms", "lock")
-  with_terminals(() => {
+  with_two_approved_terminals(() => {
     revoke_one(40, "acme-prod")
     (undone, _) = simulate(
       only: [],
@@ -491,7 +490,7 @@ test "an undo that races with what ends an approval doesn't keep it" {
 test "whatever fails during a revoke or an undo, it's done whole or not at all" {
   set_time_limit(120s)
   is_undo = each(true, false)
-  with_terminals(() => {
+  with_two_approved_terminals(() => {
     revoke_one(40, "acme-prod")
     revoke_one(50, "acme-dev")
     since = scenarios.checkpoint()

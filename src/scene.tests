@@ -130,7 +130,7 @@ pub const deploy = id(41, started: 105)
 
 // `shell` is in Acme's folder, and is approved for both of its profiles. Its child `deploy` is in
 // the production folder. The helper has only just reported them.
-pub fn with_terminal(scene: fn()) {
+pub fn with_shell_and_deploy(scene: fn()) {
   with_clients(() => {
     report([starts(shell), starts(deploy, shell, "/work/acme/prod")])
     for profile in ["acme-dev", "acme-prod"] { expect approve(shell, profile).status() == 201 }

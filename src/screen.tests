@@ -5,12 +5,13 @@ import server/scenarios {
 import ./scene {
   answer, approve, approve_request, approved, ask, ask_for_dev, ask_for_production, client,
   client_as, deny_request, deploy, developer, id, lock_screen, outcome, report, run_in, shell,
-  shown, starts, unlock_screen, with_clients, with_terminal,
+  shown, starts, unlock_screen, with_clients, with_shell_and_deploy,
 }
 
 with scenarios
 
-fn with_both_approved(play: fn()) {
+// Shell 1 is approved for both of Acme's profiles, and has just borrowed from the production one.
+fn with_production_in_use(play: fn()) {
   with_clients(() => {
     for profile in ["acme-dev", "acme-prod"] { _ = approve(id(1), profile) }
     expect run_in("/work/acme/prod") == "acme-prod secret"
@@ -19,7 +20,7 @@ fn with_both_approved(play: fn()) {
 }
 
 test "a lock ends production approvals, and pauses the others" {
-  with_both_approved(() => {
+  with_production_in_use(() => {
     lock_screen()
     for folder in ["/work/acme", "/work/acme/prod"] { expect run_in(folder) == "screen_locked" }
     expect approve(id(1), "acme-prod").text_at("error") == "screen_locked"
@@ -38,14 +39,14 @@ test "a lock ends production approvals, and pauses the others" {
 }
 
 test "production approvals end even if the lock was never reported" {
-  with_both_approved(() => {
+  with_production_in_use(() => {
     unlock_screen()
     expect approved() == ["1 acme-dev"]
   })
 }
 
 test "a lock outlasts a power failure" {
-  with_both_approved(() => {
+  with_production_in_use(() => {
     lock_screen()
     power_loss()
     start([])
@@ -54,7 +55,7 @@ test "a lock outlasts a power failure" {
 }
 
 test "a repeated lock counts, and a repeated unlock doesn't undo it" {
-  with_both_approved(() => {
+  with_production_in_use(() => {
     for action in ["lock", "unlock", "lock", "unlock"] {
       helper = client("helper").with_header("idempotency-key", action)
       expect helper.post("/screen/{action}", "").status() == 204
@@ -72,7 +73,7 @@ test "an approval that races with a lock doesn't outlast it" {
 }
 
 test "whatever fails during a lock, production is shut after the unlock" {
-  with_both_approved(() => {
+  with_production_in_use(() => {
     since = checkpoint()
     reply = simulate(() => client("helper").post("/screen/lock", ""))
     has_restarted = since.output().contains("ready")
@@ -84,7 +85,7 @@ test "whatever fails during a lock, production is shut after the unlock" {
 }
 
 test "a lock counts even if the disk was full when it came" {
-  with_both_approved(() => {
+  with_production_in_use(() => {
     set_disk_fault(:full)
     expect client("helper").post("/screen/lock", "").status() == 507
     set_disk_fault(:ok)
@@ -94,7 +95,7 @@ test "a lock counts even if the disk was full when it came" {
 }
 
 test "a lock that couldn't be saved stops a request's approval, but not its denial" {
-  with_terminal(() => {
+  with_shell_and_deploy(() => {
     report([starts(id(50))])
     request = ask(id(50), "/work/acme").text_at("request")
     set_disk_fault(:full)
@@ -112,7 +113,7 @@ test "a lock that couldn't be saved stops a request's approval, but not its deni
 }
 
 test "a denial needs no disk, even when a lock that couldn't be saved has ended an approval" {
-  with_terminal(() => {
+  with_shell_and_deploy(() => {
     request = ask(id(1), "/work/acme").text_at("request")
     set_disk_fault(:full)
     expect client("helper").post("/screen/lock", "").status() == 507
@@ -121,7 +122,7 @@ test "a denial needs no disk, even when a lock that couldn't be saved has ended 
 }
 
 test "a lock that couldn't be saved refuses even the repeat of an approval" {
-  with_terminal(() => {
+  with_shell_and_deploy(() => {
     repeater = developer().with_header("idempotency-key", "same")
     body = `{"process":{"pid":1,"started":1},"profile":"acme-dev","inheritable":true}`
     expect repeater.post("/approvals", body).status() == 201
@@ -207,7 +208,7 @@ test "only a new unlock that's saved ends a lock that wasn't" {
 
 test "a lock that arrives while an unlock is being saved holds until a new unlock is saved" {
   lock_status = each(507, 503, 204)  // The disk fills up, fails, or saves the lock too.
-  with_terminal(() => {
+  with_shell_and_deploy(() => {
     lock_screen()
     set_disk_fault(if lock_status == 503 { :error_after(1) } else { :slow(100ms) })
     helper = client_as("unlocker", "helper").with_header("idempotency-key", "slow")
@@ -259,7 +260,7 @@ fn lock_during(loan: concurrent fn() -> Reply, then: DiskFault) -> (Text, Int) {
 test "a loan that's being saved when a lock arrives is refused, even if the lock isn't saved" {
   (disk, lock_status) = each((DiskFault.slow(5s), 204), (DiskFault.full, 507))
   is_production = each(true, false)
-  with_terminal(() => {
+  with_shell_and_deploy(() => {
     expect lock_during(() => if is_production { ask_for_production() } else { ask_for_dev() }, disk)
       == ("409 screen_locked", lock_status)
 
@@ -270,13 +271,13 @@ test "a loan that's being saved when a lock arrives is refused, even if the lock
 }
 
 test "a loan whose own save fails after a lock has arrived is refused for the lock" {
-  with_terminal(() => {
+  with_shell_and_deploy(() => {
     expect lock_during(() => ask_for_dev(), :error) == ("409 screen_locked", 503)
   })
 }
 
 test "a loan that fails under a lock from before it arrived gets the disk's error" {
-  with_terminal(() => {
+  with_shell_and_deploy(() => {
     lock_screen()
     set_disk_fault(:full)
     move_clock(15m)  // There's now an idle approval to remove.
@@ -285,7 +286,7 @@ test "a loan that fails under a lock from before it arrived gets the disk's erro
 }
 
 test "a slow disk alone withholds no loan" {
-  with_terminal(() => {
+  with_shell_and_deploy(() => {
     set_disk_fault(:slow(5s))
     expect answer(ask_for_production()) == "200 acme-prod secret"
   })
@@ -311,7 +312,7 @@ fn perform(act: Act, user: Str) -> Bool {
 
 // Each act begins in its own second, without waiting for the others, and each save takes two.
 fn overlap(acts: [(Act, Second)]) {
-  with_terminal(() => {
+  with_shell_and_deploy(() => {
     set_disk_fault(:slow(2s), optional: true)
     history = tasks.map(List.filled_by(acts.size, at => at), at => {
       (act, second) = acts[at]

@@ -4,7 +4,7 @@ import unix { FakeProcess, Process }
 import server/scenarios { move_clock, set_disk_fault, wait }
 import ./scene {
   answer, approve, approved, ask_for_dev, ask_for_production, client, developer, exits, id,
-  lock_screen, report, shell, shown, starts, with_terminal,
+  lock_screen, report, shell, shown, starts, with_shell_and_deploy,
 }
 
 with scenarios, Process = FakeProcess.new()
@@ -15,7 +15,7 @@ fn sleep_for(time: Duration) {
 }
 
 test "production ends a minute after the helper's last call, and the rest goes on" {
-  with_terminal(() => {
+  with_shell_and_deploy(() => {
     wait(59s)
     expect answer(ask_for_production()) == "200 acme-prod secret"
     wait(1s)
@@ -28,7 +28,7 @@ test "production ends a minute after the helper's last call, and the rest goes o
 }
 
 test "a production approval doesn't return with the helper" {
-  with_terminal(() => {
+  with_shell_and_deploy(() => {
     if each(true, false) { wait(61s) } else { sleep_for(61s) }
     report([])
     expect answer(ask_for_production()) == "403 approval_needed"
@@ -39,7 +39,7 @@ test "a production approval doesn't return with the helper" {
 }
 
 test "an empty report puts silence off, and a malformed one doesn't" {
-  with_terminal(() => {
+  with_shell_and_deploy(() => {
     wait(50s)
     report([])
     wait(50s)
@@ -63,7 +63,7 @@ test "a call on any of the helper's routes ends a silence, even if it's a repeat
     ("POST", "/screen/unlock", ""),
   )
 
-  with_terminal(() => {
+  with_shell_and_deploy(() => {
     helper = client("helper").with_header("idempotency-key", "same")
     for _ in 0..2 {
       wait(1m)
@@ -76,7 +76,7 @@ test "a call on any of the helper's routes ends a silence, even if it's a repeat
 }
 
 test "a lock or an unlock that isn't saved doesn't end a silence" {
-  with_terminal(() => {
+  with_shell_and_deploy(() => {
     wait(1m)
     set_disk_fault(:full)
     helper = client("helper").with_header("idempotency-key", "new")
@@ -86,7 +86,7 @@ test "a lock or an unlock that isn't saved doesn't end a silence" {
 }
 
 test "silence is the last reason to refuse an approval" {
-  with_terminal(() => {
+  with_shell_and_deploy(() => {
     wait(1m)
     expect answer(approve(shell, "nobody")) == "404 unknown_profile"
     expect approve(shell, "acme-dev").status() == 201
@@ -97,7 +97,7 @@ test "silence is the last reason to refuse an approval" {
 }
 
 test "a silence counts even if the disk is full from before it until the helper is back" {
-  with_terminal(() => {
+  with_shell_and_deploy(() => {
     set_disk_fault(:full)
     wait(70s)
     report([])
@@ -109,7 +109,7 @@ test "a silence counts even if the disk is full from before it until the helper 
 }
 
 test "a silence counts even if a failing disk undoes the change that noticed it" {
-  with_terminal(() => {
+  with_shell_and_deploy(() => {
     wait(50s)
     set_disk_fault(:error)
     wait(20s)
@@ -121,7 +121,7 @@ test "a silence counts even if a failing disk undoes the change that noticed it"
 }
 
 test "a silence counts even if it begins while a report or a loan is being saved" {
-  with_terminal(() => {
+  with_shell_and_deploy(() => {
     wait(59.5s)
     set_disk_fault(:slow(700ms))
     if each(true, false) { report([starts(id(2))]) }
@@ -130,7 +130,7 @@ test "a silence counts even if it begins while a report or a loan is being saved
 }
 
 test "calls that race with the helper's return neither revive an approval nor lose a new one" {
-  with_terminal(() => {
+  with_shell_and_deploy(() => {
     sleep_for(61s)
     (_, loan, given) = simulate(
       only: [],
@@ -175,7 +175,7 @@ fn send_report(key: Str, events: Str) -> Int {
 // This keeps the true time since the helper's last call that succeeded. It only looks at the
 // service where a step says to, so a silence may come and go unseen.
 fn follow(steps: [Step]) {
-  with_terminal(() => {
+  with_shell_and_deploy(() => {
     exit = json.encode(exits(id(7)))
     expect send_report("first", "") == 204
 
