@@ -2,7 +2,7 @@ import time
 import unix { FakeProcess, Process }
 import server/scenarios { kill, move_clock, set_disk_fault, start, stored_rows, wait }
 import ./scene {
-  approve, approved, ask, developer, id, lock_screen, outcome, report, run_in, starts,
+  approve, approved, ask, borrow, developer, id, lock_screen, outcome, report, run_in, starts,
   unlock_screen, with_clients,
 }
 
@@ -15,8 +15,6 @@ fn with_only_dev_approved(play: fn()) {
     play()
   })
 }
-
-fn borrow() -> Text { outcome(ask(id(1), "/work/acme")) }
 
 test "an approval's last moment is just before its end" {
   used_at = Moment.epoch()
@@ -38,14 +36,14 @@ test "each loan puts the end off, and a refusal doesn't" {
   with_only_dev_approved(() => {
     for _ in 0..3 {
       move_clock(14m)
-      expect borrow() == "acme-dev secret"
+      expect outcome(borrow(1)) == "acme-dev secret"
     }
 
     move_clock(14m)
     expect run_in("/work/acme", "npm") == "unknown_credential"
     move_clock(1m)
     expect approved() == []
-    expect borrow() == "approval_needed"
+    expect outcome(borrow(1)) == "approval_needed"
   })
 }
 
@@ -75,7 +73,7 @@ test "idle time goes on while the screen is locked" {
     lock_screen()
     move_clock(20m)
     unlock_screen()
-    expect borrow() == "approval_needed"
+    expect outcome(borrow(1)) == "approval_needed"
   })
 }
 
@@ -84,17 +82,17 @@ test "setting the clock back doesn't revive an approval" {
     wait(16m)
     expect stored_rows("approvals").is_empty()
     move_clock(-10m)
-    expect borrow() == "approval_needed"
+    expect outcome(borrow(1)) == "approval_needed"
   })
 }
 
 test "setting the clock back doesn't lengthen an approval" {
   with_only_dev_approved(() => {
     move_clock(-1h)
-    expect borrow() == "approval_needed"
+    expect outcome(borrow(1)) == "approval_needed"
     report([starts(id(2))])
     move_clock(61m)
-    expect borrow() == "approval_needed"
+    expect outcome(borrow(1)) == "approval_needed"
   })
 }
 
@@ -102,9 +100,9 @@ test "setting the clock back doesn't lengthen an approval" {
 test "an approval that a loan has found idle stays over, even if the clock then goes back" {
   with_only_dev_approved(() => {
     move_clock(16m)
-    expect borrow() == "approval_needed"
+    expect outcome(borrow(1)) == "approval_needed"
     move_clock(-10m)
-    expect borrow() == "approval_needed"
+    expect outcome(borrow(1)) == "approval_needed"
   })
 }
 
@@ -113,7 +111,7 @@ test "setting the clock back part of the way doesn't lengthen an approval" {
     wait(14m)
     move_clock(-13m)
     wait(13m)
-    expect borrow() == "approval_needed"
+    expect outcome(borrow(1)) == "approval_needed"
   })
 }
 
@@ -121,7 +119,7 @@ test "an approval doesn't come back when the clock catches up with it" {
   with_only_dev_approved(() => {
     move_clock(-1h)
     wait(65m)
-    expect borrow() == "approval_needed"
+    expect outcome(borrow(1)) == "approval_needed"
   })
 }
 
@@ -143,9 +141,9 @@ test "a small step back ends nothing, until such steps add up to over a minute" 
   with_only_dev_approved(() => {
     move_clock(-40s)
     wait(1m)
-    expect approved() == ["1 acme-dev"] and borrow() == "acme-dev secret"
+    expect approved() == ["1 acme-dev"] and outcome(borrow(1)) == "acme-dev secret"
     move_clock(-40s)
-    expect borrow() == "approval_needed"
+    expect outcome(borrow(1)) == "approval_needed"
   })
 }
 
@@ -158,7 +156,7 @@ test "a step back that meets a full disk still ends approvals" {
     set_disk_fault(:ok)
     expect approved() == []
     wait(10s)
-    expect borrow() == "approval_needed"
+    expect outcome(borrow(1)) == "approval_needed"
   })
 }
 
@@ -216,7 +214,7 @@ fn follow(steps: [Step]) {
         }
         :loan => {
           is_shown = approved() == ["1 acme-dev"]
-          expect borrow() == if is_shown { "acme-dev secret" } else { "approval_needed" }
+          expect outcome(borrow(1)) == if is_shown { "acme-dev secret" } else { "approval_needed" }
           if idle >= 15m + leeway or has_restarted { expect not is_shown }
           if idle < 14m and set_back == 0s and not has_restarted { expect is_shown }
           if is_shown { idle = 0s }

@@ -7,8 +7,8 @@ import server/scenarios {
 }
 import ./processes { Event, ProcessId }
 import ./scene {
-  add_folder, approve, approve_request, ask, client, deny_request, developer, exits, id,
-  lock_screen, moves, outcome, put_credential, report, shown, starts, undo_revoke, unlock_screen,
+  add_folder, approve, approve_request, ask, client, deny_request, developer, exits, id, lines_of,
+  lock_screen, moves, outcome, put_credential, report, starts, undo_revoke, unlock_screen,
   with_server,
 }
 
@@ -505,13 +505,6 @@ fn Model.requests(self) -> List<Text> {
     (terminal, terms) = (@ran[asked.terminal].id, @profiles[asked.profile])
     "{asked.id} {terminal.pid} {terminal.started} {asked.profile.name} {terms.owner.name} "
       + "{terms.is_production} {asked.is_denied} {asked.count} {asked.latest}"
-  })
-}
-
-// Returns a line of these fields for each item of a list in a reply.
-fn lines_of(reply: Reply, list: Str, fields: [Str]) -> List<Text> {
-  List.filled_by(Size(reply.int_at("{list}.size")), i => {
-    fields.map(field => reply.json_at("{list}.{i}.{field}").replace(`"`, "")).join(" ")
   })
 }
 

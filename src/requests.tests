@@ -1,9 +1,9 @@
 import tasks
 import server/scenarios { DiskFault, move_clock, set_disk_fault, start, wait }
 import ./scene {
-  add_folder, answer, approve_request, approved, ask, client, deny_request, developer, exits, id,
-  lock_screen, moves, pass, put_credential, put_profile, report, shown, starts, unlock_screen,
-  with_clients,
+  add_folder, answer, approve_request, approved, ask, borrow, client, deny_request, developer,
+  exits, id, lines_of, lock_screen, moves, pass, put_credential, put_profile, report, shown, starts,
+  unlock_screen, with_clients,
 }
 
 with scenarios
@@ -27,10 +27,6 @@ fn with_tmux(play: fn()) {
   })
 }
 
-fn borrow(pid: Pid, credential: Str = "aws") -> scenarios.Reply {
-  ask(id(pid), if pid == 44 { "/work/acme/prod" } else { "/work/acme" }, credential)
-}
-
 // Asks for a loan that has no approval, and returns its request's id.
 fn request_by(pid: Pid, credential: Str = "aws") -> Text {
   refusal = borrow(pid, credential)
@@ -40,11 +36,7 @@ fn request_by(pid: Pid, credential: Str = "aws") -> Text {
 
 // Returns each request's terminal, profile and count.
 fn listed() -> List<Text> {
-  list = developer().get("/requests")
-  List.filled_by(Size(list.int_at("items.size")), i => {
-    pid = list.int_at("items.{i}.terminal.process.pid")
-    "{pid} {list.text_at("items.{i}.profile")} {list.int_at("items.{i}.count")}"
-  })
+  lines_of(developer().get("/requests"), "items", ["terminal.process.pid", "profile", "count"])
 }
 
 test "a request shows who asked for what, even after the tools have exited" {
@@ -60,6 +52,7 @@ test "a request shows who asked for what, even after the tools have exited" {
     expect list.text_at("items.0.client") == "acme"
     expect list.json_at("items.0.production") == "false"
     expect list.json_at("items.0.denied") == "false"
+    expect list.json_at("items.0.count") == "2"
     expect list.json_at("items.0.terminal") == `{"process":{"pid":40,"started":1},"program":"zsh"}`
     expect list.json_at("items.0.last")
       == `{"process":{"pid":43,"started":1},"program":"psql","folder":"/work/acme/","credential":"db"}`

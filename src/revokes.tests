@@ -4,9 +4,9 @@ import time
 import server/scenarios { DiskFault, Reply, move_clock, power_loss, set_disk_fault, start, wait }
 import ./approvals { NewApproval }
 import ./scene {
-  answer, approve, approve_request, approved, ask, client, deny_request, developer, exits, id,
-  lock_screen, moves, pass, put_profile, report, shown, starts, undo_revoke, unlock_screen,
-  with_clients,
+  answer, approve, approve_request, approved, ask, borrow, client, deny_request, developer, exits,
+  id, lines_of, lock_screen, moves, pass, put_profile, report, shown, starts, undo_revoke,
+  unlock_screen, with_clients,
 }
 
 with scenarios
@@ -18,7 +18,7 @@ fn with_two_approved_terminals(play: fn()) {
       starts(id(40), terminal: true),
       starts(id(50), terminal: true),
       starts(id(41), id(40)),
-      starts(id(42), id(40), "/work/acme/prod"),
+      starts(id(44), id(40), "/work/acme/prod"),
     ])
 
     new = NewApproval { process: id(40), profile: "acme-dev", inheritable: true, reason: "deploy" }
@@ -32,10 +32,6 @@ fn with_two_approved_terminals(play: fn()) {
 const all_three: List<Text> = ["40 acme-dev", "40 acme-prod", "50 acme-dev"]
 const only_dev: List<Text> = ["40 acme-dev", "50 acme-dev"]
 
-fn borrow(pid: Pid) -> Text {
-  answer(ask(id(pid), if pid == 42 { "/work/acme/prod" } else { "/work/acme" }))
-}
-
 fn revoke_one(pid: Pid, profile: Str) {
   expect developer().delete("/approvals/{pid}/{profile}").status() == 204
 }
@@ -45,9 +41,7 @@ fn revoke_every() { expect developer().delete("/approvals").status() == 204 }
 // Returns each approval that an undo restored, as its holder's number and its profile.
 fn restored(reply: Reply) -> List<Text> {
   expect reply.status() == 200
-  List.filled_by(Size(reply.int_at("restored.size")), i => {
-    "{reply.int_at("restored.{i}.origin.process.pid")} {reply.text_at("restored.{i}.profile")}"
-  })
+  lines_of(reply, "restored", ["origin.process.pid", "profile"])
 }
 
 fn moment(reply: Reply, field: Str) -> Moment {
@@ -71,7 +65,7 @@ test "an undo puts an approval back as it was, and it's then like any other" {
     expect developer().get("/status").body == before.body
 
     pass(100s)
-    expect borrow(41) == "200 acme-dev secret"
+    expect answer(borrow(41)) == "200 acme-dev secret"
     expect (moment(developer().get("/status"), "approvals.0.ends_at") - given_at).seconds() == 1200
     expect answer(undo_revoke()) == "404 nothing_to_undo"
   })
@@ -81,13 +75,14 @@ test "an undo restores all that was revoked, and ends the requests that came of 
   with_two_approved_terminals(() => {
     for _ in 0..2 { revoke_every() }
     expect approved() == []
-    for pid in [41, 42, 50] { expect borrow(Pid(pid)) == "403 approval_needed" }
+    for pid in [41, 44, 50] { expect answer(borrow(Pid(pid))) == "403 approval_needed" }
 
     undone = undo_revoke()
     expect restored(undone) == all_three and undone.json_at("restored") == shown("approvals")
     expect developer().get("/requests").json_at("items") == "[]"
-    expect borrow(41) == "200 acme-dev secret" and borrow(50) == "200 acme-dev secret"
-    expect borrow(42) == "200 acme-prod secret"
+    expect answer(borrow(41)) == "200 acme-dev secret"
+      and answer(borrow(50)) == "200 acme-dev secret"
+    expect answer(borrow(44)) == "200 acme-prod secret"
   })
 }
 
@@ -98,7 +93,7 @@ test "only the latest revoke that removed something is undone" {
     expect developer().delete("/approvals/50/acme-prod").status() == 404
     expect restored(undo_revoke()) == ["50 acme-dev"]
     expect answer(undo_revoke()) == "404 nothing_to_undo"
-    expect borrow(41) == "403 approval_needed"
+    expect answer(borrow(41)) == "403 approval_needed"
   })
 }
 
@@ -128,7 +123,7 @@ test "an undo needs a revoke, the developer's token and an unlocked screen" {
     expect answer(undo_revoke()) == "409 screen_locked" and approved() == ["50 acme-dev"]
     unlock_screen()
     expect restored(undo_revoke()) == ["40 acme-dev"]
-    expect borrow(41) == "200 acme-dev secret"
+    expect answer(borrow(41)) == "200 acme-dev secret"
 
     lock_screen()
     expect answer(undo_revoke()) == "409 screen_locked"
@@ -231,20 +226,21 @@ test "a revoked production approval ends at a lock, an unlock or a silence" {
 
     expect restored(undo_revoke()) == only_dev
     report([])
-    expect borrow(42) == "403 approval_needed" and borrow(41) == "200 acme-dev secret"
+    expect answer(borrow(44)) == "403 approval_needed"
+      and answer(borrow(41)) == "200 acme-dev secret"
   })
 }
 
 test "a revoked approval goes idle at the end that it had" {
   with_two_approved_terminals(() => {
     pass(100s)
-    expect borrow(50) == "200 acme-dev secret"
+    expect answer(borrow(50)) == "200 acme-dev secret"
     revoke_every()
     is_late = each(false, true)
     move_clock(if is_late { 800s } else { 799s })
     expect restored(undo_revoke()) == if is_late { all_three[2..] } else { all_three[..] }
     move_clock(1s)
-    expect approved() == ["50 acme-dev"] and borrow(41) == "403 approval_needed"
+    expect approved() == ["50 acme-dev"] and answer(borrow(41)) == "403 approval_needed"
   })
 }
 
@@ -265,7 +261,7 @@ test "nothing comes back after a restart, or from setting the clock back" {
       }
     }
 
-    expect restored(undo_revoke()) == [] and borrow(41) == "403 approval_needed"
+    expect restored(undo_revoke()) == [] and answer(borrow(41)) == "403 approval_needed"
     expect answer(undo_revoke()) == "404 nothing_to_undo"
   })
 }
@@ -273,7 +269,7 @@ test "nothing comes back after a restart, or from setting the clock back" {
 test "revoking approvals that have only just ended doesn't count" {
   with_two_approved_terminals(() => {
     pass(100s)
-    expect borrow(50) == "200 acme-dev secret"
+    expect answer(borrow(50)) == "200 acme-dev secret"
     revoke_one(50, "acme-dev")
     move_clock(800s)
     revoke_every()
@@ -287,7 +283,7 @@ test "an approval that comes back keeps the request that it answered" {
     request = ask(id(41), "/work/acme").text_at("request")
     expect approve_request(request).status() == 201
     revoke_every()
-    expect borrow(41) == "403 approval_needed"
+    expect answer(borrow(41)) == "403 approval_needed"
     expect undo_revoke().text_at("restored.0.origin.request") == request
   })
 }
@@ -298,7 +294,7 @@ test "an undo ends a request only for an inheritable approval that comes back" {
     expect approve(id(50), "acme-dev", inheritable: false).status() == 201
     expect approve(id(60), "acme-dev").status() == 201
     revoke_every()
-    for pid in [42, 51, 61] { expect borrow(Pid(pid)) == "403 approval_needed" }
+    for pid in [44, 51, 61] { expect answer(borrow(Pid(pid))) == "403 approval_needed" }
     expect deny_request(ask(id(41), "/work/acme").text_at("request")).status() == 204
     expect approve(id(60), "acme-dev", inheritable: false).status() == 201
     unlock_screen()
@@ -306,7 +302,7 @@ test "an undo ends a request only for an inheritable approval that comes back" {
     expect restored(undo_revoke()) == only_dev
     requests = developer().get("/requests")
     expect requests.int_at("items.size") == 3
-    for at, pid in [42, 51, 61] { expect requests.int_at("items.{at}.last.process.pid") == pid }
+    for at, pid in [44, 51, 61] { expect requests.int_at("items.{at}.last.process.pid") == pid }
   })
 }
 
@@ -343,7 +339,7 @@ test "a revoke or an undo that isn't saved leaves the latest revoke to be undone
   (fault, status) = each((DiskFault.full, 507), (DiskFault.error, 503))
   with_two_approved_terminals(() => {
     revoke_one(40, "acme-dev")
-    expect borrow(41) == "403 approval_needed"
+    expect answer(borrow(41)) == "403 approval_needed"
     with_disk(fault, () => {
       reply = if each(true, false) { undo_revoke() } else { developer().delete("/approvals") }
       expect reply.status() == status
@@ -379,7 +375,8 @@ test "revoking an approval that an unsaved lock has ended gets 404, and doesn't 
     expect answer(developer().delete("/approvals/40/acme-prod")) == "404 not_found"
     unlock_screen()
     expect restored(undo_revoke()) == ["40 acme-dev"]
-    expect borrow(40) == "200 acme-dev secret" and borrow(42) == "403 approval_needed"
+    expect answer(borrow(40)) == "200 acme-dev secret"
+      and answer(borrow(44)) == "403 approval_needed"
   })
 }
 
@@ -388,7 +385,7 @@ test "revoking an approval that an unsaved lock has only paused counts" {
     lock_on_full_disk()
     revoke_one(40, "acme-dev")
     unlock_screen()
-    expect borrow(40) == "403 approval_needed"
+    expect answer(borrow(40)) == "403 approval_needed"
     expect restored(undo_revoke()) == ["40 acme-dev"]
   })
 }
@@ -438,7 +435,7 @@ test "a silence ends a revoked production approval, even while the disk fails" {
     wait(50s)
     set_disk_fault(each(DiskFault.full, :error), optional: true)
     wait(20s)
-    expect borrow(42) == "403 approval_needed"
+    expect answer(borrow(44)) == "403 approval_needed"
     set_disk_fault(:ok)
     report([])
     expect restored(undo_revoke()) == only_dev
@@ -450,7 +447,7 @@ test "of two undos at the same time, one restores everything" {
     revoke_every()
     (first, second, loan) = simulate(
       only: [],
-      () => tasks.all(() => undo_revoke(), () => undo_revoke(), () => borrow(41)),
+      () => tasks.all(() => undo_revoke(), () => undo_revoke(), () => answer(borrow(41))),
     )
 
     (won, lost) = if first.status() == 200 { (first, second) } else { (second, first) }

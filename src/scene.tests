@@ -78,12 +78,16 @@ pub fn deny_request(request: Str) -> Reply { developer().post("/requests/{reques
 
 pub fn undo_revoke() -> Reply { developer().post("/approvals/undo", "") }
 
+// Returns a line of these fields for each item of a list in a reply.
+pub fn lines_of(reply: Reply, list: Str, fields: [Str]) -> List<Text> {
+  List.filled_by(Size(reply.int_at("{list}.size")), i => {
+    fields.map(field => reply.json_at("{list}.{i}.{field}").replace(`"`, "")).join(" ")
+  })
+}
+
 // Returns each approval that the status shows, as its holder's number and its profile.
 pub fn approved() -> List<Text> {
-  status = developer().get("/status")
-  List.filled_by(Size(status.int_at("approvals.size")), i => {
-    "{status.int_at("approvals.{i}.origin.process.pid")} {status.text_at("approvals.{i}.profile")}"
-  })
+  lines_of(developer().get("/status"), "approvals", ["origin.process.pid", "profile"])
 }
 
 // Two clients, and shell 1 in Acme's folder. Each profile has a credential called "aws".
@@ -112,6 +116,12 @@ pub fn ask(
 ) -> Reply {
   body = json.object().put("process", process).put("folder", folder).put("credential", credential)
   by.post("/loans", body.finish())
+}
+
+// Asks as this process, from Acme's folder. Process 44 asks from the production folder, where the
+// scenes that have it start it.
+pub fn borrow(pid: Pid, credential: Str = "aws") -> Reply {
+  ask(id(pid), if pid == 44 { "/work/acme/prod" } else { "/work/acme" }, credential)
 }
 
 // Returns the secret that was lent, or else the error's code.
