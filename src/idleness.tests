@@ -3,7 +3,7 @@ import unix { FakeProcess, Process }
 import server/scenarios { kill, move_clock, set_disk_fault, start, stored_rows, wait }
 import ./scene {
   approve, approved, ask, borrow, developer, id, lock_screen, outcome, report, run_in, starts,
-  unlock_screen, with_clients,
+  unlock_screen, with_clients, with_disk,
 }
 
 with scenarios, Process = FakeProcess.new()
@@ -150,10 +150,11 @@ test "a small step back ends nothing, until such steps add up to over a minute" 
 test "a step back that meets a full disk still ends approvals" {
   with_only_dev_approved(() => {
     wait(10m)
-    set_disk_fault(:full)
-    move_clock(-5m)
-    wait(1m)
-    set_disk_fault(:ok)
+    with_disk(:full, recovery: 0s, () => {
+      move_clock(-5m)
+      wait(1m)
+    })
+
     expect approved() == []
     wait(10s)
     expect outcome(borrow(1)) == "approval_needed"

@@ -3,7 +3,7 @@
 import server/scenarios { anonymous, kill, power_loss, set_disk_fault, start, wait }
 import ./scene {
   answer, approve, approved, ask_for_dev, client, developer, report, shell, shown, with_clients,
-  with_shell_and_deploy,
+  with_disk, with_shell_and_deploy,
 }
 
 with scenarios
@@ -79,17 +79,16 @@ test "whatever fails during a restart, the approvals are gone and the rest is ke
 test "a restart ends every approval, even if the disk is full and then fails" {
   with_shell_and_deploy(() => {
     kill()
-    set_disk_fault(:full)
-    start([])
-    expect approved() == []
-    expect ask_for_dev().status() == 507
-    if each(true, false) {
-      set_disk_fault(:error)
-      wait(10s)
-    }
+    with_disk(:full, () => {
+      start([])
+      expect approved() == []
+      expect ask_for_dev().status() == 507
+      if each(true, false) {
+        set_disk_fault(:error)
+        wait(10s)
+      }
+    })
 
-    set_disk_fault(:ok)
-    wait(10s)
     expect approved() == [] and answer(ask_for_dev()) == "403 approval_needed"
   })
 }

@@ -2,14 +2,12 @@
 // NOTES.md and README.md, and calls none of the service's code. It keeps every process that ever
 // ran and every request that was ever opened, and knows each by its position in its list.
 import json
-import server/scenarios {
-  Reply, kill, move_clock, power_loss, send_sigterm, set_disk_fault, start, wait,
-}
+import server/scenarios { Reply, kill, move_clock, power_loss, send_sigterm, start, wait }
 import ./processes { Event, ProcessId }
 import ./scene {
   add_folder, approve, approve_request, ask, client, deny_request, developer, exits, id, lines_of,
-  lock_screen, moves, outcome, put_credential, report, starts, undo_revoke, unlock_screen,
-  with_server,
+  lock_on_full_disk, lock_screen, moves, outcome, put_credential, report, starts, undo_revoke,
+  unlock_screen, with_server,
 }
 
 with scenarios
@@ -442,9 +440,7 @@ fn Model.take_action(edit self, action: Action) {
     }
     :lock_on_full_disk => {
       if @is_lock_saved { return @take_action(:lock) }  // There'd be nothing to save.
-      set_disk_fault(:full)
-      expect client("helper").post("/screen/lock", "").status() == 507
-      set_disk_fault(:ok)
+      lock_on_full_disk(recovery: 0s)
       @is_locked = true
       @end_production()
     }

@@ -3,7 +3,7 @@ import server/scenarios { DiskFault, move_clock, set_disk_fault, start, wait }
 import ./scene {
   add_folder, answer, approve_request, approved, ask, borrow, client, deny_request, developer,
   exits, id, lines_of, lock_screen, moves, pass, put_credential, put_profile, report, shown, starts,
-  unlock_screen, with_clients,
+  unlock_screen, with_clients, with_disk,
 }
 
 with scenarios
@@ -155,11 +155,11 @@ test "a request is denied even at a lock, in a silence or on a full disk, and no
     is_locked = each(true, false)
     if is_locked { lock_screen() }
     wait(1m)
-    set_disk_fault(:full, optional: true)
-    expect deny_request(request).status() == 204
-    expect answer(borrow(44)) == if is_locked { "409 screen_locked" } else { "403 denied" }
+    with_disk(:full, optional: true, recovery: 0s, () => {
+      expect deny_request(request).status() == 204
+      expect answer(borrow(44)) == if is_locked { "409 screen_locked" } else { "403 denied" }
+    })
 
-    set_disk_fault(:ok)
     unlock_screen()
     expect answer(borrow(44)) == "403 denied"
     expect answer(borrow(44, "nope")) == "404 unknown_credential"
@@ -328,13 +328,13 @@ test "a small step back ends no request, and revives none" {
 test "opening or joining a request needs no disk, and it outlasts an approval that isn't saved" {
   with_tmux(() => {
     (fault, status) = each((DiskFault.full, 507), (DiskFault.error, 503))
-    set_disk_fault(fault)
-    request = request_by(42)
-    expect request_by(43) == request and listed() == ["40 acme-dev 2"]
+    request = with_disk(fault, () => {
+      opened = request_by(42)
+      expect request_by(43) == opened and listed() == ["40 acme-dev 2"]
+      expect approve_request(opened).status() == status
+      opened
+    })
 
-    expect approve_request(request).status() == status
-    set_disk_fault(:ok)
-    wait(10s)
     expect listed() == ["40 acme-dev 2"] and approved() == []
     expect approve_request(request).status() == 201
   })

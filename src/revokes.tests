@@ -5,8 +5,8 @@ import server/scenarios { DiskFault, Reply, move_clock, power_loss, set_disk_fau
 import ./approvals { NewApproval }
 import ./scene {
   answer, approve, approve_request, approved, ask, borrow, client, deny_request, developer, exits,
-  id, lines_of, lock_screen, moves, pass, put_profile, report, shown, starts, undo_revoke,
-  unlock_screen, with_clients,
+  id, lines_of, lock_on_full_disk, lock_screen, moves, pass, put_profile, report, shown, starts,
+  undo_revoke, unlock_screen, with_clients, with_disk,
 }
 
 with scenarios
@@ -328,13 +328,6 @@ test "a repeat of a revoke or an undo, under its key, changes nothing" {
   })
 }
 
-fn with_disk(fault: DiskFault, play: fn()) {
-  set_disk_fault(fault)
-  play()
-  set_disk_fault(:ok)
-  wait(10s)
-}
-
 test "a revoke or an undo that isn't saved leaves the latest revoke to be undone" {
   (fault, status) = each((DiskFault.full, 507), (DiskFault.error, 503))
   with_two_approved_terminals(() => {
@@ -348,10 +341,6 @@ test "a revoke or an undo that isn't saved leaves the latest revoke to be undone
     expect approved() == all_three[1..] and shown("waiting") == "1"
     expect restored(undo_revoke()) == ["40 acme-dev"] and shown("waiting") == "0"
   })
-}
-
-fn lock_on_full_disk() {
-  with_disk(:full, () => expect client("helper").post("/screen/lock", "").status() == 507)
 }
 
 test "a lock that couldn't be saved refuses an undo, and has ended production" {
@@ -433,10 +422,11 @@ test "a silence ends a revoked production approval, even while the disk fails" {
   with_two_approved_terminals(() => {
     revoke_every()
     wait(50s)
-    set_disk_fault(each(DiskFault.full, :error), optional: true)
-    wait(20s)
-    expect answer(borrow(44)) == "403 approval_needed"
-    set_disk_fault(:ok)
+    with_disk(each(DiskFault.full, :error), optional: true, recovery: 0s, () => {
+      wait(20s)
+      expect answer(borrow(44)) == "403 approval_needed"
+    })
+
     report([])
     expect restored(undo_revoke()) == only_dev
   })

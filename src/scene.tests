@@ -1,6 +1,6 @@
 // What the scenes share. They run the real server on a simulated network, disk and clock.
 import json
-import server/scenarios { Reply, TestClient, as_user, wait }
+import server/scenarios { DiskFault, Reply, TestClient, as_user, set_disk_fault, wait }
 import ./approvals { NewApproval }
 import ./main
 import ./processes { Event, Exit, Move, ProcessId, Start }
@@ -163,4 +163,24 @@ pub fn lock_screen() {
 
 pub fn unlock_screen() {
   expect client("helper").post("/screen/unlock", "").status() == 204
+}
+
+// Plays this while the disk has a fault. It then mends the disk, and lets `recovery` pass so that
+// the service notices. The scene fails if nothing meets the fault, unless that's `optional`.
+pub fn with_disk<T>(
+  fault: DiskFault,
+  play: fn() -> T,
+  optional: Bool = false,
+  recovery: Duration = 10s,
+) -> T {
+  set_disk_fault(fault, optional)
+  played = play()
+  set_disk_fault(:ok)
+  if recovery > 0s { wait(recovery) }
+  played
+}
+
+pub fn lock_on_full_disk(recovery: Duration = 10s) {
+  reply = with_disk(:full, recovery: recovery, () => client("helper").post("/screen/lock", ""))
+  expect reply.status() == 507
 }

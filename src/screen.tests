@@ -1,11 +1,11 @@
 import tasks
 import server/scenarios {
-  DiskFault, Reply, checkpoint, move_clock, power_loss, set_disk_fault, start, wait,
+  DiskFault, Reply, checkpoint, move_clock, power_loss, set_disk_fault, start,
 }
 import ./scene {
   answer, approve, approve_request, approved, ask, ask_for_dev, ask_for_production, client,
-  client_as, deny_request, deploy, developer, id, lock_screen, outcome, report, run_in, shell,
-  shown, starts, unlock_screen, with_clients, with_shell_and_deploy,
+  client_as, deny_request, deploy, developer, id, lock_on_full_disk, lock_screen, outcome, report,
+  run_in, shell, shown, starts, unlock_screen, with_clients, with_disk, with_shell_and_deploy,
 }
 
 with scenarios
@@ -86,10 +86,7 @@ test "whatever fails during a lock, production is shut after the unlock" {
 
 test "a lock counts even if the disk was full when it came" {
   with_production_in_use(() => {
-    set_disk_fault(:full)
-    expect client("helper").post("/screen/lock", "").status() == 507
-    set_disk_fault(:ok)
-    wait(10s)
+    lock_on_full_disk()
     expect run_in("/work/acme/prod") == "screen_locked"
   })
 }
@@ -98,10 +95,7 @@ test "a lock that couldn't be saved stops a request's approval, but not its deni
   with_shell_and_deploy(() => {
     report([starts(id(50))])
     request = ask(id(50), "/work/acme").text_at("request")
-    set_disk_fault(:full)
-    expect client("helper").post("/screen/lock", "").status() == 507
-    set_disk_fault(:ok)
-    wait(10s)
+    lock_on_full_disk()
     expect answer(approve_request(request)) == "409 screen_locked"
     expect deny_request(request).status() == 204
 
@@ -115,9 +109,10 @@ test "a lock that couldn't be saved stops a request's approval, but not its deni
 test "a denial needs no disk, even when a lock that couldn't be saved has ended an approval" {
   with_shell_and_deploy(() => {
     request = ask(id(1), "/work/acme").text_at("request")
-    set_disk_fault(:full)
-    expect client("helper").post("/screen/lock", "").status() == 507
-    expect deny_request(request).status() == 204
+    with_disk(:full, () => {
+      expect client("helper").post("/screen/lock", "").status() == 507
+      expect deny_request(request).status() == 204
+    })
   })
 }
 
@@ -126,10 +121,7 @@ test "a lock that couldn't be saved refuses even the repeat of an approval" {
     repeater = developer().with_header("idempotency-key", "same")
     body = `{"process":{"pid":1,"started":1},"profile":"acme-dev","inheritable":true}`
     expect repeater.post("/approvals", body).status() == 201
-    set_disk_fault(:full)
-    expect client("helper").post("/screen/lock", "").status() == 507
-    set_disk_fault(:ok)
-    wait(10s)
+    lock_on_full_disk()
     expect answer(repeater.post("/approvals", body)) == "409 screen_locked"
   })
 }
@@ -148,10 +140,8 @@ fn report_on(disk: Health, action: Str, key: Str) -> Int {
     :error => :error
   }
 
-  set_disk_fault(fault, optional: true)
-  reply = client("helper").with_header("idempotency-key", key).post("/screen/{action}", "")
-  set_disk_fault(:ok)
-  wait(10s)
+  helper = client("helper").with_header("idempotency-key", key)
+  reply = with_disk(fault, optional: true, () => helper.post("/screen/{action}", ""))
   report([])  // so that several failures in a row aren't a silence
   reply.status()
 }
@@ -210,20 +200,21 @@ test "a lock that arrives while an unlock is being saved holds until a new unloc
   lock_status = each(507, 503, 204)  // The disk fills up, fails, or saves the lock too.
   with_shell_and_deploy(() => {
     lock_screen()
-    set_disk_fault(if lock_status == 503 { :error_after(1) } else { :slow(100ms) })
+    fault: DiskFault = if lock_status == 503 { :error_after(1) } else { :slow(100ms) }
     helper = client_as("unlocker", "helper").with_header("idempotency-key", "slow")
-    (unlocked, locked) = tasks.all(
-      () => helper.post("/screen/unlock", ""),
-      () => {
-        _ = tasks.sleep(if lock_status == 503 { 2ms } else { 50ms })
-        if lock_status == 507 { set_disk_fault(:full) }
-        client("helper").post("/screen/lock", "")
-      },
+    (unlocked, locked) = with_disk(
+      fault,
+      () => tasks.all(
+        () => helper.post("/screen/unlock", ""),
+        () => {
+          _ = tasks.sleep(if lock_status == 503 { 2ms } else { 50ms })
+          if lock_status == 507 { set_disk_fault(:full) }
+          client("helper").post("/screen/lock", "")
+        },
+      ),
     )
 
     expect unlocked.status() == 204 and locked.status() == lock_status
-    set_disk_fault(:ok)
-    wait(10s)
     for _ in 0..2 {
       expect answer(ask_for_dev()) == "409 screen_locked" and shown("screen_locked") == "true"
       expect helper.post("/screen/unlock", "").status() == 204  // It's only a repeat.
@@ -245,15 +236,12 @@ test "a slow unlock doesn't settle a lock that came after it" {
 // Each save takes five seconds, and a lock arrives one second into the loan's. `then` is how the
 // disk behaves from that moment. Returns the loan's answer and the lock's status.
 fn lock_during(loan: concurrent fn() -> Reply, then: DiskFault) -> (Text, Int) {
-  set_disk_fault(:slow(5s))
-  (lent, locked) = tasks.all(loan, () => {
+  (lent, locked) = with_disk(:slow(5s), () => tasks.all(loan, () => {
     _ = tasks.sleep(1s)
     set_disk_fault(then)
     client("helper").post("/screen/lock", "")
-  })
+  }))
 
-  set_disk_fault(:ok)
-  wait(10s)
   (answer(lent), locked.status())
 }
 

@@ -4,7 +4,7 @@ import unix { FakeProcess, Process }
 import server/scenarios { move_clock, set_disk_fault, wait }
 import ./scene {
   answer, approve, approved, ask_for_dev, ask_for_production, client, developer, exits, id,
-  lock_screen, report, shell, shown, starts, with_shell_and_deploy,
+  lock_screen, report, shell, shown, starts, with_disk, with_shell_and_deploy,
 }
 
 with scenarios, Process = FakeProcess.new()
@@ -98,12 +98,12 @@ test "silence is the last reason to refuse an approval" {
 
 test "a silence counts even if the disk is full from before it until the helper is back" {
   with_shell_and_deploy(() => {
-    set_disk_fault(:full)
-    wait(70s)
-    report([])
-    expect shown("helper_silent") == "false" and approved() == ["40 acme-dev"]
-    set_disk_fault(:ok)
-    wait(10s)
+    with_disk(:full, () => {
+      wait(70s)
+      report([])
+      expect shown("helper_silent") == "false" and approved() == ["40 acme-dev"]
+    })
+
     expect answer(ask_for_production()) == "403 approval_needed"
   })
 }
@@ -111,10 +111,7 @@ test "a silence counts even if the disk is full from before it until the helper 
 test "a silence counts even if a failing disk undoes the change that noticed it" {
   with_shell_and_deploy(() => {
     wait(50s)
-    set_disk_fault(:error)
-    wait(20s)
-    set_disk_fault(:ok)
-    wait(10s)
+    with_disk(:error, () => wait(20s))
     report([])
     expect approved() == ["40 acme-dev"] and answer(ask_for_production()) == "403 approval_needed"
   })
@@ -197,12 +194,8 @@ fn follow(steps: [Step]) {
         :repeat_report => expect send_report("first", "") == 204
         :bad_report => expect send_report("bad", "7") == 400
         :reused_key => expect send_report("first", exit) == 409
-        :unsaved_report => {
-          set_disk_fault(:full)
-          expect send_report("unsaved", exit) == 507
-          set_disk_fault(:ok)
-          wait(step.passes)
-        }
+        :unsaved_report =>
+          with_disk(:full, recovery: step.passes, () => expect send_report("unsaved", exit) == 507)
         :approval => {
           expect approve(shell, "acme-prod").status() == if is_silent { 409 } else { 201 }
           has_production = not is_silent
