@@ -1,9 +1,9 @@
 #!/usr/bin/env python3
 """Plays a helper during a large build, which sends a great many reports, each with its own key."""
-import json, os, secrets, socket, subprocess
+import json, socket
+from broker import address, running, tokens
 
-token = secrets.token_hex(16)
-env = dict(os.environ, TOKENS=f"helper:{token}", SECRETS_KEY=secrets.token_hex(32))
+token = tokens["helper"]
 reports = 110_000  # more than the store lets a caller have keys for, by default
 at_once = 100  # A real helper waits for each reply, but the test would then wait for each sync.
 
@@ -24,12 +24,7 @@ def expect_saved(connection, what):
         pass
 
 
-server = subprocess.Popen(
-    [os.environ["PROGRAM"]], env=env, stdout=subprocess.PIPE, stderr=open("log", "a")
-)
-try:
-    assert server.stdout.readline().startswith(b"ready"), open("log").read()
-    address = ("127.0.0.1", int(os.environ["PORT"]))
+with running():
     connections = [socket.create_connection(address, 60).makefile("rwb") for _ in range(at_once)]
     for first in range(0, reports, at_once):
         for pid, connection in enumerate(connections):
@@ -41,6 +36,3 @@ try:
     for action in ("lock", "unlock"):
         send(connections[0], f"/screen/{action}", action)
         expect_saved(connections[0], action)
-finally:
-    server.kill()
-    server.wait()

@@ -1,38 +1,7 @@
 #!/usr/bin/env python3
 """Runs the built program on the largest inputs that it takes, and across a kill."""
-import http.client, json, os, secrets, subprocess, time
-
-port = int(os.environ["PORT"])
-tokens = {name: secrets.token_hex(16) for name in ("developer", "helper", "tool")}
-env = dict(
-    os.environ,
-    TOKENS=",".join(f"{name}:{token}" for name, token in tokens.items()),
-    SECRETS_KEY=secrets.token_hex(32),
-)
-slowest = {}
-
-
-def start():
-    server = subprocess.Popen(
-        [os.environ["PROGRAM"]], env=env, stdout=subprocess.PIPE, stderr=open("log", "a")
-    )
-    assert server.stdout.readline().startswith(b"ready"), open("log").read()
-    return server
-
-
-def call(caller, route, body=None, status=200):
-    method, path = route.split(" ")
-    headers = {"authorization": f"Bearer {tokens[caller]}", "content-type": "application/json"}
-    sent = None if body is None else json.dumps(body, ensure_ascii=False).encode()
-    connection = http.client.HTTPConnection("127.0.0.1", port, timeout=60)
-    began = time.monotonic()
-    connection.request(method, path, sent, headers)
-    reply = connection.getresponse()
-    text = reply.read()
-    connection.close()
-    slowest[route] = max(slowest.get(route, 0), time.monotonic() - began)
-    assert reply.status == status, (route, reply.status, text[:300])
-    return json.loads(text) if text else None
+import os, subprocess
+from broker import call, env, running, slowest
 
 
 def process(pid):
@@ -64,8 +33,7 @@ depth = 100_000
 short_key = subprocess.run([os.environ["PROGRAM"]], env=dict(env, SECRETS_KEY="short"), timeout=60)
 assert short_key.returncode == 2
 
-server = start()
-try:
+with running():
     for profile in ("dev", "prod"):
         body = {"client": "acme", "production": profile == "prod"}
         call("developer", f"PUT /profiles/{profile}", body)
@@ -93,9 +61,9 @@ try:
 
     call("helper", "POST /screen/lock", status=204)
     assert [each["profile"] for each in call("developer", "GET /status")["approvals"]] == ["dev"]
-    server.kill()
-    server.wait()
-    server = start()
+
+# It has been killed, and starts again on the same data.
+with running():
     assert borrow(depth, deepest, 409)["error"] == "screen_locked"
     call("helper", "POST /screen/unlock", status=204)
     assert borrow(depth, deepest, 403)["error"] == "approval_needed"
@@ -166,9 +134,6 @@ try:
     assert len(fullest) == 1000
     call("developer", "DELETE /approvals", status=204)
     assert call("developer", "POST /approvals/undo")["restored"] == fullest
-finally:
-    server.kill()
-    server.wait()
 
 for route, seconds in slowest.items():
     print(f"{seconds * 1000:6.0f} ms  {route}")
