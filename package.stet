@@ -11,5 +11,7 @@ limits src/main.stet
   only src/secrets may use Keys.get
   // Every route takes a Developer, a Helper or a Tool.
   only src/callers may use http.SignedIn.admit, http.Anyone.admit
+  // A route takes all of its readings together, so that it can't forget one.
+  only src/readings may use src/idleness.read_clock, src/screen.has_unsaved_lock
   // No change is let off the proofs of the store's rules.
   nobody may use saved_state.Tx.skip_proof

@@ -8,10 +8,10 @@ import ./callers { Developer }
 import ./idleness
 import ./processes { ProcessId }
 import ./profiles
+import ./readings { Readings }
 import ./requests
-import ./screen
+import ./state { Approval, Name, Pid, State, database }
 import ./silence
-import ./state { database, Approval, ClockReading, Name, Pid, Spell, State }
 
 // It keeps the status short, and lets one change end them all.
 pub const max_approvals = 1000
@@ -167,7 +167,13 @@ pub data ApprovalView is Json {
   ends_at: Moment,
 }
 
-pub fn view(state: State, pid: Pid, name: Str, approval: Approval) -> ApprovalView {
+pub fn view(
+  state: State,
+  readings: Readings,
+  pid: Pid,
+  name: Str,
+  approval: Approval,
+) -> ApprovalView {
   profile = state.profiles.get(name) else panic("an approval ends with its profile")
   holder = state.processes.get(pid) else panic("an approval ends with its process")
   ApprovalView {
@@ -175,7 +181,7 @@ pub fn view(state: State, pid: Pid, name: Str, approval: Approval) -> ApprovalVi
     client: profile.client,
     production: profile.is_production,
     inheritable: approval.is_inheritable,
-    unlocked: not state.is_locked,
+    unlocked: not readings.is_locked(state),
     origin: Origin {
       process: ProcessId { pid, started: holder.started },
       program: holder.program,
@@ -196,39 +202,27 @@ pub data Status is Json {
 }
 
 fn status(_: Developer, request: Request) -> Status {
-  clock = idleness.read_clock()
-  spell = silence.current_spell()
-  has_unsaved_lock = screen.has_unsaved_lock()
-  database.read(request, state => {
-    saved = status_at(state, clock, spell)
-    if has_unsaved_lock { once_locked(saved) } else { saved }
-  })
+  readings = Readings.current()
+  database.read(request, state => status_at(state, readings))
 }
 
-// Returns the status as a lock will leave it.
-fn once_locked(before: Status) -> Status {
-  paused = before.approvals.filter(shown => not shown.production)
-  Status {
-    ..before,
-    screen_locked: true,
-    approvals: paused.map(shown => ApprovalView { ..shown, unlocked: false }),
-  }
-}
-
-pub fn status_at(state: State, clock: ClockReading, spell: Spell) -> Status {
+// A read can't call `Readings.remove_all_ended`, so this leaves out what that would remove.
+pub fn status_at(state: State, readings: Readings) -> Status {
+  Readings { has_unsaved_lock, clock, spell } = readings
   are_all_over = idleness.has_lost_track(state, clock)
-  is_production_over = spell.is_silent() or silence.has_ended_production(state, spell)
+  is_production_over =
+    has_unsaved_lock or spell.is_silent() or silence.has_ended_production(state, spell)
   var approvals = List<ApprovalView>()
   for row in state.approvals.all() {
     (pid, profile) = row.key()
     approval = row.value()
     if are_all_over or approval.ends_at <= clock.date { continue }
-    shown = view(state, pid, profile, approval)
+    shown = view(state, readings, pid, profile, approval)
     if not (shown.production and is_production_over) { approvals.push(shown) }
   }
 
   Status {
-    screen_locked: state.is_locked,
+    screen_locked: readings.is_locked(state),
     helper_silent: spell.is_silent(),
     waiting: requests.count_waiting(state, clock),
     approvals,
@@ -236,13 +230,11 @@ pub fn status_at(state: State, clock: ClockReading, spell: Spell) -> Status {
 }
 
 fn add(developer: Developer, request: Request, new: NewApproval) -> Response {
-  if screen.has_unsaved_lock() { fail screen_is_locked() }
-  clock = idleness.read_clock()
-  spell = silence.current_spell()
+  readings = Readings.refusing_unsaved_lock()
   database.write(request, developer.caller, (state, tx) => {
     callers.confirm(tx, "developer")
-    idleness.catch_up(edit state, clock, spell, tx.now)
+    readings.remove_all_ended(edit state, tx.now)
     approval = give(edit state, new, tx.now)
-    Created(view(state, new.process.pid, new.profile, approval)).respond()
+    Created(view(state, readings, new.process.pid, new.profile, approval)).respond()
   })
 }

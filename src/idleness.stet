@@ -1,13 +1,7 @@
 // An approval ends when nothing has been borrowed under it for its profile's idle time, or when the
 // service loses track of the time.
-import tasks
 import unix { Process }
-import server/http
-import server/rules
-import ./requests
-import ./revokes
-import ./silence
-import ./state { database, Approval, ClockReading, Pid, Spell, State }
+import ./state { Approval, ClockReading, Pid, State }
 
 // If the clock has been set back to before its last use, there's no telling how long it has been
 // idle.
@@ -28,7 +22,7 @@ pub fn renew(edit state: State, pid: Pid, name: Str, now: Moment) -> Approval {
 }
 
 // Removing the rows keeps a change of the clock from bringing them back.
-fn end_lapsed(edit state: State, now: Moment) {
+pub fn end_lapsed(edit state: State, now: Moment) {
   // Only those that are out of time end.
   claim every key: (Pid, Text) {
     if (old state).approvals.row(key) is some(was) and was.used_at <= now < was.ends_at {
@@ -52,7 +46,6 @@ pub fn since_boot() -> Duration {
   Duration.from_ms(Process.read_clock(:since_boot) / 1_000_000)
 }
 
-// A change can't call this, so read it just before.
 pub fn read_clock() -> ClockReading { ClockReading { since_boot: since_boot(), date: Clock.now() } }
 
 // How much more the date has moved than the time that has passed. A reading can reach its change
@@ -74,7 +67,8 @@ pub fn has_lost_track(state: State, clock: ClockReading) -> Bool {
   not state.clock_mark.has(0) or is_set_back(state, clock)
 }
 
-fn watch_clock(edit state: State, clock: ClockReading) {
+// This also keeps the mark up to date.
+pub fn end_all_if_lost_track(edit state: State, clock: ClockReading) {
   claim every key: (Pid, Text) {
     state.approvals.row(key)
       == if (old state).clock_mark.row(0) is none or is_set_back(old state, clock) {
@@ -101,34 +95,4 @@ fn watch_clock(edit state: State, clock: ClockReading) {
   }
 
   state.clock_mark.put(0, clock)
-}
-
-// Ends the approvals and requests that time has ended. A change calls this before it uses or makes
-// one.
-pub fn catch_up(edit state: State, clock: ClockReading, spell: Spell, now: Moment) {
-  claim state.spell().number >= spell.number
-
-  watch_clock(edit state, clock)
-  silence.catch_up(edit state, spell)
-  end_lapsed(edit state, now)
-  requests.end_lapsed(edit state, now)
-}
-
-// This runs even when nothing is due, so that the mark keeps up with a date that moves forward.
-pub fn add_job(edit router: http.Router<Text>) {
-  router.background(() => {
-    loop {
-      clock = read_clock()
-      spell = silence.current_spell()
-
-      // The store logs why a change wasn't saved, and the next round does its work.
-      database.change(rules.no_caller(), (state, tx) => {
-        tx.allow_when_full()
-        catch_up(edit state, clock, spell, tx.now)
-        revokes.end_lapsed(edit state, tx.now)
-      }) catch _ {}
-
-      if tasks.sleep(1s) is not :woke { return }
-    }
-  })
 }

@@ -251,8 +251,8 @@ test "readings that arrive out of order show no step back that wasn't made" {
   earlier = ClockReading { date: Moment.epoch() + 2h, since_boot: 1h }
   later = ClockReading { date: earlier.date + each(1h, -1h), since_boot: 1h + 1ms }
   var state = State {}
-  watch_clock(edit state, later)
+  end_all_if_lost_track(edit state, later)
   expect not is_set_back(state, earlier)
-  watch_clock(edit state, earlier)
+  end_all_if_lost_track(edit state, earlier)
   expect not is_set_back(state, later)
 }

@@ -11,6 +11,7 @@ import ./folders
 import ./idleness
 import ./loans
 import ./profiles
+import ./readings
 import ./reports
 import ./requests
 import ./revokes
@@ -36,7 +37,7 @@ fn add_routes(edit router: http.Router<Text>) {
   requests.add_routes(edit router)
   loans.add_routes(edit router)
   screen.add_routes(edit router)
-  idleness.add_job(edit router)
+  readings.add_cleanup_job(edit router)
   router.health("/healthz", () => true)
 }
 

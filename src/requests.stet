@@ -10,8 +10,7 @@ import ./callers { Developer }
 import ./idleness
 import ./lending { Ask }
 import ./processes { ProcessId }
-import ./screen
-import ./silence
+import ./readings { Readings }
 import ./state {
   database, Approval, ApprovalRequest, ClockReading, Link, Name, Pid, RefusedLoan, State,
 }
@@ -252,7 +251,7 @@ fn view(state: State, pid: Pid, name: Str) -> RequestView {
 pub data RequestList is Json { items: List<RequestView> }
 
 fn list(_: Developer, request: Request) -> RequestList {
-  clock = idleness.read_clock()
+  clock = Readings.current().clock
   database.read(request, state => list_at(state, clock))
 }
 
@@ -264,9 +263,7 @@ data Consent is Json { reason: Reason = "" }
 
 // The body is read late, since only a lock comes before an unknown request.
 fn approve(developer: Developer, request: Request, id: Str, body: http.Later<Consent>) -> Response {
-  if screen.has_unsaved_lock() { fail approvals.screen_is_locked() }
-  clock = idleness.read_clock()
-  spell = silence.current_spell()
+  readings = Readings.refusing_unsaved_lock()
   database.write(request, developer.caller, (state, tx) => {
     // What's approved is the request that has this id.
     claim before give_approval(_, approved, _, _) {
@@ -274,21 +271,20 @@ fn approve(developer: Developer, request: Request, id: Str, body: http.Later<Con
     }
 
     callers.confirm(tx, "developer")
-    idleness.catch_up(edit state, clock, spell, tx.now)
+    readings.remove_all_ended(edit state, tx.now)
     if state.is_locked { fail approvals.screen_is_locked() }
     key = find(state, id)
     approval = give_approval(edit state, key, body.read().reason, tx.now)
-    Created(approvals.view(state, key.0, key.1, approval)).respond()
+    Created(approvals.view(state, readings, key.0, key.1, approval)).respond()
   })
 }
 
 fn deny(developer: Developer, request: Request, id: Str) -> Response {
-  clock = idleness.read_clock()
-  spell = silence.current_spell()
+  readings = Readings.ignoring_unsaved_lock()
   database.write(request, developer.caller, (state, tx) => {
     callers.confirm(tx, "developer")
     tx.allow_when_full()
-    idleness.catch_up(edit state, clock, spell, tx.now)
+    readings.remove_all_ended(edit state, tx.now)
     mark_denied(edit state, find(state, id), tx.now)
     http.empty(204)
   })

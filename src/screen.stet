@@ -26,8 +26,8 @@ pub fn set_locked(edit state: State, is_locked: Bool) {
   state.is_locked = is_locked
 }
 
-// A lock counts from when it's heard, even if it can't be saved, as on a full disk. So whatever
-// reads `State.is_locked` for a caller asks this too.
+// A lock counts from when it's heard, even if it can't be saved, as on a full disk. Routes learn
+// of it from their `Readings`.
 pub fn has_unsaved_lock() -> Bool { Locks.has_unsaved() }
 
 // How many locks have been heard, saved or not.

@@ -8,10 +8,11 @@ import ./folders
 import ./lending { Ask }
 import ./pages { Wanted }
 import ./profiles
+import ./readings { Readings }
 import ./reports
 import ./requests
 import ./secrets { Sealed }
-import ./state { ClockReading, Spell, State }
+import ./state { ClockReading, State }
 
 pub data Swap { profile: Text, name: Text, other: Sealed }
 
@@ -26,17 +27,13 @@ fn replace_secret(edit state: State, swap: Swap) {
   if state.credentials.has(key) { state.credentials.put(key, swap.other) }
 }
 
-pub fn status_tells_nothing(
-  edit state: State,
-  swap: Swap,
-  clock: ClockReading,
-  spell: Spell,
-) -> ProofOnly<Bool> fails nothing {
+pub fn status_tells_nothing(edit state: State, swap: Swap, readings: Readings) -> ProofOnly<Bool>
+    fails nothing {
   claim result
 
-  before = approvals.status_at(state, clock, spell)
+  before = approvals.status_at(state, readings)
   replace_secret(edit state, swap)
-  after = approvals.status_at(state, clock, spell)
+  after = approvals.status_at(state, readings)
   proof_only(identical(before, after))
 }
 
@@ -119,15 +116,14 @@ pub fn revoked_approvals_do_nothing(
   edit state: State,
   other: State,
   ask: Ask,
-  clock: ClockReading,
-  spell: Spell,
+  readings: Readings,
 ) -> ProofOnly<Bool> fails nothing {
   claim result
 
-  loan_before = outcome(() => lending.decide(state, ask, clock.date))
-  status_before = approvals.status_at(state, clock, spell)
+  loan_before = outcome(() => lending.decide(state, ask, readings.clock.date))
+  status_before = approvals.status_at(state, readings)
   state.revoked = copy other.revoked
-  loan_after = outcome(() => lending.decide(state, ask, clock.date))
-  status_after = approvals.status_at(state, clock, spell)
+  loan_after = outcome(() => lending.decide(state, ask, readings.clock.date))
+  status_after = approvals.status_at(state, readings)
   proof_only(identical(loan_before, loan_after) and identical(status_before, status_after))
 }

@@ -7,7 +7,6 @@ import ./state { Pid, Spell, State }
 // The helper's routes end with this, once nothing is left that can fail.
 pub fn hear(_: Helper) { Calls.hear(idleness.since_boot()) }
 
-// A change can't call this, so read it just before.
 pub fn current_spell() -> Spell { Calls.spell_at(idleness.since_boot()) }
 
 // It's kept outside the store, so that a silence counts even if what it ends can't be saved yet.
