@@ -24,13 +24,9 @@ data Loan is Json { secret: Text, approval: ApprovalView }
 
 data Opened { grant: Grant, secret: Text }
 
-// `unapproved` names the folder's profile, and `withheld` has the approval that was used.
-type Decision =
-  | refused(Refusal)
-  | unapproved(Text, Outcome)
-  | to_open(Grant)
-  | lent(Loan)
-  | withheld(ApprovalView)
+// A refusal comes with the request that it opened or joined, if any. `withheld` has the approval
+// that was used.
+type Decision = refused(Refusal, Outcome) | to_open(Grant) | lent(Loan) | withheld(ApprovalView)
 
 // A change can't decrypt, so a loan takes two attempts. The first finds which secret to decrypt,
 // and the second lends it. There's another only if what's granted has changed in between, or if the
@@ -86,19 +82,18 @@ fn lend(tool: Tool, new: NewLoan) -> Response {
 
     // A loan that a lock or a silence has overtaken is refused for that, even if its attempt fails.
     decision = attempt(tool, ask, opened) catch failure {
-      if screen.lock_count() != locks and screen.is_locked() { return refuse(:screen_locked) }
-      return refuse(:approval_needed(ended else fail failure))
+      if screen.lock_count() != locks and screen.is_locked() { return explain(:screen_locked) }
+      return explain(:approval_needed(ended else fail failure))
     }
 
     match decision {
-      :refused(refusal) => return refuse(refusal)
-      :unapproved(profile, outcome) => return refuse_unapproved(profile, outcome)
+      :refused(refusal, request) => return explain(refusal, request)
       :lent(loan) => return http.json_of(200, loan)
       :withheld(used) => if used.production { ended = used.profile }
       :to_open(grant) => {
         secret = secrets.open(grant.profile, ask.credential, grant.sealed) else {
           message = "The secret was stored under another SECRETS_KEY."
-          return refused(500, "secret_unreadable", message, grant.profile)
+          return error_reply(500, "secret_unreadable", message, grant.profile)
         }
 
         opened = Opened { grant, secret }
@@ -126,7 +121,7 @@ fn attempt(tool: Tool, ask: Ask, opened: Opened?) -> Decision {
 
   locks = screen.lock_count()
   readings = Readings.current()
-  if readings.has_unsaved_lock { return :refused(:screen_locked) }
+  if readings.has_unsaved_lock { return :refused(:screen_locked, :no_request) }
 
   decision = database.change(tool.caller, (state, tx) => {
     // What's renewed is the approval that allowed it, and only for the secret that's granted now.
@@ -158,9 +153,9 @@ fn attempt(tool: Tool, ask: Ask, opened: Opened?) -> Decision {
     callers.confirm(tx, "tool")
     readings.remove_all_ended(edit state, tx.now)
     grant = lending.decide(state, ask, tx.now) catch refusal {
-      :approval_needed(profile) = refusal else return Decision.refused(refusal)
+      :approval_needed(profile) = refusal else return Decision.refused(refusal, :no_request)
       tx.allow_when_full()  // There are only so many requests.
-      return Decision.unapproved(profile, requests.open_or_join(edit state, ask, profile, tx.now))
+      return Decision.refused(refusal, requests.open_or_join(edit state, ask, profile, tx.now))
     }
 
     ready = opened else return Decision.to_open(grant)
@@ -181,39 +176,39 @@ fn attempt(tool: Tool, ask: Ask, opened: Opened?) -> Decision {
   decision
 }
 
-// This is the form of every other error, with the profile and the request where it has them.
-data Refused is Json { error: Text, message: Text, profile: Text?, request: Text? }
-
-fn refuse(refusal: Refusal) -> Response {
+fn explain(refusal: Refusal, request: Outcome = :no_request) -> Response {
   match refusal {
-    :screen_locked => refused(409, "screen_locked", "The screen is locked.")
-    :unknown_process => refused(409, "unknown_process", "The helper hasn't reported that process.")
+    :screen_locked => error_reply(409, "screen_locked", "The screen is locked.")
+    :unknown_process =>
+      error_reply(409, "unknown_process", "The helper hasn't reported that process.")
     :folder_mismatch =>
-      refused(409, "folder_mismatch", "The helper doesn't see that process there.")
-    :no_profile => refused(404, "no_profile", "No configured folder has that one inside it.")
+      error_reply(409, "folder_mismatch", "The helper doesn't see that process there.")
+    :no_profile => error_reply(404, "no_profile", "No configured folder has that one inside it.")
     :folder_spelling =>
-      refused(409, "folder_spelling", "That folder is configured in another spelling.")
+      error_reply(409, "folder_spelling", "That folder is configured in another spelling.")
     :unknown_credential(profile) =>
-      refused(404, "unknown_credential", "The profile has no such credential.", profile)
-    :approval_needed(profile) => refuse_unapproved(profile, :no_request)
+      error_reply(404, "unknown_credential", "The profile has no such credential.", profile)
+    :approval_needed(profile) => {
+      advice = "Approve the profile for this terminal."
+      match request {
+        :no_request => error_reply(403, "approval_needed", advice, profile)
+        :waiting(id) => error_reply(403, "approval_needed", advice, profile, id)
+        :denied(id) =>
+          error_reply(403, "denied", "The developer has denied this request.", profile, id)
+      }
+    }
   }
 }
 
-fn refuse_unapproved(profile: Str, outcome: Outcome) -> Response {
-  message = "Approve the profile for this terminal."
-  match outcome {
-    :waiting(id) => refused(403, "approval_needed", message, profile, id)
-    :denied(id) => refused(403, "denied", "The developer has denied this request.", profile, id)
-    :no_request => refused(403, "approval_needed", message, profile)
-  }
-}
+// This is the form of every other error, with the profile and the request where it has them.
+data ErrorBody is Json { error: Text, message: Text, profile: Text?, request: Text? }
 
-fn refused(
+fn error_reply(
   status: u16,
   code: Str,
   message: Str,
   profile: Text? = none,
   request: Text? = none,
 ) -> Response {
-  http.json(status, json.encode(Refused { error: code, message, profile, request }))
+  http.json(status, json.encode(ErrorBody { error: code, message, profile, request }))
 }
