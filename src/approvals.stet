@@ -208,7 +208,7 @@ fn status(_: Developer, request: Request) -> Status {
 
 // A read can't call `Readings.remove_all_ended`, so this leaves out what that would remove.
 pub fn status_at(state: State, readings: Readings) -> Status {
-  Readings { has_unsaved_lock, clock, spell } = readings
+  Readings { has_unsaved_lock, clock, spell, .. } = readings
   are_all_over = idleness.has_lost_track(state, clock)
   is_production_over =
     has_unsaved_lock or spell.is_silent() or silence.has_ended_production(state, spell)

@@ -24,16 +24,38 @@ data Loan is Json { secret: Text, approval: ApprovalView }
 
 data Opened { grant: Grant, secret: Text }
 
-// A refusal comes with the request that it opened or joined, if any. `withheld` has the approval
-// that was used.
-type Decision = refused(Refusal, Outcome) | to_open(Grant) | lent(Loan) | withheld(ApprovalView)
+// A refusal comes with the request that it opened or joined, if any.
+type Decision = refused(Refusal, Outcome) | to_open(Grant) | lent(Loan) | withheld
+
+// Watches for a lock or a silence that overtakes a loan while it's under way.
+type Watch {
+  at_arrival: Readings,
+  refusal: Refusal? = none,  // It has one once they've ended the approval that the loan used.
+}
+
+// Whether a loan that was decided on these readings, and has now been saved, has to be decided
+// again. The next attempt then finds the lock, or that a production approval has ended.
+fn Watch.withholds(edit self, used: ApprovalView, readings: Readings) -> Bool {
+  if not used.production { return readings.has_newer_lock() }
+
+  has_ended = silence.current_spell() != readings.spell or readings.has_newer_lock()
+  if has_ended { @refusal = Refusal.approval_needed(used.profile) }
+  has_ended
+}
+
+// A loan that has been overtaken is refused for that, even if its attempt fails, as on a full disk.
+// Returns none for any other loan.
+fn Watch.reason_to_refuse(self) -> Refusal? {
+  if @at_arrival.has_newer_lock() and screen.is_locked() { return Refusal.screen_locked }
+  @refusal
+}
 
 // A change can't decrypt, so a loan takes two attempts. The first finds which secret to decrypt,
 // and the second lends it. There's another only if what's granted has changed in between, or if the
 // loan is withheld.
 fn lend(tool: Tool, new: NewLoan) -> Response {
   // What's decided is what was asked.
-  claim before attempt(_, asked, _) {
+  claim before attempt(_, asked, _, _) {
     asked.process == new.process
       and asked.credential == new.credential
       and paths.normalize(new.folder) == asked.folder
@@ -55,7 +77,7 @@ fn lend(tool: Tool, new: NewLoan) -> Response {
   claim before http.json_of<Loan>(_, _) { last attempt returned :lent(_) }
 
   claim if succeeds {
-    after attempt(_, _, _) returned :lent(_) {
+    after attempt(_, _, _, _) returned :lent(_) {
       any http.json_of<Loan>(status, _) returned reply {
         status == 200 and identical(reply, result)
       }
@@ -73,23 +95,23 @@ fn lend(tool: Tool, new: NewLoan) -> Response {
     credential: new.credential,
   }
 
-  locks = screen.lock_count()
-  var opened: Opened? = none, ended: Text? = none
+  var watch = Watch { at_arrival: Readings.current() }
+  var opened: Opened? = none
   loop {
     invariant if opened is some(it) {
       secrets.open(it.grant.profile, new.credential, _) returned some(_)
+        and last secrets.open returned latest
+        and latest == it.secret
     }
 
-    // A loan that a lock or a silence has overtaken is refused for that, even if its attempt fails.
-    decision = attempt(tool, ask, opened) catch failure {
-      if screen.lock_count() != locks and screen.is_locked() { return explain(:screen_locked) }
-      return explain(:approval_needed(ended else fail failure))
+    decision = attempt(tool, ask, opened, edit watch) catch failure {
+      return explain(watch.reason_to_refuse() else fail failure)
     }
 
     match decision {
       :refused(refusal, request) => return explain(refusal, request)
       :lent(loan) => return http.json_of(200, loan)
-      :withheld(used) => if used.production { ended = used.profile }
+      :withheld => continue
       :to_open(grant) => {
         secret = secrets.open(grant.profile, ask.credential, grant.sealed) else {
           message = "The secret was stored under another SECRETS_KEY."
@@ -103,8 +125,9 @@ fn lend(tool: Tool, new: NewLoan) -> Response {
 }
 
 // This isn't a `database.write`, which would store the reply and send it again after a lock.
-fn attempt(tool: Tool, ask: Ask, opened: Opened?) -> Decision {
+fn attempt(tool: Tool, ask: Ask, opened: Opened?, edit watch: Watch) -> Decision {
   claim before lending.decide(_, asked, _) { asked == ask }
+  claim if succeeds and result is :lent(loan) { opened?.secret == loan.secret }
 
   // Nothing is decided while a lock is yet to be saved.
   claim before lending.decide(_, _, _) { screen.has_unsaved_lock returned false }
@@ -119,7 +142,6 @@ fn attempt(tool: Tool, ask: Ask, opened: Opened?) -> Decision {
     }
   }
 
-  locks = screen.lock_count()
   readings = Readings.current()
   if readings.has_unsaved_lock { return :refused(:screen_locked, :no_request) }
 
@@ -166,13 +188,7 @@ fn attempt(tool: Tool, ask: Ask, opened: Opened?) -> Decision {
     Decision.lent(Loan { secret: ready.secret, approval })
   })
 
-  // A silence may have begun while the loan was being saved, or a lock may have arrived. The next
-  // attempt then finds the lock, or that a production approval has ended.
-  if decision is :lent(loan) {
-    has_met_silence = loan.approval.production and silence.current_spell() != readings.spell
-    if has_met_silence or screen.lock_count() != locks { return :withheld(loan.approval) }
-  }
-
+  if decision is :lent(loan) and watch.withholds(loan.approval, readings) { return :withheld }
   decision
 }
 

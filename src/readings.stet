@@ -13,6 +13,7 @@ import ./state { database, ClockReading, Spell, State }
 
 // A change can't take these, so take them just before it.
 pub type Readings {
+  lock_count: Int,
   pub readonly has_unsaved_lock: Bool,
   pub readonly clock: ClockReading,
   pub readonly spell: Spell,
@@ -20,6 +21,7 @@ pub type Readings {
 
 pub fn Readings.current() -> Readings {
   Readings {
+    lock_count: screen.lock_count(),  // This comes first, so that no lock falls between the two.
     has_unsaved_lock: screen.has_unsaved_lock(),
     clock: idleness.read_clock(),
     spell: silence.current_spell(),
@@ -41,6 +43,9 @@ pub fn Readings.ignoring_unsaved_lock() -> Readings {
 }
 
 pub fn Readings.is_locked(self, state: State) -> Bool { @has_unsaved_lock or state.is_locked }
+
+// Whether a lock has arrived since these were taken, saved or not.
+pub fn Readings.has_newer_lock(self) -> Bool { screen.lock_count() != @lock_count }
 
 // Removes the approvals and requests that have ended, whatever ended them. A change calls this
 // before it uses or makes one.
