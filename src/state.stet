@@ -119,216 +119,252 @@ pub fn State.spell(self) -> Spell { @spell_mark.get(0) else Spell {} }
 
 pub State is saved_state.Stored {
   fn rules(before: State, after: State, edit tx: Tx) {
+    // This names every field, so that nobody adds one without thinking about its rules.
     State {
-      profiles,
-      credentials,
-      folders,
-      processes,
-      last_serial,
-      approvals,
+      profiles: _,
+      credentials: _,
+      folders: _,
+      processes: _,
+      last_serial: _,
+      approvals: _,
       revoked: _,
       can_undo: _,
       requests: _,
-      is_locked,
-      clock_mark,
+      is_locked: _,
+      clock_mark: _,
       spell_mark: _,
     } = after
 
-    same_client = profiles.all_changes(before.profiles, (_, old_profile, new_profile) => {
-      old_profile is none or new_profile is none or old_profile?.client == new_profile?.client
-    })
-
-    kept_same_client = tx.keeps_rule("a profile never moves to another client", same_client)
-    proved require kept_same_client
-
-    folder_stays = folders.all_changes(before.folders, (folder, _, new_profile) => {
-      was = before.client_of(folder)
-      new_profile is none or was is none or was == after.client_of(folder)
-    })
-
-    kept_folder_stays = tx.keeps_rule("a folder never moves to another client", folder_stays)
-    proved require kept_folder_stays
-
-    // On some disks, two spellings are one folder. A pair that's already stored may stay.
-    one_client = folders.all_changes(before.folders, (folder, _, new_profile) => {
-      spellings = folders.all_with_key(it => it.look, paths.look_of(folder)).keys()
-      new_profile is none
-        or spellings.all(other => after.client_of(other) == after.client_of(folder))
-    })
-
-    kept_one_client = tx.keeps_rule("no two clients get spellings of one folder", one_client)
-    proved require kept_one_client
-
-    // What's left of a profile would pass to the next one of that name, which may be another
-    // client's.
-    nothing_left = profiles.all_changes(before.profiles, (name, _, new_profile) => {
-      new_profile is not none
-        or (credentials.count_under(name) == 0 and folders.count_by(it => it.profile, name) == 0)
-    })
-
-    kept_nothing_left = tx.keeps_rule("a removed profile leaves nothing behind", nothing_left)
-    proved require kept_nothing_left
-
-    // So would anything that was saved ahead of its profile.
-    profile_exists = credentials.all_changes(
-      before.credentials,
-      (key, _, sealed) => sealed is none or profiles.has(key.0),
-    ) and folders.all_new_values(before.folders, name => name, name => profiles.has(name))
-
-    kept_profile_exists =
-      tx.keeps_rule("a credential or a folder needs its profile", profile_exists)
-    proved require kept_profile_exists
-
-    new_serials = before.last_serial <= last_serial
-      and processes.all_changes(before.processes, (_, old_process, new_process) => {
-        process = new_process else return true
-        old_process?.serial == process.serial or before.last_serial < process.serial <= last_serial
-      })
-
-    kept_new_serials = tx.keeps_rule("a serial number is never used again", new_serials)
-    proved require kept_new_serials
-
-    // Or a process could be put under an approved one that it didn't come from.
-    same_origin = processes.all_changes(before.processes, (_, old_process, new_process) => {
-      process = new_process else return true
-      is_new = process.serial > before.last_serial
-      is_new
-        or (old_process is some(was)
-          and was.parent == process.parent
-          and was.started == process.started
-          and was.is_terminal == process.is_terminal)
-    })
-
-    kept_same_origin = tx.keeps_rule("a process keeps its parent, start time and mark", same_origin)
-    proved require kept_same_origin
-
-    // The status, the requests and an undo show programs, and have no pages. A longer one that's
-    // already stored may stay.
-    short_program = processes.all_changes(before.processes, (_, old_process, new_process) => {
-      process = new_process else return true
-      process.program.size <= 1000 or old_process?.program == process.program
-    })
-
-    kept_short_program = tx.keeps_rule("a new program has at most 1,000 bytes", short_program)
-    proved require kept_short_program
-
-    by_helper = tx.user_id == "helper"
-      or (before.is_locked == is_locked
-        and processes.all_changes(before.processes, (_, _, _) => false))
-
-    kept_by_helper = tx.keeps_rule("only the helper reports on processes and the screen", by_helper)
-    proved require kept_by_helper
-
-    ends_with_process = processes.all_changes(before.processes, (pid, old_process, new_process) => {
-      old_process is none
-        or old_process?.serial == new_process?.serial
-        or approvals.count_under(pid) == 0
-    })
-
-    kept_ends_with_process = tx.keeps_rule("an approval ends with its process", ends_with_process)
-    proved require kept_ends_with_process
-
-    none_while_locked = not is_locked
-      or approvals.all_changes(before.approvals, (_, _, new_approval) => new_approval is none)
-
-    kept_none_while_locked =
-      tx.keeps_rule("no approval is given or renewed while the screen is locked", none_while_locked)
-    proved require kept_none_while_locked
-
-    production_ends = before.is_locked == is_locked
-      or approvals.all().keys().all(key => profiles.get(key.1)?.is_production != true)
-
-    kept_production_ends = tx.keeps_rule("no production approval outlasts a lock", production_ends)
-    proved require kept_production_ends
-
-    // The developer may give one in the very change that first learns of the helper's return.
-    ends_with_spell = before.spell() == after.spell() or approvals.all().keys().all(key => {
-      profiles.get(key.1)?.is_production != true
-        or (approvals.get(key) is some(approval) and is_given(approval, tx))
-    })
-
-    kept_ends_with_spell =
-      tx.keeps_rule("no production approval outlasts a silence", ends_with_spell)
-    proved require kept_ends_with_spell
-
-    none_while_silent = not after.spell().is_silent()
-      or approvals.all_changes(before.approvals, (key, _, new_approval) => {
-        new_approval is none or profiles.get(key.1)?.is_production != true
-      })
-
-    kept_none_while_silent =
-      tx.keeps_rule("no production approval is given or renewed in a silence", none_while_silent)
-    proved require kept_none_while_silent
-
-    // There's no mark until a change has dealt with the approvals that the service started with.
-    ends_at_start = before.clock_mark.has(0)
-      or (approvals.all_changes(before.approvals, (_, _, new_approval) => new_approval is none)
-        and not clock_mark.has(0))
-      or approvals.all()
-        .keys()
-        .all(key => approvals.get(key) is some(approval) and is_given(approval, tx))
-
-    kept_ends_at_start = tx.keeps_rule("no approval outlasts a restart", ends_at_start)
-    proved require kept_ends_at_start
-
-    // A lock goes by what a profile is now, so a production approval mustn't stay on once its
-    // profile has been made an ordinary one.
-    ends_with_profile = profiles.all_changes(before.profiles, (name, old_profile, _) => {
-      old_profile is none or approvals.all().keys().all(key => key.1 != name)
-    })
-
-    kept_ends_with_profile =
-      tx.keeps_rule("an approval ends when its profile is changed or removed", ends_with_profile)
-    proved require kept_ends_with_profile
-
-    // So neither an unlock nor a loan can bring back one that was removed, or make one inheritable.
-    by_developer = approvals.all_changes(before.approvals, (key, old_approval, new_approval) => {
-      approval = new_approval else return true
-      is_given(approval, tx)
-        or is_restored(before, after, key, approval, tx)
-        or (old_approval is some(was) and has_same_terms(was, approval))
-    })
-
-    kept_by_developer =
-      tx.keeps_rule("only the developer gives an approval or sets its terms", by_developer)
-    proved require kept_by_developer
-
-    // This doesn't call `idleness.is_in_time`, or a mistake there would change the rule too.
-    renewed_in_time = approvals.all_changes(before.approvals, (key, old_approval, new_approval) => {
-      approval = new_approval else return true
-      is_given(approval, tx)
-        or is_restored(before, after, key, approval, tx)
-        or (tx.user_id == "tool"
-          and old_approval is some(was)
-          and was.used_at <= tx.now < was.ends_at)
-    })
-
-    kept_renewed_in_time =
-      tx.keeps_rule("only a tool renews an approval, and only before it ends", renewed_in_time)
-    proved require kept_renewed_in_time
-
-    ends_when_idle = approvals.all_changes(before.approvals, (key, _, new_approval) => {
-      approval = new_approval else return true
-      if is_restored(before, after, key, approval, tx) { return true }
-      profile = profiles.get(key.1) else return false
-      approval.used_at == tx.now and approval.ends_at == tx.now + profile.idle_time
-    })
-
-    kept_ends_when_idle =
-      tx.keeps_rule("an approval ends one idle time after its last use", ends_when_idle)
-    proved require kept_ends_when_idle
-
-    holder_runs = approvals.all_changes(before.approvals, (key, _, new_approval) => {
-      approval = new_approval else return true
-      processes.get(key.0)?.serial == approval.holder
-    })
-
-    kept_holder_runs = tx.keeps_rule("an approval is for a running process", holder_runs)
-    proved require kept_holder_runs
-
+    client_rules(before, after, edit tx)
+    folder_rules(before, after, edit tx)
+    process_rules(before, after, edit tx)
+    screen_rules(before, after, edit tx)
+    silence_rules(before, after, edit tx)
+    approval_rules(before, after, edit tx)
     revoke_rules(before, after, edit tx)
     request_rules(before, after, edit tx)
   }
+}
+
+// These keep a profile, and all that's in it, with its own client.
+fn client_rules(before: State, after: State, edit tx: Tx) {
+  State { profiles, credentials, folders, .. } = after
+
+  same_client = profiles.all_changes(before.profiles, (_, old_profile, new_profile) => {
+    old_profile is none or new_profile is none or old_profile?.client == new_profile?.client
+  })
+
+  kept_same_client = tx.keeps_rule("a profile never moves to another client", same_client)
+  proved require kept_same_client
+
+  // What's left of a profile would pass to the next one of that name, which may be another
+  // client's.
+  nothing_left = profiles.all_changes(before.profiles, (name, _, new_profile) => {
+    new_profile is not none
+      or (credentials.count_under(name) == 0 and folders.count_by(it => it.profile, name) == 0)
+  })
+
+  kept_nothing_left = tx.keeps_rule("a removed profile leaves nothing behind", nothing_left)
+  proved require kept_nothing_left
+
+  // So would anything that was saved ahead of its profile.
+  profile_exists = credentials.all_changes(
+    before.credentials,
+    (key, _, sealed) => sealed is none or profiles.has(key.0),
+  ) and folders.all_new_values(before.folders, name => name, name => profiles.has(name))
+
+  kept_profile_exists = tx.keeps_rule("a credential or a folder needs its profile", profile_exists)
+  proved require kept_profile_exists
+}
+
+// These keep a folder with its own client, however it's spelled.
+fn folder_rules(before: State, after: State, edit tx: Tx) {
+  State { folders, .. } = after
+
+  folder_stays = folders.all_changes(before.folders, (folder, _, new_profile) => {
+    was = before.client_of(folder)
+    new_profile is none or was is none or was == after.client_of(folder)
+  })
+
+  kept_folder_stays = tx.keeps_rule("a folder never moves to another client", folder_stays)
+  proved require kept_folder_stays
+
+  // On some disks, two spellings are one folder. A pair that's already stored may stay.
+  one_client = folders.all_changes(before.folders, (folder, _, new_profile) => {
+    spellings = folders.all_with_key(it => it.look, paths.look_of(folder)).keys()
+    new_profile is none or spellings.all(other => after.client_of(other) == after.client_of(folder))
+  })
+
+  kept_one_client = tx.keeps_rule("no two clients get spellings of one folder", one_client)
+  proved require kept_one_client
+}
+
+// These keep each process as the helper reported it, and tell it from others with its number.
+fn process_rules(before: State, after: State, edit tx: Tx) {
+  State { processes, last_serial, .. } = after
+
+  new_serials = before.last_serial <= last_serial
+    and processes.all_changes(before.processes, (_, old_process, new_process) => {
+      process = new_process else return true
+      old_process?.serial == process.serial or before.last_serial < process.serial <= last_serial
+    })
+
+  kept_new_serials = tx.keeps_rule("a serial number is never used again", new_serials)
+  proved require kept_new_serials
+
+  // Or a process could be put under an approved one that it didn't come from.
+  same_origin = processes.all_changes(before.processes, (_, old_process, new_process) => {
+    process = new_process else return true
+    is_new = process.serial > before.last_serial
+    is_new
+      or (old_process is some(was)
+        and was.parent == process.parent
+        and was.started == process.started
+        and was.is_terminal == process.is_terminal)
+  })
+
+  kept_same_origin = tx.keeps_rule("a process keeps its parent, start time and mark", same_origin)
+  proved require kept_same_origin
+
+  // The status, the requests and an undo show programs, and have no pages. A longer one that's
+  // already stored may stay.
+  short_program = processes.all_changes(before.processes, (_, old_process, new_process) => {
+    process = new_process else return true
+    process.program.size <= 1000 or old_process?.program == process.program
+  })
+
+  kept_short_program = tx.keeps_rule("a new program has at most 1,000 bytes", short_program)
+  proved require kept_short_program
+
+  by_helper = tx.user_id == "helper" or processes.all_changes(before.processes, (_, _, _) => false)
+
+  kept_by_helper = tx.keeps_rule("only the helper reports on processes", by_helper)
+  proved require kept_by_helper
+}
+
+// These say who may lock the screen, and what a lock does to approvals.
+fn screen_rules(before: State, after: State, edit tx: Tx) {
+  State { profiles, approvals, is_locked, .. } = after
+
+  by_helper = tx.user_id == "helper" or before.is_locked == is_locked
+  kept_by_helper = tx.keeps_rule("only the helper reports on the screen", by_helper)
+  proved require kept_by_helper
+
+  none_while_locked = not is_locked
+    or approvals.all_changes(before.approvals, (_, _, new_approval) => new_approval is none)
+
+  kept_none_while_locked =
+    tx.keeps_rule("no approval is given or renewed while the screen is locked", none_while_locked)
+  proved require kept_none_while_locked
+
+  production_ends = before.is_locked == is_locked
+    or approvals.all().keys().all(key => profiles.get(key.1)?.is_production != true)
+
+  kept_production_ends = tx.keeps_rule("no production approval outlasts a lock", production_ends)
+  proved require kept_production_ends
+}
+
+// These shut production while the helper is silent.
+fn silence_rules(before: State, after: State, edit tx: Tx) {
+  State { profiles, approvals, .. } = after
+
+  // The developer may give one in the very change that first learns of the helper's return.
+  ends_with_spell = before.spell() == after.spell() or approvals.all().keys().all(key => {
+    profiles.get(key.1)?.is_production != true
+      or (approvals.get(key) is some(approval) and is_given(approval, tx))
+  })
+
+  kept_ends_with_spell = tx.keeps_rule("no production approval outlasts a silence", ends_with_spell)
+  proved require kept_ends_with_spell
+
+  none_while_silent = not after.spell().is_silent()
+    or approvals.all_changes(before.approvals, (key, _, new_approval) => {
+      new_approval is none or profiles.get(key.1)?.is_production != true
+    })
+
+  kept_none_while_silent =
+    tx.keeps_rule("no production approval is given or renewed in a silence", none_while_silent)
+  proved require kept_none_while_silent
+}
+
+// These say who may give or renew an approval, and when it ends, other than at a lock or a silence.
+fn approval_rules(before: State, after: State, edit tx: Tx) {
+  State { profiles, processes, approvals, clock_mark, .. } = after
+
+  ends_with_process = processes.all_changes(before.processes, (pid, old_process, new_process) => {
+    old_process is none
+      or old_process?.serial == new_process?.serial
+      or approvals.count_under(pid) == 0
+  })
+
+  kept_ends_with_process = tx.keeps_rule("an approval ends with its process", ends_with_process)
+  proved require kept_ends_with_process
+
+  // There's no mark until a change has dealt with the approvals that the service started with.
+  ends_at_start = before.clock_mark.has(0)
+    or (approvals.all_changes(before.approvals, (_, _, new_approval) => new_approval is none)
+      and not clock_mark.has(0))
+    or approvals.all()
+      .keys()
+      .all(key => approvals.get(key) is some(approval) and is_given(approval, tx))
+
+  kept_ends_at_start = tx.keeps_rule("no approval outlasts a restart", ends_at_start)
+  proved require kept_ends_at_start
+
+  // A lock goes by what a profile is now, so a production approval mustn't stay on once its
+  // profile has been made an ordinary one.
+  ends_with_profile = profiles.all_changes(before.profiles, (name, old_profile, _) => {
+    old_profile is none or approvals.all().keys().all(key => key.1 != name)
+  })
+
+  kept_ends_with_profile =
+    tx.keeps_rule("an approval ends when its profile is changed or removed", ends_with_profile)
+  proved require kept_ends_with_profile
+
+  // So neither an unlock nor a loan can bring back one that was removed, or make one inheritable.
+  by_developer = approvals.all_changes(before.approvals, (key, old_approval, new_approval) => {
+    approval = new_approval else return true
+    is_given(approval, tx)
+      or is_restored(before, after, key, approval, tx)
+      or (old_approval is some(was) and has_same_terms(was, approval))
+  })
+
+  kept_by_developer =
+    tx.keeps_rule("only the developer gives an approval or sets its terms", by_developer)
+  proved require kept_by_developer
+
+  // This doesn't call `idleness.is_in_time`, or a mistake there would change the rule too.
+  renewed_in_time = approvals.all_changes(before.approvals, (key, old_approval, new_approval) => {
+    approval = new_approval else return true
+    is_given(approval, tx)
+      or is_restored(before, after, key, approval, tx)
+      or (tx.user_id == "tool"
+        and old_approval is some(was)
+        and was.used_at <= tx.now < was.ends_at)
+  })
+
+  kept_renewed_in_time =
+    tx.keeps_rule("only a tool renews an approval, and only before it ends", renewed_in_time)
+  proved require kept_renewed_in_time
+
+  ends_when_idle = approvals.all_changes(before.approvals, (key, _, new_approval) => {
+    approval = new_approval else return true
+    if is_restored(before, after, key, approval, tx) { return true }
+    profile = profiles.get(key.1) else return false
+    approval.used_at == tx.now and approval.ends_at == tx.now + profile.idle_time
+  })
+
+  kept_ends_when_idle =
+    tx.keeps_rule("an approval ends one idle time after its last use", ends_when_idle)
+  proved require kept_ends_when_idle
+
+  holder_runs = approvals.all_changes(before.approvals, (key, _, new_approval) => {
+    approval = new_approval else return true
+    processes.get(key.0)?.serial == approval.holder
+  })
+
+  kept_holder_runs = tx.keeps_rule("an approval is for a running process", holder_runs)
+  proved require kept_holder_runs
 }
 
 // Between them, these keep what's set aside to approvals that would still be there, had they not
