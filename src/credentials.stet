@@ -16,6 +16,7 @@ pub fn add_routes(edit router: http.Router<Text>) {
   // `sensitive` keeps a hash of the secret out of the store. JSON may take six bytes for each of
   // the secret's.
   router.with(http.Options { sensitive: true, max_body: 8 * max_secret_bytes }, group => {
+    // The star lets `profiles.read_name` refuse a slash itself.
     group.write("PUT /profiles/:profile/credentials/:name*", put)
   })
 }

@@ -14,8 +14,11 @@ pub fn named(state: State, name: Str) -> Profile {
     else fail error.new(404, "There's no such profile.", code: "unknown_profile")
 }
 
-// Reads the name that a PUT gives to a profile or a credential. A path's own `Name` would get 404
-// if it didn't fit. Read the other inputs later, so that this refusal comes first.
+// Reads the name that a PUT gives to a profile or a credential, so that a bad one gets a 400 that
+// says what a name may be. The library would answer first if the route took a plain `:name`, with
+// 404 for one that isn't a `Name`, and with `odd_path` for one that has a slash sent as %2F. Only
+// `:name*` and `WithSlashes` let both through. Read the other inputs later, so that this refusal
+// comes first.
 pub fn read_name(sent: WithSlashes) -> Name {
   error.check_field(
     "name",
@@ -26,7 +29,7 @@ pub fn read_name(sent: WithSlashes) -> Name {
 
 pub fn add_routes(edit router: http.Router<Text>) {
   router.read("GET /profiles", list)
-  router.write("PUT /profiles/:name*", put)
+  router.write("PUT /profiles/:name*", put)  // The star lets `read_name` refuse a slash itself.
   router.write("DELETE /profiles/:name", remove)
 }
 

@@ -39,7 +39,7 @@ fn set_aside(edit state: State, keys: [(Pid, Text)]) {
 }
 
 // Revokes every approval, and keeps none for an undo.
-fn revoke_for_good(edit state: State) {
+fn discard_all(edit state: State) {
   claim state.approvals.size() == 0
   claim if (old state).approvals.size() == 0 { identical(state, old state) }
 
@@ -164,31 +164,37 @@ fn revoke(developer: Developer, request: Request, pid: Pid, profile: Name) -> Re
   })
 }
 
+// Revoking matters more than being able to undo it, and more than its idempotency key. So each time
+// that there's no room, this gives up one of those and tries again.
+//
+// The library says that a request's second `database.write` gets 500. It does work after a 507, but
+// nothing promises that. If it stops, "A repeat under its key leaves a newer approval alone" in
+// test/low_memory.py will fail.
 fn revoke_all(developer: Developer, request: Request) -> Response {
   readings = Readings.current()
-  database.write(request, developer.caller, (state, tx) => {
-    begin_revoke(edit state, edit tx, readings)
-    set_aside(edit state, state.approvals.all().keys())
-    http.empty(204)
-  }) catch error.Error { status: 507, .. } {
-    revoke_without_undo(developer, request, readings)
+  for keeps_undo in [true, false] {
+    return database.write(request, developer.caller, (state, tx) => {
+      remove_approvals(edit state, edit tx, readings, keeps_undo)
+      http.empty(204)
+    }) catch error.Error { status: 507, .. } {
+      continue
+    }
   }
+
+  // Unlike a write, this saves no key.
+  database.change(developer.caller, (state, tx) => {
+    remove_approvals(edit state, edit tx, readings, keeps_undo: false)
+  })
+
+  http.empty(204)
 }
 
-// There may be room to remove the approvals but not to keep them, and revoking matters more. It
-// matters more than the idempotency key too, so that's given up last.
-fn revoke_without_undo(developer: Developer, request: Request, readings: Readings) -> Response {
-  database.write(request, developer.caller, (state, tx) => {
-    begin_revoke(edit state, edit tx, readings)
-    revoke_for_good(edit state)
-    http.empty(204)
-  }) catch error.Error { status: 507, .. } {
-    database.change(developer.caller, (state, tx) => {
-      begin_revoke(edit state, edit tx, readings)
-      revoke_for_good(edit state)
-    })
-
-    http.empty(204)
+fn remove_approvals(edit state: State, edit tx: Tx, readings: Readings, keeps_undo: Bool) {
+  begin_revoke(edit state, edit tx, readings)
+  if keeps_undo {
+    set_aside(edit state, state.approvals.all().keys())
+  } else {
+    discard_all(edit state)
   }
 }
 

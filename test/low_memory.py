@@ -75,7 +75,8 @@ with largest_approvals():
         assert undone["error"] == "nothing_to_undo", undone
     print("kept for an undo:", status == 200)
 
-# A repeat under its key leaves a newer approval alone.
+# A repeat under its key leaves a newer approval alone. This guards the second write that
+# `revokes.revoke_all` makes after a 507.
 with largest_approvals():
     fill_memory()
     revoke_all("b")
