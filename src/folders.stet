@@ -15,7 +15,7 @@ pub data Match is Json { folder: Text, profile: Text }
 pub type Mismatch = unconfigured | spelled_differently
 
 // Whether `outer` is configured, has `folder` within it, and no nearer folder does both.
-pub spec fn is_nearest(state: State, folder: Folder, outer: Str) -> Bool {
+spec fn is_nearest(state: State, folder: Folder, outer: Str) -> Bool {
   state.folders.row(outer) is not none
     and paths.is_within(Text(folder), outer)
     and every other: Text {
@@ -47,10 +47,10 @@ pub spec fn decides(state: State, folder: Folder, outer: Str) -> Bool {
 // at a folder that's only configured in another case. To go on would risk giving it the credentials
 // of the client whose folder is further out.
 pub fn nearest(state: State, folder: Folder) -> Match {
-  claim if succeeds { is_nearest(state, folder, result.folder) }
   claim if succeeds { state.folders.row(result.folder) == result.profile }
 
-  // It never goes on past a folder that's configured in another spelling, and stops at no other.
+  // It finds the nearest. It never goes on past a folder that's configured in another spelling, and
+  // stops at no other.
   claim if succeeds { decides(state, folder, result.folder) }
   claim every outer: Text {
     if decides(state, folder, outer) { succeeds and result.folder == outer }

@@ -9,6 +9,7 @@ import ./approvals
 import ./credentials
 import ./folders
 import ./idleness
+import ./independence
 import ./loans
 import ./profiles
 import ./readings

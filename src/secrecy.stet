@@ -16,9 +16,10 @@ import ./state { ClockReading, State }
 
 pub data Swap { profile: Text, name: Text, other: Sealed }
 
-type Outcome<T, E> = replied(T) | refused(E)
+pub type Outcome<T, E> = replied(T) | refused(E)
 
-fn outcome<T, E>(reply: fn() -> T fails E) -> Outcome<T, E> {
+// Makes a reply or its failure a value, so that two can be compared.
+pub fn outcome<T, E>(reply: fn() -> T fails E) -> Outcome<T, E> {
   :replied(reply() catch failure { return :refused(failure) })
 }
 
@@ -94,36 +95,4 @@ pub fn other_loans_tell_nothing(
   }
 
   proof_only(identical(before, after))
-}
-
-// This one replaces the requests with any others, and not a secret.
-pub fn loans_ignore_requests(
-  edit state: State,
-  other: State,
-  ask: Ask,
-  now: Moment,
-) -> ProofOnly<Bool> fails nothing {
-  claim result
-
-  before = outcome(() => lending.decide(state, ask, now))
-  state.requests = copy other.requests
-  after = outcome(() => lending.decide(state, ask, now))
-  proof_only(identical(before, after))
-}
-
-// This one replaces the revoked approvals with any others.
-pub fn revoked_approvals_do_nothing(
-  edit state: State,
-  other: State,
-  ask: Ask,
-  readings: Readings,
-) -> ProofOnly<Bool> fails nothing {
-  claim result
-
-  loan_before = outcome(() => lending.decide(state, ask, readings.clock.date))
-  status_before = approvals.status_at(state, readings)
-  state.revoked = copy other.revoked
-  loan_after = outcome(() => lending.decide(state, ask, readings.clock.date))
-  status_after = approvals.status_at(state, readings)
-  proof_only(identical(loan_before, loan_after) and identical(status_before, status_after))
 }
