@@ -124,13 +124,13 @@ pub State is saved_state.Stored {
       profiles: _,
       credentials: _,
       folders: _,
-      processes: _,
+      processes,
       last_serial: _,
       approvals: _,
       revoked: _,
       can_undo: _,
       requests: _,
-      is_locked: _,
+      is_locked,
       clock_mark: _,
       spell_mark: _,
     } = after
@@ -138,6 +138,16 @@ pub State is saved_state.Stored {
     client_rules(before, after, edit tx)
     folder_rules(before, after, edit tx)
     process_rules(before, after, edit tx)
+
+    // This rule is on two subjects. And one has to stay here, since only a function that has a
+    // `proved require` of its own passes those of its helpers on to each route's proof.
+    by_helper = tx.user_id == "helper"
+      or (before.is_locked == is_locked
+        and processes.all_changes(before.processes, (_, _, _) => false))
+
+    kept_by_helper = tx.keeps_rule("only the helper reports on processes and the screen", by_helper)
+    proved require kept_by_helper
+
     screen_rules(before, after, edit tx)
     silence_rules(before, after, edit tx)
     approval_rules(before, after, edit tx)
@@ -235,20 +245,11 @@ fn process_rules(before: State, after: State, edit tx: Tx) {
 
   kept_short_program = tx.keeps_rule("a new program has at most 1,000 bytes", short_program)
   proved require kept_short_program
-
-  by_helper = tx.user_id == "helper" or processes.all_changes(before.processes, (_, _, _) => false)
-
-  kept_by_helper = tx.keeps_rule("only the helper reports on processes", by_helper)
-  proved require kept_by_helper
 }
 
-// These say who may lock the screen, and what a lock does to approvals.
+// These say what a lock does to approvals.
 fn screen_rules(before: State, after: State, edit tx: Tx) {
   State { profiles, approvals, is_locked, .. } = after
-
-  by_helper = tx.user_id == "helper" or before.is_locked == is_locked
-  kept_by_helper = tx.keeps_rule("only the helper reports on the screen", by_helper)
-  proved require kept_by_helper
 
   none_while_locked = not is_locked
     or approvals.all_changes(before.approvals, (_, _, new_approval) => new_approval is none)
