@@ -7,11 +7,8 @@ pub proof fn idle_steps_are_ignored(start: [u8], rest: [u8]) {
   claim place_of(start + "/./" + rest) == place_of(start + "/" + rest)
   claim place_of(start + "/") == place_of(start)
 
-  parts_join(start, '/', ".")
   same_way_on(start + "/", start, rest)
   same_way_on(start + "/.", start, rest)
-  prove start + "//" + rest == start + "/" + "/" + rest
-  prove start + "/./" + rest == start + "/." + "/" + rest
 }
 
 // Nor does going into a folder, and back out with "..".
@@ -20,7 +17,6 @@ pub proof fn detours_are_ignored(start: [u8], name: [u8], rest: [u8]) {
   claim place_of(start + "/" + name + "/../" + rest) == place_of(start + "/" + rest)
 
   same_way_on(start + "/" + name + "/" + "..", start, rest)
-  prove start + "/" + name + "/../" + rest == start + "/" + name + "/" + ".." + "/" + rest
 }
 
 // Two absolute paths get the same Folder if they lead to the same place, and only then.
